@@ -1,0 +1,3 @@
+// An allocator for workers that are cloned from a parent, and share its pages until they write.
+
+pub module
