@@ -1,3 +1,146 @@
 // An allocator for workers that are cloned from a parent, and share its pages until they write.
+//
+// A Heap is one simulated machine. Each call names the worker that makes it, and sees that
+// worker's memory. A call that fails changes nothing.
 
 pub module
+
+part placement, freeing
+
+import ./internals/granules { Granule, Granules, Length, granule_size, granules_per_page }
+import ./internals/hole_index { HoleIndex }
+import ./internals/layout { Layout }
+import ./internals/memory { FrameId, Memory, Page, SpaceId }
+import ./internals/unused_pages { UnusedPages }
+
+pub const page_size = memory.page_size
+
+// With more pages than this, an address wouldn't fit in a Size.
+pub type PageCount = Int where 0 <= it <= 1 << 44
+
+// Allocate a block as :read_mostly if it will seldom be written after a fork, and else as :busy.
+pub type Usage = layout.Usage
+
+// Like a pointer and its size, a Block is only numbers, which can be stored in other blocks.
+pub data Block { address: Size, size: Size }
+
+// Refers to a worker of the Heap that it came from.
+pub type Worker { space: SpaceId }
+
+pub type Problem = out_of_room | no_such_worker | no_such_block | out_of_bounds
+
+Problem is Shown {
+  fn text(self) -> Text {
+    match self {
+      :out_of_room => "the worker has no room for the block, within the heap's pages_per_worker"
+      :no_such_worker => "the worker isn't running on this heap"
+      :no_such_block => "the worker has no block with that address and size"
+      :out_of_bounds => "those bytes go past the end of the block"
+    }
+  }
+}
+
+// What the allocator keeps for one worker.
+type Books { unused: UnusedPages, private_holes: HoleIndex = HoleIndex.new() }
+
+// There's a layout for each frame, and books for each address space.
+pub type Heap { memory: Memory, layouts: List<Layout>, books: List<Books> }
+
+// Makes a heap with one worker, whose addresses can cover this many pages. A page takes no memory
+// until it's used.
+pub fn Heap.new(pages_per_worker: PageCount) -> Heap {
+  var machine = Memory.new()
+  _ = machine.add_space()
+  Heap {
+    memory: machine,
+    layouts: [],
+    books: [Books { unused: UnusedPages.new(pages_per_worker) }],
+  }
+}
+
+// Returns the worker that the heap began with.
+pub fn Heap.first_worker(self) -> Worker { Worker { space: 0 } }
+
+// Counts the pages of real memory that all the workers use together. A shared page counts once.
+pub fn Heap.pages_in_use(self) -> Size { @memory.frames_in_use() }
+
+// Returns a new block of zeros, whose address is a multiple of 16.
+pub fn Heap.allocate(edit self, worker: Worker, size: Size, usage: Usage) -> Block fails Problem {
+  space = @space_of(worker)
+  @place(space, size, usage) else fail :out_of_room
+}
+
+pub fn Heap.free(edit self, worker: Worker, block: Block) fails Problem {
+  space = @space_of(worker)
+  @check_block(space, block)
+  each_piece(
+    block.address,
+    length_of(block.size) * granule_size,
+    piece => @free_piece(space, piece),
+  )
+}
+
+// Writes bytes into a block, starting at an offset from its beginning.
+pub fn Heap.write(edit self, worker: Worker, block: Block, offset: Size, bytes: [u8])
+    fails Problem {
+  space = @space_of(worker)
+  @check_range(space, block, offset, bytes.size)
+  each_piece(block.address + offset, bytes.size, piece => {
+    @memory.store(space, piece.page, piece.offset, bytes[piece.done..piece.done + piece.size])
+  })
+}
+
+// Returns a copy of all of a block's bytes.
+pub fn Heap.read(self, worker: Worker, block: Block) -> List<u8> fails Problem {
+  // The size can't be trusted until the block has been found.
+  @check_block(@space_of(worker), block)
+  var bytes = List.filled(block.size, u8(0))
+  @read_into(worker, block, 0, edit bytes)
+  bytes
+}
+
+// Fills a buffer from a block, starting at an offset from its beginning.
+pub fn Heap.read_into(self, worker: Worker, block: Block, offset: Size, edit buffer: [u8])
+    fails Problem {
+  space = @space_of(worker)
+  @check_range(space, block, offset, buffer.size)
+  each_piece(block.address + offset, buffer.size, piece => {
+    bytes = @memory.load(space, piece.page)[piece.offset..piece.offset + piece.size]
+    buffer[piece.done..piece.done + piece.size].copy_from(bytes)
+  })
+}
+
+fn Heap.space_of(self, worker: Worker) -> SpaceId fails Problem {
+  if worker.space >= @books.size { fail :no_such_worker }
+  worker.space
+}
+
+fn Heap.check_range(self, space: SpaceId, block: Block, offset: Size, size: Size) fails Problem {
+  @check_block(space, block)
+  if offset + size > block.size { fail :out_of_bounds }
+}
+
+fn Heap.check_block(self, space: SpaceId, block: Block) fails Problem {
+  if block.address % granule_size != 0 { fail :no_such_block }
+  page = block.address / page_size
+  start = block.address % page_size / granule_size
+  frame = @memory.frame_at(space, page) else fail :no_such_block
+  if @layouts[frame].block_length(start) != length_of(block.size) { fail :no_such_block }
+}
+
+// Returns the number of granules that a block takes. An empty one still needs its own address.
+fn length_of(size: Size) -> Size { max(size.ceil_div(granule_size), 1) }
+
+// The part of a range of addresses that's on one page. `done` counts the range's bytes before it.
+data Piece { page: Page, offset: Size, size: Size, done: Size }
+
+fn each_piece(address: Size, size: Size, visit: fn(Piece)) {
+  var done: Size = 0
+  while done < size {
+    at = address + done
+    offset = at % page_size
+    piece = Piece { page: at / page_size, offset, size: min(size - done, page_size - offset), done }
+    visit(piece)
+    done += piece.size
+  }
+}

@@ -1,0 +1,22 @@
+// Frees blocks. Nothing here writes to a page.
+
+part of forkheap
+
+// Frees the part of a block that's on one page.
+fn Heap.free_piece(edit self, space: SpaceId, piece: Piece) {
+  start = piece.offset / granule_size
+  freed = Granules.span(start, start + piece.size / granule_size)
+  edit blocks = @layouts[@memory.frame_in_use(space, piece.page)]
+  blocks.remove(freed)
+  if blocks.used.is_empty() { return @give_back(space, piece.page) }
+  @books[space].private_holes.add_hole(blocks.usage, piece.page, blocks.used.hole_around(start))
+}
+
+// Gives up a page on which the worker has no blocks left.
+fn Heap.give_back(edit self, space: SpaceId, page: Page) {
+  usage = @layouts[@memory.frame_in_use(space, page)].usage
+  edit books = @books[space]
+  books.private_holes.set(usage, page, 0)
+  books.unused.give_back(page)
+  _ = @memory.unmap(space, page)
+}
