@@ -5,7 +5,7 @@
 
 pub module
 
-part placement, freeing
+part placement, freeing, sharing
 
 import ./internals/granules { Granule, Granules, Length, granule_size, granules_per_page }
 import ./internals/hole_index { HoleIndex }
@@ -41,7 +41,13 @@ Problem is Shown {
 }
 
 // What the allocator keeps for one worker.
-type Books { unused: UnusedPages, private_holes: HoleIndex = HoleIndex.new() }
+type Books {
+  unused: UnusedPages,
+  private_holes: HoleIndex = HoleIndex.new(),
+
+  // A shared frame's layout never changes. A note says what this worker has freed there.
+  notes: Map<Page, Granules> = Map(),
+}
 
 // There's a layout for each frame, and books for each address space.
 pub type Heap { memory: Memory, layouts: List<Layout>, books: List<Books> }
@@ -61,6 +67,17 @@ pub fn Heap.new(pages_per_worker: PageCount) -> Heap {
 // Returns the worker that the heap began with.
 pub fn Heap.first_worker(self) -> Worker { Worker { space: 0 } }
 
+// Clones a worker. The clone has all of the same blocks, and no page is copied until one of them
+// writes to it.
+pub fn Heap.fork(edit self, parent: Worker) -> Worker fails Problem {
+  from = @space_of(parent)
+  space = @memory.add_space()
+  @memory.fork(from, space)
+  @books[from].private_holes = HoleIndex.new()
+  @books.push(@books[from])
+  Worker { space }
+}
+
 // Counts the pages of real memory that all the workers use together. A shared page counts once.
 pub fn Heap.pages_in_use(self) -> Size { @memory.frames_in_use() }
 
@@ -70,6 +87,7 @@ pub fn Heap.allocate(edit self, worker: Worker, size: Size, usage: Usage) -> Blo
   @place(space, size, usage) else fail :out_of_room
 }
 
+// Frees a block in this worker alone. That never copies a page, even if the block was inherited.
 pub fn Heap.free(edit self, worker: Worker, block: Block) fails Problem {
   space = @space_of(worker)
   @check_block(space, block)
@@ -80,12 +98,14 @@ pub fn Heap.free(edit self, worker: Worker, block: Block) fails Problem {
   )
 }
 
-// Writes bytes into a block, starting at an offset from its beginning.
+// Writes bytes into a block, starting at an offset from its beginning. This copies each shared
+// page that the bytes land on.
 pub fn Heap.write(edit self, worker: Worker, block: Block, offset: Size, bytes: [u8])
     fails Problem {
   space = @space_of(worker)
   @check_range(space, block, offset, bytes.size)
   each_piece(block.address + offset, bytes.size, piece => {
+    if @is_shared(space, piece.page) { @copy_page(space, piece.page) }
     @memory.store(space, piece.page, piece.offset, bytes[piece.done..piece.done + piece.size])
   })
 }
@@ -126,6 +146,7 @@ fn Heap.check_block(self, space: SpaceId, block: Block) fails Problem {
   start = block.address % page_size / granule_size
   frame = @memory.frame_at(space, page) else fail :no_such_block
   if @layouts[frame].block_length(start) != length_of(block.size) { fail :no_such_block }
+  if @books[space].notes.get(page) is some(freed) and freed.has(start) { fail :no_such_block }
 }
 
 // Returns the number of granules that a block takes. An empty one still needs its own address.

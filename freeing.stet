@@ -6,10 +6,19 @@ part of forkheap
 fn Heap.free_piece(edit self, space: SpaceId, piece: Piece) {
   start = piece.offset / granule_size
   freed = Granules.span(start, start + piece.size / granule_size)
+  if @is_shared(space, piece.page) { return @note_free(space, piece.page, freed) }
+
   edit blocks = @layouts[@memory.frame_in_use(space, piece.page)]
   blocks.remove(freed)
   if blocks.used.is_empty() { return @give_back(space, piece.page) }
   @books[space].private_holes.add_hole(blocks.usage, piece.page, blocks.used.hole_around(start))
+}
+
+fn Heap.note_free(edit self, space: SpaceId, page: Page, freed: Granules) {
+  blocks = @layouts[@memory.frame_in_use(space, page)]
+  edit note = @books[space].notes.get_or_insert(page, Granules.empty())
+  note = note.plus(freed)
+  if blocks.used.minus(note).is_empty() { @give_back(space, page) }
 }
 
 // Gives up a page on which the worker has no blocks left.
@@ -17,6 +26,7 @@ fn Heap.give_back(edit self, space: SpaceId, page: Page) {
   usage = @layouts[@memory.frame_in_use(space, page)].usage
   edit books = @books[space]
   books.private_holes.set(usage, page, 0)
+  books.notes.swap_remove(page)
   books.unused.give_back(page)
-  _ = @memory.unmap(space, page)
+  @unmap(space, page)
 }

@@ -1,0 +1,79 @@
+import forkheap { Heap, page_size }
+import ./family { Family, family }
+
+test "a clone sees its parent's blocks, and costs no pages" {
+  Family { heap, child, blocks, .. } = family()
+  expect heap.read(child, blocks[3]).starts_with("theme") and heap.pages_in_use() == 1
+}
+
+test "a write is seen only by the worker that makes it" {
+  var Family { heap, parent, child, blocks } = family()
+  grandchild = heap.fork(child)
+  workers = [parent, child, grandchild]
+  writer = workers[each(0..3)]
+  heap.write(writer, blocks[0], 0, "THEME")
+  heap.write(writer, blocks[1], 0, "THEME")
+  expect heap.pages_in_use() == 2
+  for worker in workers {
+    expect heap.read(worker, blocks[0])
+      .starts_with(if worker == writer { "THEME" } else { "theme" })
+  }
+}
+
+test "a write copies only the pages that it lands on" {
+  var heap = Heap.new(10)
+  parent = heap.first_worker()
+  block = heap.allocate(parent, 5 * page_size, :busy)
+  child = heap.fork(parent)
+  heap.write(child, block, 10, "")
+  expect heap.pages_in_use() == 5
+  heap.write(child, block, 2 * page_size - 1, "ab")
+  expect heap.pages_in_use() == 7 and heap.read(parent, block).all(byte => byte == 0)
+}
+
+test "freeing an inherited block copies nothing, and others keep it" {
+  var Family { heap, parent, child, blocks } = family()
+  heap.free(child, blocks[1])
+  expect heap.pages_in_use() == 1 and heap.read(parent, blocks[1]).starts_with("theme")
+  expect heap.read(child, blocks[1]) fails :no_such_block
+  expect heap.free(child, blocks[1]) fails :no_such_block
+}
+
+test "a clone inherits its parent's notes, and keeps its own from then on" {
+  var Family { heap, child, blocks, .. } = family()
+  heap.free(child, blocks[0])
+  grandchild = heap.fork(child)
+  heap.free(grandchild, blocks[1])
+  expect heap.read(grandchild, blocks[0]) fails :no_such_block
+  expect heap.read(child, blocks[1]) succeeds
+}
+
+test "a hole on a shared page is left alone" {
+  var Family { heap, child, blocks, .. } = family()
+  heap.free(child, blocks[1])
+  expect heap.allocate(child, 16, :read_mostly).address == page_size
+}
+
+test "a parent stops using its holes once it has forked" {
+  var heap = Heap.new(10)
+  parent = heap.first_worker()
+  _ = heap.allocate(parent, 16, :busy)
+  _ = heap.fork(parent)
+  expect heap.allocate(parent, 16, :busy).address == page_size
+}
+
+test "a noted hole is reused once its page is private, whichever worker made the copy" {
+  var Family { heap, parent, child, blocks } = family()
+  heap.free(child, blocks[1])
+  heap.write(each(parent, child), blocks[0], 0, "x")
+  expect heap.allocate(child, blocks[1].size, :read_mostly) == blocks[1]
+  expect heap.pages_in_use() == 2 and heap.read(parent, blocks[1]).starts_with("theme")
+}
+
+test "a worker that frees all of a shared page lets go of it" {
+  var Family { heap, parent, child, blocks } = family()
+  for block in blocks { heap.free(child, block) }
+  heap.write(parent, blocks[0], 0, "x")
+  expect heap.pages_in_use() == 1
+  expect heap.allocate(child, page_size, :busy).address == 0
+}
