@@ -5,7 +5,7 @@
 
 pub module
 
-part placement, freeing, sharing
+part placement, freeing, sharing, report
 
 import ./internals/granules { Granule, Granules, Length, granule_size, granules_per_page }
 import ./internals/hole_index { HoleIndex }
@@ -47,6 +47,7 @@ type Books {
 
   // A shared frame's layout never changes. A note says what this worker has freed there.
   notes: Map<Page, Granules> = Map(),
+  copies: List<PageCopy> = [],
 }
 
 // There's a layout for each frame, and books for each address space.
@@ -74,7 +75,7 @@ pub fn Heap.fork(edit self, parent: Worker) -> Worker fails Problem {
   space = @memory.add_space()
   @memory.fork(from, space)
   @books[from].private_holes = HoleIndex.new()
-  @books.push(@books[from])
+  @books.push(Books { unused: @books[from].unused, notes: @books[from].notes })
   Worker { space }
 }
 
@@ -99,13 +100,22 @@ pub fn Heap.free(edit self, worker: Worker, block: Block) fails Problem {
 }
 
 // Writes bytes into a block, starting at an offset from its beginning. This copies each shared
-// page that the bytes land on.
-pub fn Heap.write(edit self, worker: Worker, block: Block, offset: Size, bytes: [u8])
-    fails Problem {
+// page that the bytes land on, and the worker's report then names the write by its label.
+pub fn Heap.write(
+  edit self,
+  worker: Worker,
+  block: Block,
+  offset: Size,
+  bytes: [u8],
+  label: Str = "",
+) fails Problem {
   space = @space_of(worker)
   @check_range(space, block, offset, bytes.size)
   each_piece(block.address + offset, bytes.size, piece => {
-    if @is_shared(space, piece.page) { @copy_page(space, piece.page) }
+    if @is_shared(space, piece.page) {
+      @copy_page(space, piece.page, :write(Write { block, offset, size: bytes.size, label }))
+    }
+
     @memory.store(space, piece.page, piece.offset, bytes[piece.done..piece.done + piece.size])
   })
 }

@@ -7,8 +7,9 @@ fn Heap.is_shared(self, space: SpaceId, page: Page) -> Bool {
   @memory.is_shared(@memory.frame_in_use(space, page))
 }
 
-fn Heap.copy_page(edit self, space: SpaceId, page: Page) {
+fn Heap.copy_page(edit self, space: SpaceId, page: Page, take cause: Cause) {
   blocks = @layouts[@memory.frame_in_use(space, page)]
+  @books[space].copies.push(PageCopy { page, usage: blocks.usage, cause })
   heir = @memory.copy_page(space, page)
   @set_layout(@memory.frame_in_use(space, page), blocks)
   @adopt(space, page)

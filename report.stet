@@ -1,0 +1,76 @@
+// Says what a worker costs, and why.
+
+part of forkheap
+
+// A write, as it was passed to Heap.write. The offset is from the start of the block.
+pub data Write { block: Block, offset: Size, size: Size, label: Text }
+
+pub type Cause = write(Write)
+
+pub data PageCopy { page: Size, usage: Usage, cause: Cause }
+
+pub data Report {
+  // The numbers of the pages that no other worker holds, in order.
+  private_pages: List<Size>,
+  shared_page_count: Size,
+
+  // The size of the notes that record this worker's frees on shared pages.
+  note_bytes: Size,
+
+  // Every copy that this worker has made, oldest first, even if it no longer has that page.
+  copies: List<PageCopy>,
+}
+
+// A note is a page number, and a bit for each granule of that page.
+const note_size = 8 + granules_per_page / 8
+
+pub fn Heap.report(self, worker: Worker) -> Report fails Problem {
+  space = @space_of(worker)
+  var private_pages = List<Size>(), shared_page_count: Size = 0
+  for page in 0..@memory.top(space) {
+    frame = @memory.frame_at(space, page) else continue
+    if @memory.is_shared(frame) { shared_page_count += 1 } else { private_pages.push(page) }
+  }
+
+  books = @books[space]
+  Report {
+    private_pages,
+    shared_page_count,
+    note_bytes: books.notes.size * note_size,
+    copies: books.copies,
+  }
+}
+
+Report is Shown {
+  fn text(self) -> Text {
+    var text = "{@private_pages.size.with_noun("private page", "private pages")}, "
+    text.add("{@shared_page_count} shared, {@note_bytes} bytes of notes")
+    for page_copy in @copies { text.add("\n  {page_copy}") }
+    text
+  }
+}
+
+PageCopy is Shown {
+  fn text(self) -> Text {
+    kind = match @usage {
+      :read_mostly => "read-mostly"
+      :busy => "busy"
+    }
+
+    "{kind} page {@page} was copied by {@cause}"
+  }
+}
+
+Cause is Shown {
+  fn text(self) -> Text {
+    match self {
+      :write(write) => {
+        what =
+          "a write of {byte_count(write.size)} at 0x{(write.block.address + write.offset).hex(1)}"
+        if write.label.is_empty() { what } else { "{what} ({write.label})" }
+      }
+    }
+  }
+}
+
+fn byte_count(size: Size) -> Text { size.with_noun("byte", "bytes") }

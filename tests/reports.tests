@@ -1,0 +1,55 @@
+import forkheap { Heap, PageCopy, Report, Write, page_size }
+import ./family { Family, family }
+
+test "a new clone has nothing of its own" {
+  Family { heap, child, .. } = family()
+  expect heap.report(child)
+    == Report { private_pages: [], shared_page_count: 1, note_bytes: 0, copies: [] }
+}
+
+test "a copy is blamed on the write that caused it, and not on later ones" {
+  var Family { heap, parent, child, blocks } = family()
+  heap.write(child, blocks[1], 8, "ab", "count a view")
+  heap.write(child, blocks[2], 0, "c", "too late")
+  heap.write(parent, blocks[2], 0, "d", "already alone")
+  write = Write { block: blocks[1], offset: 8, size: 2, label: "count a view" }
+  expect heap.report(child).copies
+    == [PageCopy { page: 0, usage: :read_mostly, cause: :write(write) }]
+  expect heap.report(child).private_pages == [0]
+  expect heap.report(parent).copies == [] and heap.report(parent).private_pages == [0]
+}
+
+test "a clone isn't blamed for its parent's copies" {
+  var Family { heap, child, blocks, .. } = family()
+  heap.write(child, blocks[0], 0, "x")
+  grandchild = heap.fork(child)
+  expect heap.report(grandchild).copies == []
+  expect heap.report(child).copies.size == 1 and heap.report(child).private_pages == []
+}
+
+test "one small note holds all the frees on a page, and goes when the page is copied" {
+  var heap = Heap.new(10)
+  parent = heap.first_worker()
+  blocks = List.filled_by(256, _ => heap.allocate(parent, 16, :busy))
+  child = heap.fork(parent)
+  for block in blocks[1..] { heap.free(child, block) }
+  expect heap.report(child)
+    == Report { private_pages: [], shared_page_count: 1, note_bytes: 40, copies: [] }
+
+  heap.write(child, blocks[0], 0, "x")
+  expect heap.report(child).note_bytes == 0
+}
+
+test "a report prints a line for each copy" {
+  var Family { heap, child, blocks, .. } = family()
+  large = heap.allocate(child, 2 * page_size, :busy)
+  _ = heap.fork(child)
+  heap.write(child, blocks[1], 1, "x", "count a view")
+  heap.write(child, large, page_size - 1, "ab")
+  expect "{heap.report(child)}" == """
+    3 private pages, 0 shared, 0 bytes of notes
+      read-mostly page 0 was copied by a write of 1 byte at 0x401 (count a view)
+      busy page 1 was copied by a write of 2 bytes at 0x1fff
+      busy page 2 was copied by a write of 2 bytes at 0x1fff
+    """
+}
