@@ -24,8 +24,8 @@ pub type Usage = layout.Usage
 // Like a pointer and its size, a Block is only numbers, which can be stored in other blocks.
 pub data Block { address: Size, size: Size }
 
-// Refers to a worker of the Heap that it came from.
-pub type Worker { space: SpaceId }
+// Refers to a worker of the Heap that it came from. Once the worker has exited, it's refused.
+pub type Worker { space: SpaceId, generation: Size }
 
 pub type Problem = out_of_room | no_such_worker | no_such_block | out_of_bounds
 
@@ -42,7 +42,8 @@ Problem is Shown {
 
 // What the allocator keeps for one worker.
 type Books {
-  unused: UnusedPages,
+  generation: Size = 0,  // This counts the workers that have exited from this address space.
+  unused: UnusedPages = UnusedPages.new(0),
   private_holes: HoleIndex = HoleIndex.new(),
 
   // A shared frame's layout never changes. A note says what this worker has freed there.
@@ -51,32 +52,46 @@ type Books {
 }
 
 // There's a layout for each frame, and books for each address space.
-pub type Heap { memory: Memory, layouts: List<Layout>, books: List<Books> }
+pub type Heap {
+  memory: Memory,
+  layouts: List<Layout>,
+  books: List<Books>,
+  vacant_spaces: List<SpaceId> = [],
+}
 
 // Makes a heap with one worker, whose addresses can cover this many pages. A page takes no memory
 // until it's used.
 pub fn Heap.new(pages_per_worker: PageCount) -> Heap {
-  var machine = Memory.new()
-  _ = machine.add_space()
-  Heap {
-    memory: machine,
-    layouts: [],
-    books: [Books { unused: UnusedPages.new(pages_per_worker) }],
-  }
+  var heap = Heap { memory: Memory.new(), layouts: [], books: [] }
+  first = heap.add_space()
+  heap.books[first].unused = UnusedPages.new(pages_per_worker)
+  heap
 }
 
 // Returns the worker that the heap began with.
-pub fn Heap.first_worker(self) -> Worker { Worker { space: 0 } }
+pub fn Heap.first_worker(self) -> Worker { Worker { space: 0, generation: 0 } }
 
 // Clones a worker. The clone has all of the same blocks, and no page is copied until one of them
 // writes to it.
 pub fn Heap.fork(edit self, parent: Worker) -> Worker fails Problem {
   from = @space_of(parent)
-  space = @memory.add_space()
+  space = @vacant_spaces.pop() else { @add_space() }
+  generation = @books[space].generation
   @memory.fork(from, space)
   @books[from].private_holes = HoleIndex.new()
-  @books.push(Books { unused: @books[from].unused, notes: @books[from].notes })
-  Worker { space }
+  @books[space] = Books { generation, unused: @books[from].unused, notes: @books[from].notes }
+  Worker { space, generation }
+}
+
+// Ends a worker, and lets go of its pages. Its clones carry on.
+pub fn Heap.exit(edit self, worker: Worker) fails Problem {
+  space = @space_of(worker)
+  for page in 0..@memory.top(space) {
+    if @memory.frame_at(space, page) is not none { @unmap(space, page) }
+  }
+
+  @books[space] = Books { generation: worker.generation + 1 }
+  @vacant_spaces.push(space)
 }
 
 // Counts the pages of real memory that all the workers use together. A shared page counts once.
@@ -140,8 +155,13 @@ pub fn Heap.read_into(self, worker: Worker, block: Block, offset: Size, edit buf
   })
 }
 
+fn Heap.add_space(edit self) -> SpaceId {
+  @books.push(Books {})
+  @memory.add_space()
+}
+
 fn Heap.space_of(self, worker: Worker) -> SpaceId fails Problem {
-  if worker.space >= @books.size { fail :no_such_worker }
+  if @books.get(worker.space)?.generation != worker.generation { fail :no_such_worker }
   worker.space
 }
 

@@ -77,3 +77,34 @@ test "a worker that frees all of a shared page lets go of it" {
   expect heap.pages_in_use() == 1
   expect heap.allocate(child, page_size, :busy).address == 0
 }
+
+test "an exit frees the worker's own pages, and leaves the others' alone" {
+  var Family { heap, parent, child, blocks } = family()
+  _ = heap.allocate(child, 3 * page_size, :busy)
+  heap.exit(child)
+  expect heap.pages_in_use() == 1 and heap.read(parent, blocks[0]).starts_with("theme")
+  heap.exit(parent)
+  expect heap.pages_in_use() == 0
+}
+
+test "a clone that outlives its parent owns the pages, and reuses its noted holes" {
+  var Family { heap, parent, child, blocks } = family()
+  heap.free(child, blocks[2])
+  heap.exit(parent)
+  expect heap.allocate(child, blocks[2].size, :read_mostly) == blocks[2]
+  expect heap.report(child).private_pages == [0] and heap.report(child).copies == []
+}
+
+test "a worker that has exited isn't mistaken for the one that replaces it" {
+  var Family { heap, parent, child, blocks } = family()
+  heap.exit(child)
+  replacement = heap.fork(parent)
+  expect heap.write(child, blocks[0], 0, "x") fails :no_such_worker
+  expect heap.read(child, blocks[0]) fails :no_such_worker
+  expect heap.free(child, blocks[0]) fails :no_such_worker
+  expect heap.allocate(child, 1, :busy) fails :no_such_worker
+  expect heap.fork(child) fails :no_such_worker
+  expect heap.report(child) fails :no_such_worker
+  expect heap.exit(child) fails :no_such_worker
+  expect heap.read(replacement, blocks[0]).starts_with("theme")
+}
