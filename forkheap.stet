@@ -45,6 +45,7 @@ type Books {
   generation: Size = 0,  // This counts the workers that have exited from this address space.
   unused: UnusedPages = UnusedPages.new(0),
   private_holes: HoleIndex = HoleIndex.new(),
+  shared_holes: HoleIndex = HoleIndex.new(),
 
   // A shared frame's layout never changes. A note says what this worker has freed there.
   notes: Map<Page, Granules> = Map(),
@@ -78,8 +79,17 @@ pub fn Heap.fork(edit self, parent: Worker) -> Worker fails Problem {
   space = @vacant_spaces.pop() else { @add_space() }
   generation = @books[space].generation
   @memory.fork(from, space)
-  @books[from].private_holes = HoleIndex.new()
-  @books[space] = Books { generation, unused: @books[from].unused, notes: @books[from].notes }
+
+  // All of the parent's pages are shared now.
+  edit books = @books[from]
+  books.shared_holes.add_all(replace(edit books.private_holes, HoleIndex.new()))
+  @books[space] = Books {
+    generation,
+    unused: books.unused,
+    shared_holes: books.shared_holes,
+    notes: books.notes,
+  }
+
   Worker { space, generation }
 }
 
@@ -97,7 +107,8 @@ pub fn Heap.exit(edit self, worker: Worker) fails Problem {
 // Counts the pages of real memory that all the workers use together. A shared page counts once.
 pub fn Heap.pages_in_use(self) -> Size { @memory.frames_in_use() }
 
-// Returns a new block of zeros, whose address is a multiple of 16.
+// Returns a new block of zeros, whose address is a multiple of 16. This copies a shared page only
+// if the worker has no unused page, and no hole that fits on a private one.
 pub fn Heap.allocate(edit self, worker: Worker, size: Size, usage: Usage) -> Block fails Problem {
   space = @space_of(worker)
   @place(space, size, usage) else fail :out_of_room

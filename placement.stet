@@ -6,10 +6,23 @@ data Hole { page: Page, start: Granule }
 
 const zeros = [u8(0); page_size]
 
+// Tries the places in order of the harm that they do. Copying a shared page comes last, because it
+// costs as much memory as an unused page does, and gives less room.
 fn Heap.place(edit self, space: SpaceId, size: Size, usage: Usage) -> Block? {
   length = length_of(size)
   if @private_hole(space, length, usage) is some(hole) { return @fill_hole(space, hole, size) }
-  @place_on_unused_pages(space, size, usage)
+  if @place_on_unused_pages(space, size, usage) is some(block) { return block }
+  other = opposite(usage)
+  if @private_hole(space, length, other) is some(hole) { return @fill_hole(space, hole, size) }
+
+  hole = try (@shared_hole(space, length, usage) else @shared_hole(space, length, other))
+  @copy_page(space, hole.page, :allocation(block_in(hole, size)))
+  @fill_hole(space, hole, size)
+}
+
+table opposite(usage: Usage) -> Usage {
+  :read_mostly => :busy
+  :busy        => :read_mostly
 }
 
 // Returns the lowest hole that fits, on a private page for this usage.
@@ -21,6 +34,24 @@ fn Heap.private_hole(edit self, space: SpaceId, length: Size, usage: Usage) -> H
     used = @layouts[@memory.frame_in_use(space, page)].used
     if used.first_hole(length) is some(start) { return Hole { page, start } }
     holes.set(usage, page, used.longest_hole())
+  }
+}
+
+// Returns a hole that fits on a shared page for this usage. It picks the page with the longest
+// hole, so that the copy is likely to serve later blocks too.
+fn Heap.shared_hole(edit self, space: SpaceId, length: Size, usage: Usage) -> Hole? {
+  if length >= granules_per_page { return none }
+  edit books = @books[space]
+  loop {
+    (page, bound) = try books.shared_holes.best_candidate(usage, length)
+    var used = @layouts[@memory.frame_in_use(space, page)].used
+    if books.notes.get(page) is some(freed) { used = used.minus(freed) }
+    longest = used.longest_hole()
+    if longest == bound {
+      return Hole { page, start: used.first_hole(length) else panic("the longest hole fits") }
+    }
+
+    books.shared_holes.set(usage, page, longest)
   }
 }
 

@@ -5,7 +5,8 @@ part of forkheap
 // A write, as it was passed to Heap.write. The offset is from the start of the block.
 pub data Write { block: Block, offset: Size, size: Size, label: Text }
 
-pub type Cause = write(Write)
+// The allocator's only write to a page is the zeros of a new block.
+pub type Cause = write(Write) | allocation(Block)
 
 pub data PageCopy { page: Size, usage: Usage, cause: Cause }
 
@@ -69,6 +70,7 @@ Cause is Shown {
           "a write of {byte_count(write.size)} at 0x{(write.block.address + write.offset).hex(1)}"
         if write.label.is_empty() { what } else { "{what} ({write.label})" }
       }
+      :allocation(block) => "an allocation of {byte_count(block.size)} at 0x{block.address.hex(1)}"
     }
   }
 }

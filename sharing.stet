@@ -25,5 +25,6 @@ fn Heap.adopt(edit self, space: SpaceId, page: Page) {
   edit blocks = @layouts[@memory.frame_in_use(space, page)]
   edit books = @books[space]
   if books.notes.swap_remove(page) is some(freed) { blocks.remove(freed) }
+  books.shared_holes.set(blocks.usage, page, 0)
   books.private_holes.set(blocks.usage, page, blocks.used.longest_hole())
 }

@@ -36,6 +36,13 @@ pub fn FitTree.set(edit self, page: Page, number: u8) {
   }
 }
 
+// Raises each page's number to the one that it has in the other tree.
+pub fn FitTree.raise_to(edit self, other: FitTree) {
+  for page in 0..other.page_count() {
+    if other.get(page) > @get(page) { @set(page, other.get(page)) }
+  }
+}
+
 pub fn FitTree.largest(self) -> u8 {
   if @levels.last() is some(root) { largest_in(root[0]) } else { 0 }
 }

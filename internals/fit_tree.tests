@@ -30,3 +30,11 @@ test "setting a far page to 0 takes no memory" {
   tree.set(1 << 40, 0)
   expect tree.levels.is_empty() and tree.get(1 << 40) == 0 and tree.first_fit(1) is none
 }
+
+test "raising keeps the larger of each page's numbers" {
+  var tree = FitTree.new(), other = FitTree.new()
+  for page in [1, 2] { tree.set(page, 5) }
+  for (page, number) in [(1, u8(3)), (2, 7), (300, 9)] { other.set(page, number) }
+  tree.raise_to(other)
+  expect tree.get(1) == 5 and tree.get(2) == 7 and tree.first_fit(8) == 300
+}

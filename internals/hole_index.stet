@@ -25,3 +25,14 @@ pub fn HoleIndex.add_hole(edit self, usage: Usage, page: Page, length: Length) {
 pub fn HoleIndex.first_candidate(self, usage: Usage, length: Length) -> Page? {
   @trees[Int(usage)].first_fit(u8(length))
 }
+
+// Returns the page with the largest bound, and that bound, if it's at least this length.
+pub fn HoleIndex.best_candidate(self, usage: Usage, length: Length) -> (Page, Length)? {
+  tree = @trees[Int(usage)]
+  bound = tree.largest()
+  if bound < length { none } else { (try tree.first_fit(bound), bound) }
+}
+
+pub fn HoleIndex.add_all(edit self, other: HoleIndex) {
+  for index, tree in other.trees { @trees[index].raise_to(tree) }
+}

@@ -1,0 +1,49 @@
+// What a worker does when it has no unused page left.
+
+import forkheap { Block, Heap, PageCopy, Usage, page_size }
+import ./family { Family, family }
+
+test "a private hole comes before a shared page, even if it's for the other usage" {
+  var Family { heap, child, blocks, .. } = family(2)
+  heap.free(child, blocks[1])
+  _ = heap.allocate(child, page_size - 32, :busy)
+  expect heap.allocate(child, 32, :read_mostly).address == 2 * page_size - 32
+  expect heap.report(child).copies == []
+}
+
+test "a shared page is copied as a last resort, and the allocation is blamed" {
+  var Family { heap, parent, child, blocks } = family(1)
+  heap.free(child, blocks[1])
+  block = heap.allocate(child, 32, each(Usage.all))
+  expect block.address == blocks[1].address and heap.read(child, block).all(byte => byte == 0)
+  expect heap.read(parent, blocks[1]).starts_with("theme")
+
+  copies = heap.report(child).copies
+  expect copies == [PageCopy { page: 0, usage: :read_mostly, cause: :allocation(block) }]
+  expect "{copies[0]}" == "read-mostly page 0 was copied by an allocation of 32 bytes at 0x400"
+}
+
+test "the shared page with the longest hole is the one that's copied" {
+  var heap = Heap.new(3)
+  parent = heap.first_worker()
+  for size in [4000, 3000, 3500] { _ = heap.allocate(parent, size, :busy) }
+  child = heap.fork(parent)
+  expect heap.allocate(child, 16, :busy) == Block { address: page_size + 3008, size: 16 }
+}
+
+test "a page for the same usage is copied before a roomier one for the other" {
+  var heap = Heap.new(2)
+  parent = heap.first_worker()
+  _ = heap.allocate(parent, 16, :read_mostly)
+  _ = heap.allocate(parent, 4000, :busy)
+  child = heap.fork(parent)
+  expect heap.allocate(child, 16, :busy).address == page_size + 4000
+}
+
+test "a block that fits nowhere copies nothing" {
+  var Family { heap, child, blocks, .. } = family(1)
+  heap.free(child, blocks[1])
+  before = heap.report(child)
+  expect heap.allocate(child, blocks[1].size + 1, :read_mostly) fails :out_of_room
+  expect heap.report(child) == before
+}
