@@ -42,6 +42,7 @@ Problem is Shown {
 
 // What the allocator keeps for one worker.
 type Books {
+  is_running: Bool = true,
   generation: Size = 0,  // This counts the workers that have exited from this address space.
   unused: UnusedPages = UnusedPages.new(0),
   private_holes: HoleIndex = HoleIndex.new(),
@@ -100,7 +101,7 @@ pub fn Heap.exit(edit self, worker: Worker) fails Problem {
     if @memory.frame_at(space, page) is not none { @unmap(space, page) }
   }
 
-  @books[space] = Books { generation: worker.generation + 1 }
+  @books[space] = Books { is_running: false, generation: worker.generation + 1 }
   @vacant_spaces.push(space)
 }
 
@@ -172,7 +173,8 @@ fn Heap.add_space(edit self) -> SpaceId {
 }
 
 fn Heap.space_of(self, worker: Worker) -> SpaceId fails Problem {
-  if @books.get(worker.space)?.generation != worker.generation { fail :no_such_worker }
+  books = @books.get(worker.space) else fail :no_such_worker
+  if not books.is_running or books.generation != worker.generation { fail :no_such_worker }
   worker.space
 }
 

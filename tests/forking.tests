@@ -108,3 +108,11 @@ test "a worker that has exited isn't mistaken for the one that replaces it" {
   expect heap.exit(child) fails :no_such_worker
   expect heap.read(replacement, blocks[0]).starts_with("theme")
 }
+
+test "another heap's worker can't bring an exited one back" {
+  var ours = family(), theirs = family()
+  ours.heap.exit(ours.child)
+  theirs.heap.exit(theirs.child)
+  stranger = theirs.heap.fork(theirs.parent)
+  expect ours.heap.exit(stranger) fails :no_such_worker
+}
