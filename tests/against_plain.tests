@@ -1,0 +1,154 @@
+// Runs the heap beside its plain version, and compares all that every worker can see.
+
+import forkheap { Block, Heap, Usage, Worker }
+import random
+import ./plain { PlainBlock, PlainHeap, PlainWorker, padded }
+
+// A Pick chooses a worker, a block or a position, modulo the number that there are.
+type Pick = u16
+type BlockSize = Int where 0 <= it <= 3 * 4096
+type Capacity = Int where 0 <= it <= 12
+
+type Action =
+  | allocate(BlockSize, Usage)
+  | free(Pick)
+  | write(Pick, Pick, Pick)
+  | misuse(Pick)
+  | fork
+  | exit
+
+// `seen` has every block that any worker has been given, including those that it has freed.
+type Pair {
+  heap: Heap,
+  plain: PlainHeap,
+  workers: List<Worker>,
+  seen: List<Block> = [],
+  steps: Int = 0,
+}
+
+fn Pair.new(capacity: Size) -> Pair {
+  heap = Heap.new(capacity)
+  Pair {
+    heap,
+    plain: PlainHeap { capacity, workers: [PlainWorker {}] },
+    workers: [heap.first_worker()],
+  }
+}
+
+fn Pair.act(edit self, pick: Pick, action: Action) {
+  who = pick % @workers.size
+  count = @plain.workers[who].blocks.size
+  @steps += 1
+  match action {
+    :allocate(size, usage) => @allocate(who, size, usage)
+    :free(which) => if count > 0 { @free(who, which % count) }
+    :write(which, offset, size) => if count > 0 { @write(who, which % count, offset, size) }
+    :misuse(which) => if @seen.size > 0 { @misuse(who, @seen[which % @seen.size]) }
+    :fork => {
+      @workers.push(@heap.fork(@workers[who]))
+      @plain.fork(who)
+    }
+    :exit => if @workers.size > 1 {
+      @heap.exit(@workers.remove(who))
+      _ = @plain.workers.remove(who)
+    }
+  }
+
+  @compare()
+}
+
+fn Pair.allocate(edit self, who: Size, size: Size, usage: Usage) {
+  worker = @workers[who]
+  before = @heap.report(worker)
+  private_holes = before.private_pages.flat_map(page => @plain.holes(who, page))
+  taken = @plain.workers[who].blocks.map(each => each.block)
+  block = @plain.allocate(who, size, usage) else {
+    expect @heap.allocate(worker, size, usage) fails :out_of_room
+    return
+  }
+
+  expect @heap.allocate(worker, size, usage) == block
+  @seen.push(block)
+
+  // These two hold whatever order the plain version tries its places in.
+  expect taken.all(
+    other => other.address + other.size <= block.address or block.address + size <= other.address
+  )
+  if private_holes.any(hole => hole.size >= max(size, 1)) {
+    expect @heap.report(worker).copies == before.copies
+  }
+}
+
+fn Pair.free(edit self, who: Size, index: Size) {
+  before = @heap.pages_in_use()
+  @heap.free(@workers[who], @plain.workers[who].blocks[index].block)
+  @plain.free(who, index)
+  expect @heap.pages_in_use() <= before
+}
+
+fn Pair.write(edit self, who: Size, index: Size, offset_pick: Pick, size_pick: Pick) {
+  block = @plain.workers[who].blocks[index].block
+  offset = offset_pick % (block.size + 1)
+  bytes = List.filled_by(size_pick % (block.size - offset + 1), at => u8((@steps + at) % 251))
+  @heap.write(@workers[who], block, offset, bytes, "step {@steps}")
+  @plain.write(who, index, offset, bytes, "step {@steps}")
+}
+
+// Makes calls that have to be refused. The comparison afterward shows that they changed nothing.
+fn Pair.misuse(edit self, who: Size, block: Block) {
+  worker = @workers[who]
+  is_live = @plain.workers[who].blocks.any(each => {
+    each.block.address == block.address and padded(each.block.size) == padded(block.size)
+  })
+
+  if is_live {
+    expect @heap.write(worker, block, 0, List.filled(block.size + 1, u8(1))) fails :out_of_bounds
+  } else {
+    expect @heap.write(worker, block, 0, "x") fails :no_such_block
+    expect @heap.free(worker, block) fails :no_such_block
+  }
+}
+
+fn Pair.compare(self) {
+  expect @heap.pages_in_use() == @plain.pages_in_use()
+  for who, worker in @workers {
+    expected = @plain.workers[who]
+    for PlainBlock { block, bytes } in expected.blocks { expect @heap.read(worker, block) == bytes }
+
+    report = @heap.report(worker)
+    expect report.private_pages == @plain.private_pages(who) and report.copies == expected.copies
+    expect report.private_pages.size + report.shared_page_count == expected.pages.size
+    expect report.note_bytes <= 40 * report.shared_page_count
+  }
+}
+
+test "the heap agrees with its plain version" (capacity: Capacity, steps: List<(Pick, Action)>) {
+  var pair = Pair.new(capacity)
+  for (pick, action) in steps { pair.act(pick, action) }
+}
+
+// Generated lists are short, so they seldom fill a heap and then pick holes in it.
+test "they still agree after a long and crowded run" (seed: u32, capacity: Capacity) {
+  set_time_limit(120s)
+  var pair = Pair.new(capacity), rng = random.new(seed)
+  for _ in 0..300 {
+    pick = any_pick(edit rng)
+    pair.act(pick, any_action(edit rng, may_fork: pair.workers.size < 5))
+  }
+}
+
+fn any_pick(edit rng: random.Rng) -> Pick { u16(rng.below(1 << 16)) }
+
+fn any_action(edit rng: random.Rng, may_fork: Bool) -> Action {
+  match rng.below(20) {
+    0..=8 => {
+      limit = [64, 600, 600, 2000, 4200, 9000][rng.below(6)]
+      :allocate(rng.below(limit), Usage.all[rng.below(2)])
+    }
+    9..=13 => :free(any_pick(edit rng))
+    14 | 15 => :write(any_pick(edit rng), any_pick(edit rng), any_pick(edit rng))
+    16 => :misuse(any_pick(edit rng))
+    17 | 18 if may_fork => :fork
+    else => :exit
+  }
+}

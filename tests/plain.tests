@@ -1,0 +1,135 @@
+// A slow and plain version of the heap, written from the rules in NOTES.md. It has no notes,
+// bitmaps, indexes or reference counts, and uses nothing of the package's but its data types.
+
+import forkheap { Block, Cause, PageCopy, Usage, Write }
+
+pub data PlainBlock { block: Block, bytes: List<u8> }
+
+// Two workers share a page if it has the same identity in both.
+pub data PlainPage { identity: Int, usage: Usage }
+
+// A fork copies all of this, so that no worker can affect another's bytes.
+pub data PlainWorker {
+  blocks: List<PlainBlock> = [],  // These are in order of address.
+  pages: Map<Size, PlainPage> = Map(),
+  copies: List<PageCopy> = [],
+}
+
+pub data PlainHeap { capacity: Size, workers: List<PlainWorker>, last_identity: Int = 0 }
+
+pub data PlainHole { address: Size, size: Size }
+
+pub fn padded(size: Size) -> Size { max(size.round_up(16), 16) }
+
+fn pages_under(address: Size, size: Size) -> List<Size> {
+  if size == 0 { return [] }
+  first = address / 4096
+  List.filled_by((address + size - 1) / 4096 - first + 1, index => first + index)
+}
+
+pub fn PlainHeap.is_shared(self, who: Size, page: Size) -> Bool {
+  identity = @workers[who].pages[page].identity
+  @workers.count(worker => worker.pages.get(page)?.identity == identity) > 1
+}
+
+pub fn PlainHeap.private_pages(self, who: Size) -> List<Size> {
+  @workers[who].pages.keys().filter(page => not @is_shared(who, page)).sorted()
+}
+
+pub fn PlainHeap.pages_in_use(self) -> Size {
+  Set.of(@workers.flat_map(worker => worker.pages.map((_, page) => page.identity))).size
+}
+
+pub fn PlainHeap.holes(self, who: Size, page: Size) -> List<PlainHole> {
+  var holes = List<PlainHole>(), at = page * 4096
+  end = at + 4096
+  for PlainBlock { block, .. } in @workers[who].blocks {
+    if block.address >= end { break }
+    if block.address > at {
+      holes.push(PlainHole { address: at, size: block.address - at })
+    }
+
+    at = max(at, block.address + padded(block.size))
+  }
+
+  if at < end { holes.push(PlainHole { address: at, size: end - at }) }
+  holes
+}
+
+pub fn PlainHeap.fork(edit self, who: Size) {
+  @workers.push(PlainWorker { ..@workers[who], copies: [] })
+}
+
+pub fn PlainHeap.allocate(edit self, who: Size, size: Size, usage: Usage) -> Block? {
+  other: Usage = if usage == :busy { :read_mostly } else { :busy }
+  var address = @private_fit(who, size, usage)
+  if address is none { address = @unused_fit(who, size) }
+  if address is none { address = @private_fit(who, size, other) }
+  if address is none { address = @shared_fit(who, size, usage) }
+  if address is none { address = @shared_fit(who, size, other) }
+
+  block = Block { address: try address, size }
+  for page in pages_under(block.address, padded(size)) {
+    if not @workers[who].pages.has(page) { @give_new_page(who, page, usage) }
+    @copy_if_shared(who, page, :allocation(block))
+  }
+
+  @workers[who].blocks.push(PlainBlock { block, bytes: List.filled(size, u8(0)) })
+  @workers[who].blocks.sort_by(each => each.block.address)
+  block
+}
+
+pub fn PlainHeap.free(edit self, who: Size, index: Size) {
+  edit worker = @workers[who]
+  _ = worker.blocks.remove(index)
+  in_use = worker.blocks.flat_map(each => pages_under(each.block.address, padded(each.block.size)))
+  worker.pages.retain((page, _) => in_use.has(page))
+}
+
+pub fn PlainHeap.write(edit self, who: Size, index: Size, offset: Size, bytes: [u8], label: Str) {
+  block = @workers[who].blocks[index].block
+  for page in pages_under(block.address + offset, bytes.size) {
+    @copy_if_shared(who, page, :write(Write { block, offset, size: bytes.size, label }))
+  }
+
+  @workers[who].blocks[index].bytes[offset..offset + bytes.size].copy_from(bytes)
+}
+
+fn PlainHeap.pages_for(self, who: Size, usage: Usage) -> List<Size> {
+  @workers[who].pages.filter((_, page) => page.usage == usage).keys().sorted()
+}
+
+fn PlainHeap.private_fit(self, who: Size, size: Size, usage: Usage) -> Size? {
+  pages = @pages_for(who, usage).filter(page => not @is_shared(who, page))
+  pages.flat_map(page => @holes(who, page)).first_where(hole => hole.size >= padded(size))?.address
+}
+
+fn PlainHeap.unused_fit(self, who: Size, size: Size) -> Size? {
+  for first in 0..@capacity {
+    pages = pages_under(first * 4096, padded(size))
+    if pages.all(page => page < @capacity and not @workers[who].pages.has(page)) {
+      return first * 4096
+    }
+  }
+
+  none
+}
+
+fn PlainHeap.shared_fit(self, who: Size, size: Size, usage: Usage) -> Size? {
+  pages = @pages_for(who, usage).filter(page => @is_shared(who, page))
+  holes = pages.flat_map(page => @holes(who, page))
+  longest = try holes.min_by(hole => (-hole.size, hole.address))
+  @holes(who, longest.address / 4096).first_where(hole => hole.size >= padded(size))?.address
+}
+
+fn PlainHeap.copy_if_shared(edit self, who: Size, page: Size, cause: Cause) {
+  if not @is_shared(who, page) { return }
+  usage = @workers[who].pages[page].usage
+  @give_new_page(who, page, usage)
+  @workers[who].copies.push(PageCopy { page, usage, cause })
+}
+
+fn PlainHeap.give_new_page(edit self, who: Size, page: Size, usage: Usage) {
+  @last_identity += 1
+  @workers[who].pages[page] = PlainPage { identity: @last_identity, usage }
+}
