@@ -19,11 +19,16 @@ pub type Granules { words: [u64; word_count] }
 
 pub fn Granules.empty() -> Granules { Granules { words: [0; word_count] } }
 
-pub fn Granules.span(from: Length, to: Length) -> Granules {
+// prefixes[n] is the set of the first n granules.
+const prefixes: List<Granules> = List.filled_by(granules_per_page + 1, length => prefix(length))
+
+fn prefix(length: Int) -> Granules {
   var words = [u64(0); word_count]
-  for i in 0..word_count { words[i] = low_bits(to - 64 * i) & ~low_bits(from - 64 * i) }
+  for i in 0..word_count { words[i] = low_bits(length - 64 * i) }
   Granules { words }
 }
+
+pub fn Granules.span(from: Length, to: Length) -> Granules { prefixes[to].minus(prefixes[from]) }
 
 // Returns a word whose bits below the limit are set. The limit may lie outside the word.
 fn low_bits(limit: Int) -> u64 {
@@ -69,14 +74,29 @@ inline fn Granules.next_bit(self, from: Length, flip: u64) -> Length {
 pub fn Granules.first_hole(self, length: Length) -> Granule? {
   require length > 0
 
-  var start = @next_absent(0)
-  while start + length <= granules_per_page {
-    end = @next_present(start)
-    if end - start >= length { return start }
-    start = @next_absent(end)
+  // These are the granules that have `reach` free ones from there on. Each round doubles the reach,
+  // so the time doesn't depend on the number of holes.
+  var starts = prefixes[granules_per_page].minus(self), reach = 1
+  while reach < length {
+    step = min(min(reach, length - reach), 63)
+    starts = starts.with_successor_at(step)
+    reach += step
   }
 
-  none
+  Granule.of(starts.next_present(0))
+}
+
+// Keeps each granule for which the set also has the one that's this far after it.
+inline fn Granules.with_successor_at(self, distance: Int) -> Granules {
+  require 0 < distance < 64
+
+  var words = @words
+  for i in 0..word_count {
+    carry = if i + 1 < word_count { @words[i + 1] <<% (64 - distance) } else { 0 }
+    words[i] &= (@words[i] >> distance) | carry
+  }
+
+  Granules { words }
 }
 
 pub fn Granules.longest_hole(self) -> Length {
