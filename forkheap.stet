@@ -7,13 +7,14 @@ pub module
 
 part placement, freeing, sharing, report
 
+import ./internals/frames { FrameId, SpaceId }
 import ./internals/granules { Granule, Granules, Length, granule_size, granules_per_page }
 import ./internals/hole_index { HoleIndex }
 import ./internals/layout { Layout }
-import ./internals/memory { FrameId, Memory, Page, SpaceId }
+import ./internals/memory { Memory, Page }
 import ./internals/unused_pages { UnusedPages }
 
-pub const page_size = memory.page_size
+pub const page_size = frames.page_size
 
 // With more pages than this, an address wouldn't fit in a Size.
 pub type PageCount = Int where 0 <= it <= 1 << 44

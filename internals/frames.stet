@@ -1,0 +1,102 @@
+// The real memory behind the simulated pages. A frame is a page's worth of bytes, with a count of
+// the address spaces that hold it.
+
+pub const page_size = 4096
+
+pub type SpaceId = Size
+pub type FrameId = u32
+
+// No frame has this id.
+pub const no_frame: FrameId = 0xffff_ffff
+
+// holder_sum adds up the ids of the holders. When one is left, that's its id, with no search.
+type Frame { bytes: Box<[u8; page_size]>, holders: Size, holder_sum: Size }
+
+pub type Frames { all: List<Frame>, vacant: List<FrameId> }
+  claim @all.size <= no_frame
+  claim every id in @vacant { id < @all.size and @all[id].holders == 0 }
+  claim every i in 0..@vacant.size {
+    every j in 0..i { @vacant[i] != @vacant[j] }
+  }
+
+pub fn Frames.new() -> Frames { Frames { all: [], vacant: [] } }
+
+pub fn Frames.in_use(self) -> Size { @all.size - @vacant.size }
+
+pub fn Frames.is_shared(self, id: FrameId) -> Bool { @all[id].holders > 1 }
+
+pub fn Frames.load(self, id: FrameId) -> [u8] { @all[id].bytes }
+
+// Returns a frame that only this space holds. It may have old bytes in it.
+pub fn Frames.acquire(edit self, space: SpaceId) -> FrameId {
+  claim result != no_frame and (old self).holders(result) == 0
+  claim every id: FrameId { @holders(id) == (old self).holders(id) + Int(id == result) }
+  claim keeps_bytes(old self, self, result)
+
+  if @vacant.pop() is some(id) {
+    @all[id].holders = 1
+    @all[id].holder_sum = space
+    return id
+  }
+
+  if @all.size >= no_frame { panic("the simulated memory has reached 16 TiB") }
+  @all.push(Frame { bytes: Box.of([0; page_size]), holders: 1, holder_sum: space })
+  u32(@all.size - 1)
+}
+
+pub fn Frames.share(edit self, id: FrameId, space: SpaceId) {
+  proved require @holders(id) > 0
+  claim every each: FrameId { @holders(each) == (old self).holders(each) + Int(each == id) }
+  claim every each: FrameId { @bytes(each) == (old self).bytes(each) }
+
+  @all[id].holders += 1
+  @all[id].holder_sum += space
+}
+
+// If this leaves one space alone with the frame, it returns that heir.
+pub fn Frames.release(edit self, id: FrameId, space: SpaceId) -> SpaceId? {
+  claim every each: FrameId { @holders(each) == (old self).holders(each) - Int(each == id) }
+  claim every each: FrameId { @bytes(each) == (old self).bytes(each) }
+  claim @in_use() <= (old self).in_use()
+
+  edit frame = @all[id]
+  frame.holders -= 1
+  frame.holder_sum -= space
+  if frame.holders == 0 { @vacant.push(id) }
+  if frame.holders == 1 { frame.holder_sum } else { none }
+}
+
+pub fn Frames.store(edit self, id: FrameId, offset: Size, bytes: [u8]) {
+  claim keeps_holders(old self, self) and keeps_bytes(old self, self, id)
+
+  @all[id].bytes[offset..offset + bytes.size].copy_from(bytes)
+}
+
+pub fn Frames.clear(edit self, id: FrameId) {
+  claim keeps_holders(old self, self) and keeps_bytes(old self, self, id)
+
+  @all[id].bytes.fill(0)
+}
+
+pub fn Frames.copy_bytes(edit self, from: FrameId, to: FrameId) {
+  claim keeps_holders(old self, self) and keeps_bytes(old self, self, to)
+  claim @bytes(to) == (old self).bytes(from)
+
+  @all.edit_two(from, to, (source, target) => target.bytes.copy_from(source.bytes))
+}
+
+pub spec fn Frames.holders(self, id: FrameId) -> Int {
+  if id < @all.size { @all[id].holders } else { 0 }
+}
+
+pub spec fn Frames.bytes(self, id: FrameId) -> [u8] {
+  if id < @all.size { @all[id].bytes } else { [] }
+}
+
+pub spec fn keeps_holders(before: Frames, after: Frames) -> Bool {
+  every id: FrameId { after.holders(id) == before.holders(id) }
+}
+
+pub spec fn keeps_bytes(before: Frames, after: Frames, changed: FrameId) -> Bool {
+  every id: FrameId { id == changed or after.bytes(id) == before.bytes(id) }
+}
