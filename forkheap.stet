@@ -11,7 +11,7 @@ import ./internals/frames { FrameId, SpaceId }
 import ./internals/granules { Granule, Granules, Length, granule_size, granules_per_page }
 import ./internals/hole_index { HoleIndex }
 import ./internals/layout { Layout }
-import ./internals/memory { Memory, Page }
+import ./internals/memory { Memory, Page, leaves_others_alone }
 import ./internals/unused_pages { UnusedPages }
 
 pub const page_size = frames.page_size
@@ -77,6 +77,21 @@ pub fn Heap.first_worker(self) -> Worker { Worker { space: 0, generation: 0 } }
 // Clones a worker. The clone has all of the same blocks, and no page is copied until one of them
 // writes to it.
 pub fn Heap.fork(edit self, parent: Worker) -> Worker fails Problem {
+  claim every space: SpaceId, page: Page {
+    if (old @memory).contents(space, page) != [] {
+      @memory.contents(space, page) == (old @memory).contents(space, page)
+    }
+  }
+
+  claim if succeeds {
+    every page: Page {
+      @memory.contents(result.space, page) == (old @memory).contents(parent.space, page)
+    }
+  }
+
+  claim Memory.copy_page never called
+  claim if fails { identical(self, old self) }
+
   from = @space_of(parent)
   space = @vacant_spaces.pop() else { @add_space() }
   generation = @books[space].generation
@@ -97,8 +112,13 @@ pub fn Heap.fork(edit self, parent: Worker) -> Worker fails Problem {
 
 // Ends a worker, and lets go of its pages. Its clones carry on.
 pub fn Heap.exit(edit self, worker: Worker) fails Problem {
+  claim leaves_others_alone(old @memory, @memory, worker.space)
+  claim if fails { identical(self, old self) }
+
   space = @space_of(worker)
   for page in 0..@memory.top(space) {
+    invariant leaves_others_alone(old @memory, @memory, space)
+
     if @memory.frame_at(space, page) is not none { @unmap(space, page) }
   }
 
@@ -112,12 +132,24 @@ pub fn Heap.pages_in_use(self) -> Size { @memory.frames_in_use() }
 // Returns a new block of zeros, whose address is a multiple of 16. This copies a shared page only
 // if the worker has no unused page, and no hole that fits on a private one.
 pub fn Heap.allocate(edit self, worker: Worker, size: Size, usage: Usage) -> Block fails Problem {
+  claim leaves_others_alone(old @memory, @memory, worker.space)
+
+  // A search that finds nothing may still correct the hole indexes, which no caller can see.
+  claim if fails {
+    identical(@memory, old @memory) and identical(@layouts, old @layouts)
+  }
+
   space = @space_of(worker)
   @place(space, size, usage) else fail :out_of_room
 }
 
 // Frees a block in this worker alone. That never copies a page, even if the block was inherited.
 pub fn Heap.free(edit self, worker: Worker, block: Block) fails Problem {
+  claim leaves_others_alone(old @memory, @memory, worker.space)
+  claim Memory.copy_page never called and Memory.store never called
+  claim @pages_in_use() <= (old self).pages_in_use()
+  claim if fails { identical(self, old self) }
+
   space = @space_of(worker)
   @check_block(space, block)
   each_piece(
@@ -137,6 +169,9 @@ pub fn Heap.write(
   bytes: [u8],
   label: Str = "",
 ) fails Problem {
+  claim leaves_others_alone(old @memory, @memory, worker.space)
+  claim if fails { identical(self, old self) }
+
   space = @space_of(worker)
   @check_range(space, block, offset, bytes.size)
   each_piece(block.address + offset, bytes.size, piece => {

@@ -9,6 +9,11 @@ const zeros = [u8(0); page_size]
 // Tries the places in order of the harm that they do. Copying a shared page comes last, because it
 // costs as much memory as an unused page does, and gives less room.
 fn Heap.place(edit self, space: SpaceId, size: Size, usage: Usage) -> Block? {
+  claim before Memory.copy_page(_, _, _) {
+    Heap.private_hole(_, space, length_of(size), :read_mostly) returned none
+      and Heap.private_hole(_, space, length_of(size), :busy) returned none
+  }
+
   length = length_of(size)
   if @private_hole(space, length, usage) is some(hole) { return @fill_hole(space, hole, size) }
   if @place_on_unused_pages(space, size, usage) is some(block) { return block }
