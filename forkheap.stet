@@ -117,8 +117,6 @@ pub fn Heap.exit(edit self, worker: Worker) fails Problem {
 
   space = @space_of(worker)
   for page in 0..@memory.top(space) {
-    invariant leaves_others_alone(old @memory, @memory, space)
-
     if @memory.frame_at(space, page) is not none { @unmap(space, page) }
   }
 

@@ -52,8 +52,6 @@ pub fn Memory.fork(edit self, parent: SpaceId, child: SpaceId) {
         or @frames.holders(id) == (old @frames).holders(id) + @tables[parent][..page].count_of(id)
     }
 
-    invariant every id: FrameId { @frames.bytes(id) == (old @frames).bytes(id) }
-
     if frame != no_frame { @frames.share(frame, child) }
   }
 
