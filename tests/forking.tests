@@ -116,3 +116,8 @@ test "another heap's worker can't bring an exited one back" {
   stranger = theirs.heap.fork(theirs.parent)
   expect ours.heap.exit(stranger) fails :no_such_worker
 }
+
+test "a worker that this heap never had is refused" {
+  heap = Heap.new(1)
+  expect heap.report(family().child) fails :no_such_worker
+}

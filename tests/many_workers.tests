@@ -1,0 +1,54 @@
+import forkheap { Block, Heap, Worker, page_size }
+import random
+
+// Each block begins with a number that nothing else has.
+data Stamped { block: Block, stamp: u64 }
+
+fn stamped(edit heap: Heap, worker: Worker, block: Block, edit rng: random.Rng) -> Stamped {
+  stamp = rng.next()
+  heap.write(worker, block, 0, stamp.le_bytes())
+  Stamped { block, stamp }
+}
+
+fn any_size(edit rng: random.Rng) -> Size {
+  rng.between(8, if rng.chance(0.05) { 5 * page_size } else { 2000 })
+}
+
+// The plain version is too slow for a heap that's large enough to give the indexes several levels.
+test "dozens of workers take turns on hundreds of pages, and each keeps its own bytes" {
+  set_time_limit(120s)
+  var heap = Heap.new(2000), rng = random.new(each(1, 2))
+  var workers: List<Worker> = [heap.first_worker()]
+  var owned: List<List<Stamped>> = [
+    List.filled_by(1500, _ => {
+      block = heap.allocate(workers[0], any_size(edit rng), :read_mostly)
+      stamped(edit heap, workers[0], block, edit rng)
+    }),
+  ]
+
+  for turn in 0..20_000 {
+    who = rng.below(workers.size)
+    if turn % 400 == 0 {
+      workers.push(heap.fork(workers[who]))
+      owned.push(owned[who])
+    }
+
+    edit item = owned[who][rng.below(1500)]
+    if rng.chance(0.8) {
+      heap.free(workers[who], item.block)
+      item.block = heap.allocate(workers[who], any_size(edit rng), :busy)
+    }
+
+    item = stamped(edit heap, workers[who], item.block, edit rng)
+  }
+
+  for who, worker in workers {
+    for item in owned[who] {
+      expect heap.read(worker, item.block).load_le64(0) == item.stamp
+    }
+
+    for item in owned[who] { heap.free(worker, item.block) }
+  }
+
+  expect heap.pages_in_use() == 0
+}
