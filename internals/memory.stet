@@ -4,7 +4,7 @@
 // An address space has a page table, which says which frame is behind each of its pages. A page is
 // shared if other spaces hold its frame too.
 
-import ./frames { FrameId, Frames, SpaceId, no_frame }
+import ./frames { FrameId, Frames, SpaceId, no_frame, page_size }
 
 pub type Page = Size
 
@@ -110,6 +110,7 @@ pub fn Memory.load(self, space: SpaceId, page: Page) -> [u8] {
 
 // Changes bytes on one page, which the caller has to make private first.
 pub fn Memory.store(edit self, space: SpaceId, page: Page, offset: Size, bytes: [u8]) {
+  require offset + bytes.size <= page_size
   claim leaves_others_alone(old self, self, space)
 
   frame = @frame_in_use(space, page)
