@@ -13,3 +13,16 @@
 5. Read-mostly and busy blocks get separate pages, for as long as the worker has an unused page.
 6. A worker's report lists exactly its private pages, and for each copy the write that caused it.
 7. A call that's refused changes nothing.
+
+## Other rules
+- A block's address is a multiple of 16, and it takes its size rounded up to 16. An empty block takes 16.
+- A block of up to a page never crosses pages, so holes on two neighboring pages don't count as one.
+- A larger block needs a run of unused pages, and starts at the first. The rest of its last page is a hole like any other.
+- Among private holes or unused pages, the lowest address that fits is chosen. Among shared pages, it's the one with the longest hole, trying those for the same usage first.
+- A page keeps the usage of its first block until the worker has freed everything on it. The worker then lets go of it, even if it's shared, and the page is unused again.
+- A page is private when no other worker holds it. So a fork makes all of the parent's pages shared, and the last holder of a page gets it without a copy.
+- A write copies a shared page even if its bytes are the ones that were there. An empty write copies nothing.
+- A Block is accepted if the worker has a block at that address, of the same size when rounded up. So, as with a pointer, a freed Block reaches a later one that matches it.
+- A Worker from another heap is refused only if this heap has no running worker with the same numbers.
+- A worker's list of copies starts empty, and grows until it exits.
+- `note_bytes` counts the notes themselves, and not the hash table that finds them.
