@@ -118,7 +118,7 @@ fn Pair.compare(self) {
     report = @heap.report(worker)
     expect report.private_pages == @plain.private_pages(who) and report.copies == expected.copies
     expect report.private_pages.size + report.shared_page_count == expected.pages.size
-    expect report.note_bytes <= 40 * report.shared_page_count
+    expect report.note_bytes == @plain.note_bytes(who)
   }
 }
 

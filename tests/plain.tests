@@ -1,12 +1,13 @@
-// A slow and plain version of the heap, written from the rules in NOTES.md. It has no notes,
-// bitmaps, indexes or reference counts, and uses nothing of the package's but its data types.
+// A slow and plain version of the heap, written from the rules in NOTES.md. It has no bitmaps,
+// indexes or reference counts, and uses nothing of the package's but its data types.
 
 import forkheap { Block, Cause, PageCopy, Usage, Write }
 
 pub data PlainBlock { block: Block, bytes: List<u8> }
 
-// Two workers share a page if it has the same identity in both.
-pub data PlainPage { identity: Int, usage: Usage }
+// Two workers share a page if it has the same identity in both. It's noted if a block has been
+// freed from it since it was last private.
+pub data PlainPage { identity: Int, usage: Usage, is_noted: Bool = false }
 
 // A fork copies all of this, so that no worker can affect another's bytes.
 pub data PlainWorker {
@@ -36,6 +37,10 @@ pub fn PlainHeap.private_pages(self, who: Size) -> List<Size> {
   @workers[who].pages.keys().filter(page => not @is_shared(who, page)).sorted()
 }
 
+pub fn PlainHeap.note_bytes(self, who: Size) -> Size {
+  40 * @workers[who].pages.count((number, page) => page.is_noted and @is_shared(who, number))
+}
+
 pub fn PlainHeap.pages_in_use(self) -> Size {
   Set.of(@workers.flat_map(worker => worker.pages.map((_, page) => page.identity))).size
 }
@@ -57,6 +62,7 @@ pub fn PlainHeap.holes(self, who: Size, page: Size) -> List<PlainHole> {
 }
 
 pub fn PlainHeap.fork(edit self, who: Size) {
+  for page in @private_pages(who) { @workers[who].pages[page].is_noted = false }
   @workers.push(PlainWorker { ..@workers[who], copies: [] })
 }
 
@@ -81,7 +87,8 @@ pub fn PlainHeap.allocate(edit self, who: Size, size: Size, usage: Usage) -> Blo
 
 pub fn PlainHeap.free(edit self, who: Size, index: Size) {
   edit worker = @workers[who]
-  _ = worker.blocks.remove(index)
+  block = worker.blocks.remove(index).block
+  for page in pages_under(block.address, padded(block.size)) { worker.pages[page].is_noted = true }
   in_use = worker.blocks.flat_map(each => pages_under(each.block.address, padded(each.block.size)))
   worker.pages.retain((page, _) => in_use.has(page))
 }
