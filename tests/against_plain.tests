@@ -5,7 +5,7 @@ import random
 import ./plain { PlainBlock, PlainHeap, PlainWorker, padded }
 
 // A Pick chooses a worker, a block or a position, modulo the number that there are.
-type Pick = u16
+type Pick = u32
 type BlockSize = Int where 0 <= it <= 3 * 4096
 type Capacity = Int where 0 <= it <= 12
 
@@ -131,19 +131,62 @@ test "the heap agrees with its plain version" (capacity: Capacity, steps: List<(
 test "they still agree after a long and crowded run" (seed: u32, capacity: Capacity) {
   set_time_limit(120s)
   var pair = Pair.new(capacity), rng = random.new(seed)
-  for _ in 0..300 {
-    pick = any_pick(edit rng)
-    pair.act(pick, any_action(edit rng, may_fork: pair.workers.size < 5))
+  pair.act_at_random(300, edit rng)
+}
+
+// A fit tree gets a second level at 16 pages, and a third at 256.
+test "they agree on a full heap with holes under every row of the fit trees" (seed: u32) {
+  set_time_limit(120s)
+  var pair = Pair.new(300), rng = random.new(seed)
+  for _ in 0..100 {
+    pair.allocate(0, 3 * 4096 - rng.below(4096), any_usage(edit rng))
+  }
+
+  expect pair.heap.pages_in_use() == 300
+
+  pair.act(0, :fork)
+  pair.act_at_random(100, edit rng)
+}
+
+// The tree of unused pages has one number for all the gaps of 255 pages or more.
+test "they agree on blocks and gaps of about 255 pages" (seed: u32) {
+  set_time_limit(120s)
+  var pair = Pair.new(1100), rng = random.new(seed)
+  var lengths = [254, 255, 256, 258]
+  rng.shuffle(edit lengths)
+  for pages in lengths {
+    pair.allocate(0, pages * 4096, :read_mostly)
+    pair.allocate(0, 4096, :busy)  // This keeps the gaps apart.
+  }
+
+  pair.act(0, :fork)
+  for index in 0..lengths.size { pair.free(1, index) }
+  expect pair.heap.report(pair.workers[1]).shared_page_count == lengths.size
+
+  for _ in 0..8 {
+    size = rng.between(254, 259) * 4096 - rng.below(4096)
+    pair.allocate(pair.workers.size - 1, size, any_usage(edit rng))
+    pair.compare()
+    pair.act_at_random(3, edit rng)
   }
 }
 
-fn any_pick(edit rng: random.Rng) -> Pick { u16(rng.below(1 << 16)) }
+fn Pair.act_at_random(edit self, steps: Size, edit rng: random.Rng) {
+  for _ in 0..steps {
+    pick = any_pick(edit rng)
+    @act(pick, any_action(edit rng, may_fork: @workers.size < 5))
+  }
+}
+
+fn any_usage(edit rng: random.Rng) -> Usage { Usage.all[rng.below(2)] }
+
+fn any_pick(edit rng: random.Rng) -> Pick { u32(rng.below(1 << 32)) }
 
 fn any_action(edit rng: random.Rng, may_fork: Bool) -> Action {
   match rng.below(20) {
     0..=8 => {
       limit = [64, 600, 600, 2000, 4200, 9000][rng.below(6)]
-      :allocate(rng.below(limit), Usage.all[rng.below(2)])
+      :allocate(rng.below(limit), any_usage(edit rng))
     }
     9..=13 => :free(any_pick(edit rng))
     14 | 15 => :write(any_pick(edit rng), any_pick(edit rng), any_pick(edit rng))

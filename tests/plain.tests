@@ -89,7 +89,8 @@ pub fn PlainHeap.free(edit self, who: Size, index: Size) {
   edit worker = @workers[who]
   block = worker.blocks.remove(index).block
   for page in pages_under(block.address, padded(block.size)) { worker.pages[page].is_noted = true }
-  in_use = worker.blocks.flat_map(each => pages_under(each.block.address, padded(each.block.size)))
+  in_use =
+    Set.of(worker.blocks.flat_map(each => pages_under(each.block.address, padded(each.block.size))))
   worker.pages.retain((page, _) => in_use.has(page))
 }
 
@@ -112,11 +113,9 @@ fn PlainHeap.private_fit(self, who: Size, size: Size, usage: Usage) -> Size? {
 }
 
 fn PlainHeap.unused_fit(self, who: Size, size: Size) -> Size? {
-  for first in 0..@capacity {
-    pages = pages_under(first * 4096, padded(size))
-    if pages.all(page => page < @capacity and not @workers[who].pages.has(page)) {
-      return first * 4096
-    }
+  pages = pages_under(0, padded(size))
+  for first in 0..=@capacity - pages.size {
+    if pages.all(page => not @workers[who].pages.has(first + page)) { return first * 4096 }
   }
 
   none
