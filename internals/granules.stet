@@ -17,10 +17,19 @@ const word_count = granules_per_page / 64
 
 pub type Granules { words: [u64; word_count] }
 
-pub fn Granules.empty() -> Granules { Granules { words: [0; word_count] } }
+pub fn Granules.empty() -> Granules {
+  claim every at: Granule { not result.holds(at) }
 
-// prefixes[n] is the set of the first n granules.
-const prefixes: List<Granules> = List.filled_by(granules_per_page + 1, length => prefix(length))
+  Granules { words: [0; word_count] }
+}
+
+// Item n is the set of the first n granules. The build checks that of the table below.
+type Prefixes = List<Granules>
+  where every length in 0..it.size {
+    every at in 0..granules_per_page { it[length].has(at) == (at < length) }
+  }
+
+const prefixes: Prefixes = List.filled_by(granules_per_page + 1, length => prefix(length))
 
 fn prefix(length: Int) -> Granules {
   var words = [u64(0); word_count]
@@ -28,41 +37,82 @@ fn prefix(length: Int) -> Granules {
   Granules { words }
 }
 
-pub fn Granules.span(from: Length, to: Length) -> Granules { prefixes[to].minus(prefixes[from]) }
+pub fn Granules.span(from: Length, to: Length) -> Granules {
+  claim every at: Granule { result.holds(at) == (from <= at < to) }
+
+  prove every at: Granule { prefixes[from].has(at) == (at < from) }
+  prove every at: Granule { prefixes[to].has(at) == (at < to) }
+  prefixes[to].minus(prefixes[from])
+}
 
 // Returns a word whose bits below the limit are set. The limit may lie outside the word.
 fn low_bits(limit: Int) -> u64 {
   if limit >= 64 { u64.max_value() } else { (u64(1) << max(limit, 0)) - 1 }
 }
 
-pub fn Granules.has(self, at: Granule) -> Bool { ((@words[at / 64] >> (at % 64)) & 1) == 1 }
+pub fn Granules.has(self, at: Granule) -> Bool {
+  claim result == @holds(at)
 
-pub fn Granules.is_empty(self) -> Bool { @words.all(word => word == 0) }
+  ((@words[at / 64] >> (at % 64)) & 1) == 1
+}
 
-pub fn Granules.add(edit self, at: Granule) { @words[at / 64] |= u64(1) << (at % 64) }
+pub fn Granules.is_empty(self) -> Bool {
+  claim result == @is_hole(0, granules_per_page)
+
+  @words.all(word => word == 0)
+}
+
+pub fn Granules.add(edit self, at: Granule) {
+  claim every each: Granule { @holds(each) == ((old self).holds(each) or each == at) }
+
+  @words[at / 64] |= u64(1) << (at % 64)
+}
 
 pub fn Granules.plus(self, other: Granules) -> Granules {
+  claim every at: Granule { result.holds(at) == (@holds(at) or other.holds(at)) }
+
   var words = @words
   for i in 0..word_count { words[i] |= other.words[i] }
   Granules { words }
 }
 
 pub fn Granules.minus(self, other: Granules) -> Granules {
+  claim every at: Granule { result.holds(at) == (@holds(at) and not other.holds(at)) }
+
   var words = @words
   for i in 0..word_count { words[i] &= ~other.words[i] }
   Granules { words }
 }
 
 // Returns the first granule of the set from this position on, or else the end of the page.
-pub fn Granules.next_present(self, from: Length) -> Length { @next_bit(from, 0) }
+pub fn Granules.next_present(self, from: Length) -> Length {
+  claim @is_hole(from, result) and (result == granules_per_page or @holds(result))
+
+  @next_bit(from, 0)
+}
 
 // Returns the first granule that the set lacks from this position on, or else the end of the page.
-pub fn Granules.next_absent(self, from: Length) -> Length { @next_bit(from, u64.max_value()) }
+pub fn Granules.next_absent(self, from: Length) -> Length {
+  claim from <= result and not @holds(result) and every at in from..result { @holds(at) }
+
+  @next_bit(from, u64.max_value())
+}
 
 inline fn Granules.next_bit(self, from: Length, flip: u64) -> Length {
+  proved require flip == 0 or flip == u64.max_value()
+  claim from <= result and (result == granules_per_page or @holds(result) == (flip == 0))
+  claim every at in from..result { @holds(at) != (flip == 0) }
+
   var wanted = u64.max_value() <<% (from % 64)
   for i in from / 64..word_count {
+    invariant every k in 0..64 { has_bit(wanted, k) == (64 * i + k >= from) }
+    invariant every at in from..64 * i { @holds(at) != (flip == 0) }
+
     found = (@words[i] ^ flip) & wanted
+    prove every k in 0..64 {
+      has_bit(found, k) == (has_bit(wanted, k) and has_bit(@words[i], k) == (flip == 0))
+    }
+
     if found != 0 { return 64 * i + found.trailing_zeros() }
     wanted = u64.max_value()
   }
@@ -73,11 +123,18 @@ inline fn Granules.next_bit(self, from: Length, flip: u64) -> Length {
 // Returns the start of the lowest hole that has at least this length.
 pub fn Granules.first_hole(self, length: Length) -> Granule? {
   require length > 0
+  claim if result is some(start) { @is_hole(start, start + length) }
+  claim every at: Granule {
+    if @is_hole(at, at + length) { result is some(start) and start <= at }
+  }
 
   // These are the granules that have `reach` free ones from there on. Each round doubles the reach,
   // so the time doesn't depend on the number of holes.
   var starts = prefixes[granules_per_page].minus(self), reach = 1
   while reach < length {
+    invariant 0 < reach <= length
+    invariant every at: Granule { starts.holds(at) == @is_hole(at, at + reach) }
+
     step = min(min(reach, length - reach), 63)
     starts = starts.with_successor_at(step)
     reach += step
@@ -89,6 +146,7 @@ pub fn Granules.first_hole(self, length: Length) -> Granule? {
 // Keeps each granule for which the set also has the one that's this far after it.
 inline fn Granules.with_successor_at(self, distance: Int) -> Granules {
   require 0 < distance < 64
+  claim every at: Granule { result.holds(at) == (@holds(at) and @holds(at + distance)) }
 
   var words = @words
   for i in 0..word_count {
@@ -100,8 +158,14 @@ inline fn Granules.with_successor_at(self, distance: Int) -> Granules {
 }
 
 pub fn Granules.longest_hole(self) -> Length {
+  claim @has_no_hole_over(result)
+
   var longest: Length = 0, start = @next_absent(0)
   while start + longest < granules_per_page {
+    invariant every from: Granule, to: Length {
+      if from < start and @is_hole(from, to) { to - from <= longest }
+    }
+
     end = @next_present(start)
     longest = max(longest, end - start)
     start = @next_absent(end)
@@ -112,13 +176,42 @@ pub fn Granules.longest_hole(self) -> Length {
 
 // Returns the length of the hole that this granule is in.
 pub fn Granules.hole_around(self, at: Granule) -> Length {
+  claim every from: Granule, to: Length {
+    if from <= at < to and @is_hole(from, to) { to - from <= result }
+  }
+
   end = @next_present(at)
   var wanted = low_bits(at % 64)
   for i in reverse 0..at / 64 + 1 {
+    invariant every k in 0..64 { has_bit(wanted, k) == (64 * (i - 1) + k < at) }
+    invariant every each in 64 * i..at { not @holds(each) }
+
     found = @words[i] & wanted
+    prove if found != 0 {
+      has_bit(@words[i], found.bit_width() - 1) and has_bit(wanted, found.bit_width() - 1)
+    }
+
+    prove if found != 0 { @holds(64 * i + found.bit_width() - 1) }
     if found != 0 { return end - (64 * i + found.bit_width()) }
     wanted = u64.max_value()
   }
 
   end
+}
+
+// This is `has`, for any number.
+pub spec fn Granules.holds(self, at: Int) -> Bool {
+  opaque
+  0 <= at < granules_per_page and has_bit(@words[at / 64], at % 64)
+}
+
+// Any part of a hole counts as one too.
+pub spec fn Granules.is_hole(self, from: Int, to: Int) -> Bool {
+  0 <= from <= to <= granules_per_page and every at in from..to { not @holds(at) }
+}
+
+pub spec fn Granules.has_no_hole_over(self, length: Int) -> Bool {
+  every from: Granule, to: Length {
+    if @is_hole(from, to) { to - from <= length }
+  }
 }
