@@ -11,28 +11,71 @@ import ./memory { Page }
 // A page with no blocks is given back, so a hole is shorter than a page, and its length fits a u8.
 pub type HoleIndex { trees: [FitTree; 2] }
 
-pub fn HoleIndex.new() -> HoleIndex { HoleIndex { trees: [FitTree.new(), FitTree.new()] } }
+pub fn HoleIndex.new() -> HoleIndex {
+  claim every usage: Usage, page: Page { result.bound(usage, page) == 0 }
+
+  HoleIndex { trees: [FitTree.new(), FitTree.new()] }
+}
 
 pub fn HoleIndex.set(edit self, usage: Usage, page: Page, longest: Length) {
+  claim sets_bound(old self, self, usage, page, longest)
+
   @trees[Int(usage)].set(page, u8(longest))
 }
 
 // Records that a page has a hole of this length, beside any others.
 pub fn HoleIndex.add_hole(edit self, usage: Usage, page: Page, length: Length) {
+  claim sets_bound(old self, self, usage, page, max((old self).bound(usage, page), length))
+
   if length > @trees[Int(usage)].get(page) { @set(usage, page, length) }
 }
 
 pub fn HoleIndex.first_candidate(self, usage: Usage, length: Length) -> Page? {
+  claim if result is some(found) { @bound(usage, found) >= length }
+  claim every page: Page {
+    if @bound(usage, page) >= length { result is some(found) and found <= page }
+  }
+
   @trees[Int(usage)].first_fit(u8(length))
 }
 
 // Returns the page with the largest bound, and that bound, if it's at least this length.
 pub fn HoleIndex.best_candidate(self, usage: Usage, length: Length) -> (Page, Length)? {
+  claim if result is some(found) { @bound(usage, found.0) >= length }
+  claim if result is none {
+    every page: Page { @bound(usage, page) < length }
+  }
+
   tree = @trees[Int(usage)]
   bound = tree.largest()
   if bound < length { none } else { (try tree.first_fit(bound), bound) }
 }
 
 pub fn HoleIndex.add_all(edit self, other: HoleIndex) {
+  claim every usage: Usage, page: Page {
+    @bound(usage, page) == max((old self).bound(usage, page), other.bound(usage, page))
+  }
+
   for index, tree in other.trees { @trees[index].raise_to(tree) }
+}
+
+pub spec fn HoleIndex.bound(self, usage: Usage, page: Page) -> Int {
+  opaque
+
+  claim 0 <= result <= 255
+
+  @trees[Int(usage)].number(page)
+}
+
+pub spec fn sets_bound(
+  before: HoleIndex,
+  after: HoleIndex,
+  usage: Usage,
+  page: Page,
+  bound: Int,
+) -> Bool {
+  every kind: Usage, each: Page {
+    after.bound(kind, each)
+      == if kind == usage and each == page { bound } else { before.bound(kind, each) }
+  }
 }
