@@ -4,7 +4,7 @@
 // An address space has a page table, which says which frame is behind each of its pages. A page is
 // shared if other spaces hold its frame too.
 
-import ./frames { FrameId, Frames, SpaceId, no_frame, page_size }
+import ./frames { FrameId, Frames, SpaceId, is_overwritten, is_zeroed, no_frame, page_size }
 
 pub type Page = Size
 
@@ -14,11 +14,32 @@ pub type Memory { frames: Frames, tables: List<List<FrameId>> }
     id == no_frame or @frames.holders(id) == references(@tables, id)
   }
 
-pub fn Memory.new() -> Memory { Memory { frames: Frames.new(), tables: [] } }
+  // All of a frame's holders have it at the same page, and nowhere else.
+  claim every space: SpaceId, page: Page, other: SpaceId {
+    id = entry(@tables, space, page)
+    id == no_frame or @frames.is_held_by(id, other) == (entry(@tables, other, page) == id)
+  }
+
+  claim every space: SpaceId, page: Page, other: SpaceId, elsewhere: Page {
+    id = entry(@tables, space, page)
+    id == no_frame or page == elsewhere or entry(@tables, other, elsewhere) != id
+  }
+
+pub fn Memory.new() -> Memory {
+  claim result.space_count() == 0
+  claim every space: SpaceId, page: Page { result.frame(space, page) == no_frame }
+
+  Memory { frames: Frames.new(), tables: [] }
+}
 
 // Adds an address space with no pages.
 pub fn Memory.add_space(edit self) -> SpaceId {
   claim every space: SpaceId { same_bytes(old self, self, space) }
+  claim result == (old self).space_count() and @space_count() == result + 1
+  claim every space: SpaceId, page: Page {
+    @frame(space, page) == (old self).frame(space, page)
+      and @shares(space, page) == (old self).shares(space, page)
+  }
 
   @tables.push([])
   @tables.size - 1
@@ -27,9 +48,15 @@ pub fn Memory.add_space(edit self) -> SpaceId {
 pub fn Memory.frames_in_use(self) -> Size { @frames.in_use() }
 
 // Returns the page after the last one that the space uses.
-pub fn Memory.top(self, space: SpaceId) -> Page { @tables[space].size }
+pub fn Memory.top(self, space: SpaceId) -> Page {
+  claim every page: Page { page < result or @frame(space, page) == no_frame }
+
+  @tables[space].size
+}
 
 pub fn Memory.frame_at(self, space: SpaceId, page: Page) -> FrameId? {
+  claim result != no_frame and (result else no_frame) == @frame(space, page)
+
   frame = try @tables[space].get(page)
   if frame == no_frame { none } else { frame }
 }
@@ -45,6 +72,19 @@ pub fn Memory.fork(edit self, parent: SpaceId, child: SpaceId) {
   require @top(child) == 0
   claim leaves_others_alone(old self, self, child)
   claim every page: Page { @contents(child, page) == (old self).contents(parent, page) }
+  claim @space_count() == (old self).space_count()
+  claim every space: SpaceId, page: Page {
+    @frame(space, page) == (old self).frame(if space == child { parent } else { space }, page)
+  }
+
+  claim every space: SpaceId, page: Page {
+    @shares(space, page)
+      == if space == parent or space == child {
+        @frame(space, page) != no_frame
+      } else {
+        (old self).shares(space, page)
+      }
+  }
 
   for page, frame in @tables[parent] {
     invariant every id: FrameId {
@@ -52,6 +92,15 @@ pub fn Memory.fork(edit self, parent: SpaceId, child: SpaceId) {
         or @frames.holders(id) == (old @frames).holders(id) + @tables[parent][..page].count_of(id)
     }
 
+    invariant every id: FrameId, space: SpaceId {
+      id == no_frame
+        or @frames.is_held_by(id, space)
+          == ((old @frames).is_held_by(id, space)
+            or (space == child and @tables[parent][..page].has(id)))
+    }
+
+    prove frame == entry(@tables, parent, page) and entry(@tables, child, page) == no_frame
+    prove every earlier in 0..page { @tables[parent][earlier] == entry(@tables, parent, earlier) }
     if frame != no_frame { @frames.share(frame, child) }
   }
 
@@ -62,6 +111,8 @@ pub fn Memory.fork(edit self, parent: SpaceId, child: SpaceId) {
 pub fn Memory.map(edit self, space: SpaceId, page: Page) -> FrameId {
   require @frame_at(space, page) is none
   claim leaves_others_alone(old self, self, space)
+  claim changes_one_page(old self, self, space, page, none)
+  claim @owns(space, page) and result == @frame(space, page) and is_zeroed(@contents(space, page))
 
   frame = @frames.acquire(space)
   @frames.clear(frame)
@@ -74,6 +125,7 @@ pub fn Memory.map(edit self, space: SpaceId, page: Page) -> FrameId {
 pub fn Memory.unmap(edit self, space: SpaceId, page: Page) -> SpaceId? {
   claim leaves_others_alone(old self, self, space)
   claim @frames_in_use() <= (old self).frames_in_use()
+  claim changes_one_page(old self, self, space, page, result) and @frame(space, page) == no_frame
 
   frame = @frame_in_use(space, page)
   @tables[space][page] = no_frame
@@ -86,12 +138,17 @@ fn trim(edit table: List<FrameId>) {
     id == no_frame or table.count_of(id) == (old table).count_of(id)
   }
 
+  claim every page: Page {
+    (table.get(page) else no_frame) == ((old table).get(page) else no_frame)
+  }
+
   while table.last() == no_frame { _ = table.pop() }
 }
 
 // Replaces a shared page with a private copy. Like unmap, it returns the original's heir.
 pub fn Memory.copy_page(edit self, space: SpaceId, page: Page) -> SpaceId? {
   claim every each: SpaceId { same_bytes(old self, self, each) }
+  claim changes_one_page(old self, self, space, page, result) and @owns(space, page)
 
   original = @frame_in_use(space, page)
   if not @is_shared(original) { panic("only a shared page is copied") }
@@ -112,11 +169,64 @@ pub fn Memory.load(self, space: SpaceId, page: Page) -> [u8] {
 pub fn Memory.store(edit self, space: SpaceId, page: Page, offset: Size, bytes: [u8]) {
   require offset + bytes.size <= page_size
   claim leaves_others_alone(old self, self, space)
+  claim changes_one_page(old self, self, space, page, none)
+  claim @owns(space, page) and @frame(space, page) == (old self).frame(space, page)
+  claim is_overwritten((old self).contents(space, page), @contents(space, page), offset, bytes)
 
   frame = @frame_in_use(space, page)
   if @is_shared(frame) { panic("a shared page is copied before it's written") }
 
   @frames.store(frame, offset, bytes)
+}
+
+pub spec fn Memory.space_count(self) -> Int { @tables.size }
+
+// This is no_frame for an unused page.
+pub spec fn Memory.frame(self, space: SpaceId, page: Page) -> FrameId {
+  entry(@tables, space, page)
+}
+
+spec fn entry(tables: [List<FrameId>], space: SpaceId, page: Page) -> FrameId {
+  opaque
+  if space < tables.size and page < tables[space].size { tables[space][page] } else { no_frame }
+}
+
+pub spec fn Memory.shares(self, space: SpaceId, page: Page) -> Bool {
+  opaque
+  @frame(space, page) != no_frame and @frames.holders(@frame(space, page)) > 1
+}
+
+pub spec fn Memory.owns(self, space: SpaceId, page: Page) -> Bool {
+  @frame(space, page) != no_frame and not @shares(space, page)
+}
+
+pub proof fn owner_is_alone(memory: Memory, space: SpaceId, page: Page) {
+  require memory.owns(space, page)
+  claim every other: SpaceId, each: Page {
+    if memory.frame(other, each) == memory.frame(space, page) { other == space and each == page }
+  } by {
+    frames.two_holders(memory.frames, memory.frame(space, page), space, other)
+  }
+}
+
+// Every other page of every space stays as it was, except that the heir's is no longer shared.
+pub spec fn changes_one_page(
+  before: Memory,
+  after: Memory,
+  space: SpaceId,
+  page: Page,
+  heir: SpaceId?,
+) -> Bool {
+  after.space_count() == before.space_count()
+    and (if heir is some(other) { other != space and before.shares(other, page) } else { true })
+    and every other: SpaceId, each: Page {
+      if other != space or each != page {
+        after.frame(other, each) == before.frame(other, each)
+          and after.contents(other, each) == before.contents(other, each)
+          and after.shares(other, each)
+            == (before.shares(other, each) and (each != page or heir != other))
+      }
+    }
 }
 
 // The bytes that a space sees on a page. An unused page has none.
