@@ -1,6 +1,6 @@
 // Says where the blocks on one frame are. It's kept beside the frame, and not in it.
 
-import ./granules { Granule, Granules, Length }
+import ./granules { Granule, Granules, Length, granules_per_page }
 
 // A read-mostly block is written once, or seldom. A busy one keeps changing.
 pub type Usage = read_mostly | busy
@@ -11,31 +11,177 @@ pub type Layout {
   pub readonly usage: Usage,
   pub readonly used: Granules,
   starts: Granules,
-  overflow: Size,
+  pub readonly overflow: Size,
 }
 
 // Describes a page with just one block, which begins there and may go on past its end.
 pub fn Layout.first_page(usage: Usage, length: Length, overflow: Size) -> Layout {
+  proved require length > 0 and (overflow == 0 or length == granules_per_page)
+  claim result.usage == usage and result.overflow == overflow and result.has_only(length, true)
+
   Layout { usage, used: Granules.span(0, length), starts: Granules.span(0, 1), overflow }
 }
 
 // Describes a page that has only a part of a block that began before it.
 pub fn Layout.later_page(usage: Usage, length: Length) -> Layout {
+  proved require length > 0
+  claim result.usage == usage and result.overflow == 0 and result.has_only(length, false)
+
   Layout { usage, used: Granules.span(0, length), starts: Granules.empty(), overflow: 0 }
 }
 
 pub fn Layout.add_block(edit self, start: Granule, length: Length) {
+  claim if (old self).is_sound()
+      and old @overflow == 0
+      and length > 0
+      and (old @used).is_hole(start, start + length) {
+    @is_sound() and lacks_piece(old self, self, start, start + length, true)
+  }
+
   @used = @used.plus(Granules.span(start, start + length))
   @starts.add(start)
+  prove if (old self).is_sound() and length > 0 and (old @used).is_hole(start, start + length) {
+    every at: Length {
+      @continues(at) == ((old self).continues(at) or start < at < start + length)
+    }
+  }
 }
 
 pub fn Layout.remove(edit self, freed: Granules) {
+  claim identical(self, (old self).without(freed))
+
   @used = @used.minus(freed)
   @starts = @starts.minus(freed)
 }
 
 // Returns the length in granules of the block that starts here, if one does.
 pub fn Layout.block_length(self, start: Granule) -> Size? {
+  claim if @is_sound() {
+    every length: Size { (result == length) == @has_block(start, length) }
+  }
+
   if not @starts.has(start) { return none }
   min(@starts.next_present(start + 1), @used.next_absent(start)) - start + @overflow
+}
+
+// A piece is all that one block has on this page. A block's first piece has its start.
+pub spec fn Layout.has_piece(self, from: Int, to: Int, is_first: Bool) -> Bool {
+  opaque
+
+  claim if result {
+    0 <= from < to <= granules_per_page and (is_first or from == 0)
+  }
+
+  claim if result { @used.holds(from) }
+
+  0 <= from < to <= granules_per_page
+    and (is_first or from == 0)
+    and @used.holds(from)
+    and @starts.holds(from) == is_first
+    and not @continues(to)
+    and every at in from + 1..to { @continues(at) }
+}
+
+spec fn Layout.continues(self, at: Int) -> Bool { @used.holds(at) and not @starts.holds(at) }
+
+pub spec fn Layout.has_block(self, start: Int, length: Int) -> Bool {
+  @has_piece(start, start + length - @overflow, true)
+}
+
+// Each granule in use belongs to a piece, and a block that overflows has the page to itself.
+pub spec fn Layout.is_sound(self) -> Bool {
+  opaque
+  (every at: Granule { @used.holds(at) or not @starts.holds(at) })
+    and (every at in 1..granules_per_page { @used.holds(at - 1) or not @continues(at) })
+    and (@overflow == 0
+      or @used.is_hole(0, granules_per_page)
+      or @has_piece(0, granules_per_page, true))
+}
+
+pub spec fn Layout.has_only(self, length: Int, is_first: Bool) -> Bool {
+  @is_sound()
+    and @has_piece(0, length, is_first)
+    and @used.has_no_hole_over(granules_per_page - length)
+    and every from: Granule, to: Length, first: Bool {
+      if @has_piece(from, to, first) { from == 0 and to == length and first == is_first }
+    }
+}
+
+// The two layouts are the same, except that only the second has this piece.
+pub spec fn lacks_piece(fewer: Layout, more: Layout, from: Int, to: Int, is_first: Bool) -> Bool {
+  fewer.usage == more.usage
+    and fewer.overflow == more.overflow
+    and more.has_piece(from, to, is_first)
+    and every start: Granule, end: Length, first: Bool {
+      fewer.has_piece(start, end, first) == (more.has_piece(start, end, first) and start != from)
+    }
+}
+
+// The set has all or none of each piece.
+pub spec fn Layout.is_whole(self, freed: Granules) -> Bool {
+  opaque
+  every at in 1..granules_per_page {
+    if @continues(at) { freed.holds(at) == freed.holds(at - 1) }
+  }
+}
+
+pub spec fn Layout.without(self, freed: Granules) -> Layout {
+  opaque
+
+  claim result.usage == @usage and result.overflow == @overflow
+  claim identical(result.used, @used.minus(freed))
+
+  Layout { ..self, used: @used.minus(freed), starts: @starts.minus(freed) }
+}
+
+pub proof fn pieces_are_apart(blocks: Layout, from: Int, to: Int, is_first: Bool) {
+  require blocks.has_piece(from, to, is_first)
+  claim every start: Granule, end: Length, first: Bool {
+    if blocks.has_piece(start, end, first) {
+      end <= from or to <= start or (start == from and end == to and first == is_first)
+    }
+  }
+}
+
+pub proof fn overflow_fills_page(blocks: Layout) {
+  require blocks.is_sound()
+  claim blocks.overflow == 0
+    or blocks.used.is_hole(0, granules_per_page)
+    or (blocks.has_piece(0, granules_per_page, true)
+      and every at: Granule { blocks.used.holds(at) })
+}
+
+pub proof fn stays_whole(
+  blocks: Layout,
+  freed: Granules,
+  from: Granule,
+  to: Length,
+  is_first: Bool,
+) {
+  require blocks.has_piece(from, to, is_first)
+  claim blocks.is_whole(Granules.span(from, to))
+  claim if blocks.is_whole(freed) or freed.is_hole(0, granules_per_page) {
+    blocks.is_whole(freed.plus(Granules.span(from, to)))
+  }
+}
+
+pub proof fn other_pieces_remain(blocks: Layout, freed: Granules) {
+  require blocks.is_sound(), blocks.is_whole(freed)
+  claim every from: Granule, to: Length, is_first: Bool {
+    blocks.without(freed).has_piece(from, to, is_first)
+      == (blocks.has_piece(from, to, is_first) and not freed.holds(from))
+  } by {
+    all_or_none(blocks, freed, from, to, is_first)
+  }
+
+  claim blocks.without(freed).is_sound() by {
+    all_or_none(blocks, freed, 0, granules_per_page, true)
+  }
+}
+
+proof fn all_or_none(blocks: Layout, freed: Granules, from: Int, to: Int, is_first: Bool) {
+  require blocks.is_whole(freed)
+  claim if blocks.has_piece(from, to, is_first) {
+    every at in from..to { freed.holds(at) == freed.holds(from) }
+  }
 }

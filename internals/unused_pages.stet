@@ -9,18 +9,37 @@ const long_gap = 255
 // Every page from the top on is unused. A gap is a run of unused pages below the top, with a page
 // in use after it. Each can be looked up by either of its ends, so that neighbors join at once.
 pub type UnusedPages {
-  capacity: Size,
+  pub readonly capacity: Size,
   top: Page = 0,
   end_by_start: Map<Page, Page> = Map(),
   start_by_end: Map<Page, Page> = Map(),
   length_by_start: FitTree = FitTree.new(),
 }
 
-pub fn UnusedPages.new(capacity: Size) -> UnusedPages { UnusedPages { capacity } }
+pub fn UnusedPages.new(capacity: Size) -> UnusedPages {
+  claim result.is_sound() and every page: Page { result.has(page) == (page < capacity) }
+
+  UnusedPages { capacity }
+}
 
 // Marks a run of pages as used, and returns the first of them.
 pub fn UnusedPages.take_run(edit self, count: Size) -> Page? {
   require count > 0
+  claim @capacity == old @capacity
+  claim if result is none { identical(self, old self) }
+  claim if (old self).is_sound() and result is some(first) {
+    @is_sound() and (old self).has_run(first, count) and every page: Page {
+      @has(page) == ((old self).has(page) and not first <= page < first + count)
+    }
+  }
+
+  claim every page: Page {
+    if (old self).is_sound() and (old self).has_run(page, count) {
+      result is some(first) and first <= page
+    }
+  } by {
+    run_is_in_one_gap(old self, page, count)
+  }
 
   if @first_gap(count) is some(start) {
     end = @remove_gap(start)
@@ -34,6 +53,11 @@ pub fn UnusedPages.take_run(edit self, count: Size) -> Page? {
 }
 
 pub fn UnusedPages.give_back(edit self, page: Page) {
+  claim @capacity == old @capacity
+  claim if (old self).is_sound() and page < @capacity and not (old self).has(page) {
+    @is_sound() and every each: Page { @has(each) == ((old self).has(each) or each == page) }
+  }
+
   var start = page, end = page + 1
   if @end_by_start.has(end) { end = @remove_gap(end) }
   if @start_by_end.has(page) {
@@ -45,6 +69,12 @@ pub fn UnusedPages.give_back(edit self, page: Page) {
 }
 
 fn UnusedPages.first_gap(self, count: Size) -> Page? {
+  proved require count > 0
+  claim if @is_sound() and result is some(start) { @gap_at(start) >= count }
+  claim every page: Page {
+    if @is_sound() and @gap_at(page) >= count { result is some(start) and start <= page }
+  }
+
   if count <= long_gap { return @length_by_start.first_fit(u8(count)) }
   if @length_by_start.largest() < long_gap { return none }
 
@@ -64,4 +94,48 @@ fn UnusedPages.remove_gap(edit self, start: Page) -> Page {
   @start_by_end.swap_remove(end)
   @length_by_start.set(start, 0)
   end
+}
+
+pub spec fn UnusedPages.has(self, page: Int) -> Bool {
+  opaque
+  @top <= page < @capacity or any start: Page { start <= page < start + @gap_at(start) }
+}
+
+pub spec fn UnusedPages.has_run(self, first: Page, count: Int) -> Bool {
+  first + count <= @capacity and every page in first..first + count { @has(page) }
+}
+
+// Returns the length of the gap that starts here, or else 0.
+spec fn UnusedPages.gap_at(self, start: Page) -> Int {
+  (@end_by_start.get(start) else start) - start
+}
+
+// The two maps and the tree have the same gaps, and no gap touches another or the top.
+pub spec fn UnusedPages.is_sound(self) -> Bool {
+  opaque
+  @top <= @capacity
+    and (every start: Page {
+      if @end_by_start.get(start) is some(end) {
+        start < end < @top and @start_by_end.get(end) == start
+      }
+    })
+    and (every end: Page {
+      if @start_by_end.get(end) is some(start) { @end_by_start.get(start) == end }
+    })
+    and (every start: Page {
+      @length_by_start.number(start) == min(@gap_at(start), long_gap)
+    })
+    and every start: Page, later: Page {
+      if start < later and @end_by_start.has(later) { start + @gap_at(start) < later }
+    }
+}
+
+proof fn run_is_in_one_gap(pages: UnusedPages, first: Page, count: Size) {
+  require pages.is_sound(), pages.has_run(first, count), count > 0
+  claim first >= pages.top or any start: Page { start <= first and pages.gap_at(start) >= count }
+
+  prove pages.has(first)
+  prove every start: Page {
+    pages.gap_at(start) == 0 or not pages.has(start + pages.gap_at(start))
+  }
 }
