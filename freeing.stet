@@ -2,8 +2,17 @@
 
 part of forkheap
 
+fn Machine.free(edit self, space: SpaceId, block: Block) fails Problem {
+  @check_block(space, block)
+  each_piece(
+    block.address,
+    length_of(block.size) * granule_size,
+    piece => @free_piece(space, piece),
+  )
+}
+
 // Frees the part of a block that's on one page.
-fn Heap.free_piece(edit self, space: SpaceId, piece: Piece) {
+fn Machine.free_piece(edit self, space: SpaceId, piece: Piece) {
   start = piece.offset / granule_size
   freed = Granules.span(start, start + piece.size / granule_size)
   if @is_shared(space, piece.page) { return @note_free(space, piece.page, start, freed) }
@@ -14,7 +23,7 @@ fn Heap.free_piece(edit self, space: SpaceId, piece: Piece) {
   @books[space].private_holes.add_hole(blocks.usage, piece.page, blocks.used.hole_around(start))
 }
 
-fn Heap.note_free(edit self, space: SpaceId, page: Page, start: Granule, freed: Granules) {
+fn Machine.note_free(edit self, space: SpaceId, page: Page, start: Granule, freed: Granules) {
   blocks = @layouts[@memory.frame_in_use(space, page)]
   edit note = @books[space].notes.get_or_insert(page, Granules.empty())
   note = note.plus(freed)
@@ -24,7 +33,7 @@ fn Heap.note_free(edit self, space: SpaceId, page: Page, start: Granule, freed: 
 }
 
 // Gives up a page on which the worker has no blocks left.
-fn Heap.give_back(edit self, space: SpaceId, page: Page) {
+fn Machine.give_back(edit self, space: SpaceId, page: Page) {
   usage = @layouts[@memory.frame_in_use(space, page)].usage
   edit books = @books[space]
   books.private_holes.set(usage, page, 0)

@@ -8,10 +8,10 @@ const zeros = [u8(0); page_size]
 
 // Tries the places in order of the harm that they do. Copying a shared page comes last, because it
 // costs as much memory as an unused page does, and gives less room.
-fn Heap.place(edit self, space: SpaceId, size: Size, usage: Usage) -> Block? {
+fn Machine.place(edit self, space: SpaceId, size: Size, usage: Usage) -> Block? {
   claim before Memory.copy_page(_, _, _) {
-    Heap.private_hole(_, space, length_of(size), :read_mostly) returned none
-      and Heap.private_hole(_, space, length_of(size), :busy) returned none
+    Machine.private_hole(_, space, length_of(size), :read_mostly) returned none
+      and Machine.private_hole(_, space, length_of(size), :busy) returned none
   }
 
   length = length_of(size)
@@ -31,7 +31,7 @@ table opposite(usage: Usage) -> Usage {
 }
 
 // Returns the lowest hole that fits, on a private page for this usage.
-fn Heap.private_hole(edit self, space: SpaceId, length: Size, usage: Usage) -> Hole? {
+fn Machine.private_hole(edit self, space: SpaceId, length: Size, usage: Usage) -> Hole? {
   if length >= granules_per_page { return none }
   edit holes = @books[space].private_holes
   loop {
@@ -44,7 +44,7 @@ fn Heap.private_hole(edit self, space: SpaceId, length: Size, usage: Usage) -> H
 
 // Returns a hole that fits on a shared page for this usage. It picks the page with the longest
 // hole, so that the copy is likely to serve later blocks too.
-fn Heap.shared_hole(edit self, space: SpaceId, length: Size, usage: Usage) -> Hole? {
+fn Machine.shared_hole(edit self, space: SpaceId, length: Size, usage: Usage) -> Hole? {
   if length >= granules_per_page { return none }
   edit books = @books[space]
   loop {
@@ -61,7 +61,7 @@ fn Heap.shared_hole(edit self, space: SpaceId, length: Size, usage: Usage) -> Ho
 }
 
 // The hole's page has to be private.
-fn Heap.fill_hole(edit self, space: SpaceId, hole: Hole, size: Size) -> Block {
+fn Machine.fill_hole(edit self, space: SpaceId, hole: Hole, size: Size) -> Block {
   length = length_of(size)
   @layouts[@memory.frame_in_use(space, hole.page)].add_block(hole.start, length)
   @memory.store(space, hole.page, hole.start * granule_size, zeros[..length * granule_size])
@@ -73,7 +73,7 @@ fn block_in(hole: Hole, size: Size) -> Block {
 }
 
 // What the block leaves of its last page is a hole like any other.
-fn Heap.place_on_unused_pages(edit self, space: SpaceId, size: Size, usage: Usage) -> Block? {
+fn Machine.place_on_unused_pages(edit self, space: SpaceId, size: Size, usage: Usage) -> Block? {
   length = length_of(size)
   count = length.ceil_div(granules_per_page)
   first = try @books[space].unused.take_run(count)
@@ -96,6 +96,6 @@ fn Heap.place_on_unused_pages(edit self, space: SpaceId, size: Size, usage: Usag
 }
 
 // Frames are numbered in the order of their first use, so a new one is next in the list.
-fn Heap.set_layout(edit self, frame: FrameId, blocks: Layout) {
+fn Machine.set_layout(edit self, frame: FrameId, blocks: Layout) {
   if frame == @layouts.size { @layouts.push(blocks) } else { @layouts[frame] = blocks }
 }

@@ -26,14 +26,14 @@ pub data Report {
 const note_size = 8 + granules_per_page / 8
 
 pub fn Heap.report(self, worker: Worker) -> Report fails Problem {
-  space = @space_of(worker)
+  space = @machine.space_of(worker)
   var private_pages = List<Size>(), shared_page_count: Size = 0
-  for page in 0..@memory.top(space) {
-    frame = @memory.frame_at(space, page) else continue
-    if @memory.is_shared(frame) { shared_page_count += 1 } else { private_pages.push(page) }
+  for page in 0..@machine.memory.top(space) {
+    frame = @machine.memory.frame_at(space, page) else continue
+    if @machine.memory.is_shared(frame) { shared_page_count += 1 } else { private_pages.push(page) }
   }
 
-  books = @books[space]
+  books = @machine.books[space]
   Report {
     private_pages,
     shared_page_count,

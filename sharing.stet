@@ -3,11 +3,11 @@
 
 part of forkheap
 
-fn Heap.is_shared(self, space: SpaceId, page: Page) -> Bool {
+fn Machine.is_shared(self, space: SpaceId, page: Page) -> Bool {
   @memory.is_shared(@memory.frame_in_use(space, page))
 }
 
-fn Heap.copy_page(edit self, space: SpaceId, page: Page, take cause: Cause) {
+fn Machine.copy_page(edit self, space: SpaceId, page: Page, take cause: Cause) {
   blocks = @layouts[@memory.frame_in_use(space, page)]
   @books[space].copies.push(PageCopy { page, usage: blocks.usage, cause })
   heir = @memory.copy_page(space, page)
@@ -16,12 +16,12 @@ fn Heap.copy_page(edit self, space: SpaceId, page: Page, take cause: Cause) {
   if heir is some(other) { @adopt(other, page) }
 }
 
-fn Heap.unmap(edit self, space: SpaceId, page: Page) {
+fn Machine.unmap(edit self, space: SpaceId, page: Page) {
   if @memory.unmap(space, page) is some(heir) { @adopt(heir, page) }
 }
 
 // Applies a worker's note to a page that has just become its own, and offers the holes for reuse.
-fn Heap.adopt(edit self, space: SpaceId, page: Page) {
+fn Machine.adopt(edit self, space: SpaceId, page: Page) {
   edit blocks = @layouts[@memory.frame_in_use(space, page)]
   edit books = @books[space]
   if books.notes.swap_remove(page) is some(freed) { blocks.remove(freed) }
