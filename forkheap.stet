@@ -5,13 +5,13 @@
 
 pub module
 
-part machine, access, placement, freeing, sharing, report
+part machine, access, placement, freeing, sharing, report, soundness, blocks
 
 import ./internals/frames { FrameId, SpaceId }
 import ./internals/granules { Granule, Granules, Length, granule_size, granules_per_page }
 import ./internals/hole_index { HoleIndex }
 import ./internals/layout { Layout }
-import ./internals/memory { Memory, Page, leaves_others_alone }
+import ./internals/memory { Memory, Page, leaves_others_alone, owner_is_alone, same_bytes }
 import ./internals/unused_pages { UnusedPages }
 
 pub const page_size = frames.page_size
@@ -42,6 +42,7 @@ Problem is Shown {
 }
 
 pub type Heap { machine: Machine }
+  claim @machine.is_sound()
 
 // Makes a heap with one worker, whose addresses can cover this many pages. A page takes no memory
 // until it's used.

@@ -24,6 +24,8 @@ type Machine {
 }
 
 fn Machine.new(pages_per_worker: PageCount) -> Machine {
+  claim result.is_sound()
+
   var machine = Machine { memory: Memory.new(), layouts: [], books: [] }
   first = machine.add_space()
   machine.books[first].unused = UnusedPages.new(pages_per_worker)
@@ -31,6 +33,21 @@ fn Machine.new(pages_per_worker: PageCount) -> Machine {
 }
 
 fn Machine.fork(edit self, from: SpaceId) -> Worker {
+  proved require @is_sound() and from < @books.size and @books[from].is_running
+  claim @is_sound()
+  claim keeps_others(old self, self, result.space)
+  claim has_same_blocks(old self, from, self, result.space)
+  claim every page: Page {
+    @memory.contents(result.space, page) == (old @memory).contents(from, page)
+  }
+
+  claim every page: Page { (old @memory).contents(result.space, page) == [] }
+  claim every worker: Worker {
+    @runs(worker) == ((old self).runs(worker) or worker == result)
+  }
+
+  claim every worker: Worker { worker.space != result.space or not (old self).runs(worker) }
+
   space = @vacant_spaces.pop() else { @add_space() }
   generation = @books[space].generation
   @memory.fork(from, space)
@@ -45,16 +62,51 @@ fn Machine.fork(edit self, from: SpaceId) -> Worker {
     notes: books.notes,
   }
 
+  prove space != from
+  prove every other: SpaceId, page: Page {
+    other == space or other == from or identical(@state(other, page), (old self).state(other, page))
+  }
+
+  prove every page: Page {
+    identical(@state(from, page), (old self).state(from, page).forked())
+  }
+
+  prove every page: Page { identical(@state(space, page), @state(from, page)) }
+  proof others_keep_blocks(old self, self, space)
+  proof blocks_follow_pages(old self, from, self, space)
   Worker { space, generation }
 }
 
 fn Machine.exit(edit self, space: SpaceId) {
+  proved require @is_sound() and space < @books.size and @books[space].is_running
+  claim @is_sound()
+  claim keeps_others(old self, self, space)
+  claim every worker: Worker {
+    @runs(worker) == ((old self).runs(worker) and worker.space != space)
+  }
+
   for page in 0..@memory.top(space) {
+    invariant changes_pages(old self, self, space, 0, page)
+    invariant leaves_others_alone(old @memory, @memory, space)
+    invariant every each in 0..page { not @state(space, each).is_in_use() }
+
     if @memory.frame_at(space, page) is not none { @unmap(space, page) }
   }
 
+  spec unmapped = self
+  prove every page: Page { not @state(space, page).is_in_use() }
   @books[space] = Books { is_running: false, generation: @books[space].generation + 1 }
   @vacant_spaces.push(space)
+  prove every other: SpaceId, page: Page {
+    other == space or identical(@state(other, page), unmapped.state(other, page))
+  }
+
+  prove every page: Page { identical(@state(space, page), PageState {}) } by {
+    prove not unmapped.state(space, page).is_in_use()
+  }
+
+  prove @has_complete_blocks(space)
+  proof others_keep_blocks(old self, self, space)
 }
 
 fn Machine.add_space(edit self) -> SpaceId {

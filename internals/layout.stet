@@ -64,6 +64,14 @@ pub fn Layout.block_length(self, start: Granule) -> Size? {
   min(@starts.next_present(start + 1), @used.next_absent(start)) - start + @overflow
 }
 
+pub spec fn Layout.blank() -> Layout {
+  opaque
+
+  claim every from: Granule, to: Length, is_first: Bool { not result.has_piece(from, to, is_first) }
+
+  Layout { usage: :busy, used: Granules.empty(), starts: Granules.empty(), overflow: 0 }
+}
+
 // A piece is all that one block has on this page. A block's first piece has its start.
 pub spec fn Layout.has_piece(self, from: Int, to: Int, is_first: Bool) -> Bool {
   opaque
