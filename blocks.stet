@@ -84,3 +84,78 @@ spec fn keeps_others(before: Machine, after: Machine, space: SpaceId) -> Bool {
     other == space or has_same_blocks(before, other, after, other)
   }
 }
+
+proof fn note_hides_pieces(state: PageState) {
+  require state.is_sound()
+  claim every from: Granule, to: Length, is_first: Bool {
+    state.blocks().has_piece(from, to, is_first)
+      == (state.layout is some(all)
+        and all.has_piece(from, to, is_first)
+        and not (state.note is some(freed) and freed.holds(from)))
+  }
+
+  if state.layout is some(all) and state.note is some(freed) {
+    layout.other_pieces_remain(all, freed)
+  }
+}
+
+// No block has an address on an unused page, so the 0 for one is never read.
+spec fn Machine.byte_at(self, space: SpaceId, address: Int) -> u8 {
+  opaque
+  if address < 0 or address > 1 << 60 { return 0 }
+  @memory.contents(space, address / page_size).get(address % page_size) else 0
+}
+
+// The worker's bytes are as they were, except that this many have been written at the address.
+spec fn has_written(
+  before: Machine,
+  after: Machine,
+  space: SpaceId,
+  address: Int,
+  bytes: [u8],
+  count: Int,
+) -> Bool {
+  count <= bytes.size and every at: Int {
+    after.byte_at(space, at)
+      == if address <= at < address + count {
+        bytes[at - address]
+      } else {
+        before.byte_at(space, at)
+      }
+  }
+}
+
+// Lists a copy for each shared page that these addresses are on.
+spec fn Machine.copies_for(
+  self,
+  space: SpaceId,
+  address: Int,
+  size: Int,
+  cause: Cause,
+) -> [PageCopy] {
+  @copies_of_pages(space, address / page_size, page_after(address, size), cause)
+}
+
+spec fn Machine.copies_of_pages(
+  self,
+  space: SpaceId,
+  from: Int,
+  to: Int,
+  cause: Cause,
+) -> [PageCopy] {
+  decreases max(to - from, 0)
+
+  if to <= from { return [] }
+  page = Page.of(to - 1) else return []
+  state = @state(space, page)
+  earlier = @copies_of_pages(space, from, to - 1, cause)
+  if state.is_shared {
+    earlier + [PageCopy { page, usage: state.blocks().usage, cause }]
+  } else {
+    earlier
+  }
+}
+
+spec fn page_after(address: Int, size: Int) -> Int {
+  if size == 0 { address / page_size } else { (address + size - 1) / page_size + 1 }
+}

@@ -7,7 +7,7 @@ fn Machine.free(edit self, space: SpaceId, block: Block) fails Problem {
   each_piece(
     block.address,
     length_of(block.size) * granule_size,
-    piece => @free_piece(space, piece),
+    (_, piece) => @free_piece(space, piece),
   )
 }
 
