@@ -102,6 +102,9 @@ fn length_of(size: Size) -> Size { max(size.ceil_div(granule_size), 1) }
 // The part of a range of addresses that's on one page.
 data Piece { page: Page, offset: Size, size: Size }
 
+spec fn Piece.from(self) -> Int { @offset / granule_size }
+spec fn Piece.to(self) -> Int { @from() + @size / granule_size }
+
 // Each piece comes with a count of the range's bytes before it.
 fn each_piece(address: Size, size: Size, visit: fn(Int, Piece)) {
   var done: Size = 0

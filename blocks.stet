@@ -159,3 +159,125 @@ spec fn Machine.copies_of_pages(
 spec fn page_after(address: Int, size: Int) -> Int {
   if size == 0 { address / page_size } else { (address + size - 1) / page_size + 1 }
 }
+
+// The worker has the same blocks in both, except that it only has this one in the second.
+spec fn lacks_block(fewer: Machine, more: Machine, space: SpaceId, block: Block) -> Bool {
+  more.has_block(space, block) and every page: Page {
+    if block.is_on(page) {
+      lacks_piece_of(fewer.state(space, page), more.state(space, page), block, page)
+    } else {
+      identical(fewer.state(space, page).blocks(), more.state(space, page).blocks())
+    }
+  }
+}
+
+spec fn lacks_piece_of(fewer: PageState, more: PageState, block: Block, page: Page) -> Bool {
+  lacks_piece(fewer, more, block.from(page), block.to(page), page == block.first_page())
+}
+
+spec fn lacks_piece(fewer: PageState, more: PageState, from: Int, to: Int, is_first: Bool) -> Bool {
+  opaque
+  more.blocks().has_piece(from, to, is_first)
+    and (not fewer.is_in_use() or fewer.blocks().overflow == more.blocks().overflow)
+    and every start: Granule, end: Length, first: Bool {
+      fewer.blocks().has_piece(start, end, first)
+        == (more.blocks().has_piece(start, end, first) and start != from)
+    }
+}
+
+// Two Blocks are the same one if they only differ in how much of the last granule they use.
+proof fn blocks_are_apart(machine: Machine, space: SpaceId, one: Block, other: Block) {
+  require machine.has_complete_blocks(space)
+  claim if machine.has_block(space, one) and machine.has_block(space, other) {
+    one.is_apart_from(other) or (one.address == other.address and one.end() == other.end())
+  }
+
+  if machine.has_block(space, one)
+      and machine.has_block(space, other)
+      and not one.is_apart_from(other) {
+    page = max(one.first_page(), other.first_page())
+    prove machine.has_piece(space, one, page) and machine.has_piece(space, other, page)
+    layout.pieces_are_apart(
+      machine.state(space, page).blocks(),
+      one.from(page),
+      one.to(page),
+      page == one.first_page(),
+    )
+  }
+}
+
+proof fn only_one_block_differs(fewer: Machine, more: Machine, space: SpaceId, block: Block) {
+  require lacks_block(fewer, more, space, block)
+  claim every other: Block {
+    fewer.has_block(space, other)
+      == (more.has_block(space, other) and other.address != block.address)
+  } by {
+    page = other.first_page()
+    if other.address % granule_size == 0 and block.is_on(page) {
+      before = fewer.state(space, page).blocks()
+      after = more.state(space, page).blocks()
+      prove lacks_piece_of(fewer.state(space, page), more.state(space, page), block, page)
+      layout.pieces_are_apart(after, block.from(page), block.to(page), page == block.first_page())
+      prove before.has_block(other.from(page), other.length())
+        == (after.has_block(other.from(page), other.length())
+          and other.from(page) != block.from(page))
+      prove if after.has_block(other.from(page), other.length()) {
+        (other.from(page) == block.from(page)) == (other.address == block.address)
+      }
+    }
+
+    cases other.address % granule_size == 0, block.is_on(page)
+  }
+}
+
+proof fn blocks_stay_complete(fewer: Machine, more: Machine, space: SpaceId, block: Block) {
+  require lacks_block(fewer, more, space, block)
+  claim fewer.has_complete_blocks(space) == more.has_complete_blocks(space)
+
+  only_one_block_differs(fewer, more, space, block)
+  if more.has_complete_blocks(space) {
+    prove every other: Block, page: Page {
+      if fewer.has_block(space, other) and other.is_on(page) { fewer.has_piece(space, other, page) }
+    } by {
+      blocks_are_apart(more, space, block, other)
+      prove more.has_piece(space, other, page)
+      cases block.is_on(page)
+    }
+  }
+
+  if fewer.has_complete_blocks(space) {
+    first = block.first_page()
+    layout.pieces_are_apart(
+      more.state(space, first).blocks(),
+      block.from(first),
+      block.to(first),
+      true,
+    )
+    prove every other: Block, page: Page {
+      if more.has_block(space, other) and other.is_on(page) { more.has_piece(space, other, page) }
+    } by {
+      if other.address == block.address {
+        prove other.length() == block.length()
+      } else {
+        prove fewer.has_piece(space, other, page)
+      }
+
+      cases block.is_on(page)
+    }
+  }
+}
+
+spec fn keeps_bytes(before: Machine, after: Machine, space: SpaceId, block: Block) -> Bool {
+  every at in block.address..block.address + block.size {
+    after.byte_at(space, at) == before.byte_at(space, at)
+  }
+}
+
+proof fn is_on_pages_in_use(machine: Machine, space: SpaceId, block: Block) {
+  require machine.has_complete_blocks(space), machine.has_block(space, block)
+  claim every page: Page {
+    if block.is_on(page) { machine.memory.frame(space, page) != frames.no_frame }
+  } by {
+    prove machine.has_piece(space, block, page) and machine.state(space, page).is_in_use()
+  }
+}

@@ -3,42 +3,148 @@
 part of forkheap
 
 fn Machine.free(edit self, space: SpaceId, block: Block) fails Problem {
+  proved require @is_sound()
+  claim @is_sound()
+  claim succeeds == (old self).has_block(space, block)
+  claim if fails { identical(self, old self) }
+  claim keeps_workers(old self, self, space) and keeps_others(old self, self, space)
+  claim only_lets_go(old self, self, space)
+  claim if succeeds {
+    every other: Block {
+      @has_block(space, other)
+        == ((old self).has_block(space, other) and other.address != block.address)
+    }
+  }
+
+  claim every other: Block {
+    if @has_block(space, other) { keeps_bytes(old self, self, space, other) }
+  } by {
+    is_on_pages_in_use(self, space, other)
+  }
+
   @check_block(space, block)
-  each_piece(
-    block.address,
-    length_of(block.size) * granule_size,
-    (_, piece) => @free_piece(space, piece),
-  )
+  each_piece(block.address, length_of(block.size) * granule_size, (done, piece) => {
+    invariant done == 0
+      or block.address + done == block.end()
+      or (block.address + done) % page_size == 0
+    invariant @has_sound_pages() and only_lets_go(old self, self, space)
+    invariant changes_pages(
+      old self,
+      self,
+      space,
+      block.first_page(),
+      page_after(block.address, done),
+    )
+    invariant every page: Page {
+      if block.first_page() <= page < page_after(block.address, done) {
+        lacks_piece_of(@state(space, page), (old self).state(space, page), block, page)
+      }
+    }
+
+    prove (old self).has_piece(space, block, piece.page)
+    prove piece.from() == block.from(piece.page) and piece.to() == block.to(piece.page)
+    proof layout.pieces_are_apart(
+      @state(space, piece.page).blocks(),
+      piece.from(),
+      piece.to(),
+      piece.page == block.first_page(),
+    )
+    @free_piece(space, piece)
+  })
+
+  proof others_keep_blocks(old self, self, space)
+  prove lacks_block(self, old self, space, block)
+  proof only_one_block_differs(self, old self, space, block)
+  proof blocks_stay_complete(self, old self, space, block)
 }
 
 // Frees the part of a block that's on one page.
 fn Machine.free_piece(edit self, space: SpaceId, piece: Piece) {
+  spec was = (old self).state(space, piece.page)
+  spec is_first = was.blocks().has_piece(piece.from(), piece.to(), true)
+
+  proved require @has_sound_pages() and was.blocks().has_piece(piece.from(), piece.to(), is_first)
+  claim changes_pages(old self, self, space, piece.page, piece.page + 1)
+  claim @state(space, piece.page).is_sound() and only_lets_go(old self, self, space)
+  claim lacks_piece(@state(space, piece.page), was, piece.from(), piece.to(), is_first)
+
   start = piece.offset / granule_size
-  freed = Granules.span(start, start + piece.size / granule_size)
-  if @is_shared(space, piece.page) { return @note_free(space, piece.page, start, freed) }
+  end = start + piece.size / granule_size
+  if @is_shared(space, piece.page) { return @note_free(space, piece.page, start, end) }
+
+  freed = Granules.span(start, end)
+  proof owner_is_alone(@memory, space, piece.page)
+  prove was.is_private() and was.note is none and was.is_consistent()
+  proof layout.stays_whole(was.blocks(), freed, start, end, is_first)
+  proof layout.other_pieces_remain(was.blocks(), freed)
+  proof layout.pieces_are_apart(was.blocks(), start, end, is_first)
 
   edit blocks = @layouts[@memory.frame_in_use(space, piece.page)]
   blocks.remove(freed)
+  prove layout.frees_piece(was.blocks(), blocks, start, end, is_first)
+  prove changes_only(old self, self, space, piece.page)
+  prove identical(@state(space, piece.page), PageState { ..was, layout: blocks })
   if blocks.used.is_empty() { return @give_back(space, piece.page) }
   @books[space].private_holes.add_hole(blocks.usage, piece.page, blocks.used.hole_around(start))
+  proof granules.one_hole_grows(
+    was.blocks().used,
+    blocks.used,
+    start,
+    end,
+    was.private_bounds.of(blocks.usage),
+  )
+  prove changes_only(old self, self, space, piece.page)
 }
 
-fn Machine.note_free(edit self, space: SpaceId, page: Page, start: Granule, freed: Granules) {
+fn Machine.note_free(edit self, space: SpaceId, page: Page, start: Granule, end: Length) {
+  spec was = (old self).state(space, page)
+  spec is_first = was.blocks().has_piece(start, end, true)
+
+  proved require @has_sound_pages() and was.blocks().has_piece(start, end, is_first)
+  proved require was.is_shared
+  claim changes_pages(old self, self, space, page, page + 1)
+  claim @state(space, page).is_sound() and only_lets_go(old self, self, space)
+  claim lacks_piece(@state(space, page), was, start, end, is_first)
+
   blocks = @layouts[@memory.frame_in_use(space, page)]
+  prove identical(was.layout, blocks) and was.is_consistent()
+  proof note_hides_pieces(was)
+  proof layout.pieces_are_apart(blocks, start, end, is_first)
+
   edit note = @books[space].notes.get_or_insert(page, Granules.empty())
-  note = note.plus(freed)
+  proof layout.stays_whole(blocks, note, start, end, is_first)
+  note = note.plus(Granules.span(start, end))
+  proof layout.other_pieces_remain(blocks, note)
+  prove layout.frees_piece(was.blocks(), blocks.without(note), start, end, is_first)
+  prove changes_only(old self, self, space, page)
+  prove identical(@state(space, page), PageState { ..was, note })
+
   used = blocks.used.minus(note)
   if used.is_empty() { return @give_back(space, page) }
   @books[space].shared_holes.add_hole(blocks.usage, page, used.hole_around(start))
+  proof granules.one_hole_grows(
+    was.blocks().used,
+    used,
+    start,
+    end,
+    was.shared_bounds.of(blocks.usage),
+  )
+  prove changes_only(old self, self, space, page)
 }
 
 // Gives up a page on which the worker has no blocks left.
 fn Machine.give_back(edit self, space: SpaceId, page: Page) {
+  proved require @is_well_formed() and @state(space, page).is_consistent()
+  proved require every other: SpaceId { other == space or @state(other, page).is_sound() }
+  claim changes_pages(old self, self, space, page, page + 1) and only_lets_go(old self, self, space)
+  claim @state(space, page).is_sound() and not @state(space, page).is_in_use()
+
   usage = @layouts[@memory.frame_in_use(space, page)].usage
   edit books = @books[space]
   books.private_holes.set(usage, page, 0)
   books.shared_holes.set(usage, page, 0)
   books.notes.swap_remove(page)
   books.unused.give_back(page)
+  prove changes_only(old self, self, space, page)
   @unmap(space, page)
 }

@@ -215,3 +215,27 @@ pub spec fn Granules.has_no_hole_over(self, length: Int) -> Bool {
     if @is_hole(from, to) { to - from <= length }
   }
 }
+
+// When a span is freed, the only hole that can be longer than the old ones is the one around it.
+pub proof fn one_hole_grows(
+  before: Granules,
+  after: Granules,
+  from: Granule,
+  to: Length,
+  bound: Int,
+) {
+  require before.has_no_hole_over(bound), from < to
+  require every at: Granule {
+    after.holds(at) == (before.holds(at) and not from <= at < to)
+  }
+
+  claim every start: Granule, end: Length {
+    if after.is_hole(start, end) {
+      end - start <= bound or (from < end and after.is_hole(min(start, from), end))
+    }
+  } by {
+    prove if after.is_hole(start, end) and (end <= from or to <= start) {
+      before.is_hole(start, end)
+    }
+  }
+}

@@ -193,3 +193,10 @@ proof fn all_or_none(blocks: Layout, freed: Granules, from: Int, to: Int, is_fir
     every at in from..to { freed.holds(at) == freed.holds(from) }
   }
 }
+
+// The second layout is the first without this piece, which has left a hole.
+pub spec fn frees_piece(before: Layout, after: Layout, from: Int, to: Int, is_first: Bool) -> Bool {
+  after.is_sound() and lacks_piece(after, before, from, to, is_first) and every at: Granule {
+    after.used.holds(at) == (before.used.holds(at) and not from <= at < to)
+  }
+}
