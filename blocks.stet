@@ -102,8 +102,8 @@ proof fn note_hides_pieces(state: PageState) {
 // No block has an address on an unused page, so the 0 for one is never read.
 spec fn Machine.byte_at(self, space: SpaceId, address: Int) -> u8 {
   opaque
-  if address < 0 or address > 1 << 60 { return 0 }
-  @memory.contents(space, address / page_size).get(address % page_size) else 0
+  page = Page.of(address / page_size) else return 0
+  @memory.contents(space, page).get(address % page_size) else 0
 }
 
 // The worker's bytes are as they were, except that this many have been written at the address.
@@ -172,17 +172,24 @@ spec fn lacks_block(fewer: Machine, more: Machine, space: SpaceId, block: Block)
 }
 
 spec fn lacks_piece_of(fewer: PageState, more: PageState, block: Block, page: Page) -> Bool {
-  lacks_piece(fewer, more, block.from(page), block.to(page), page == block.first_page())
+  lacks_piece(
+    fewer.blocks(),
+    more.blocks(),
+    block.from(page),
+    block.to(page),
+    page == block.first_page(),
+  )
 }
 
-spec fn lacks_piece(fewer: PageState, more: PageState, from: Int, to: Int, is_first: Bool) -> Bool {
+// A page that has lost its last piece is unused, and so has a blank layout.
+spec fn lacks_piece(fewer: Layout, more: Layout, from: Int, to: Int, is_first: Bool) -> Bool {
   opaque
-  more.blocks().has_piece(from, to, is_first)
-    and (not fewer.is_in_use() or fewer.blocks().overflow == more.blocks().overflow)
-    and every start: Granule, end: Length, first: Bool {
-      fewer.blocks().has_piece(start, end, first)
-        == (more.blocks().has_piece(start, end, first) and start != from)
-    }
+  layout.lacks_piece(fewer, more, from, to, is_first)
+    or (identical(fewer, Layout.blank())
+      and more.has_piece(from, to, is_first)
+      and every start: Granule, end: Length, first: Bool {
+        start == from or not more.has_piece(start, end, first)
+      })
 }
 
 // Two Blocks are the same one if they only differ in how much of the last granule they use.
@@ -279,5 +286,60 @@ proof fn is_on_pages_in_use(machine: Machine, space: SpaceId, block: Block) {
     if block.is_on(page) { machine.memory.frame(space, page) != frames.no_frame }
   } by {
     prove machine.has_piece(space, block, page) and machine.state(space, page).is_in_use()
+  }
+}
+
+// The worker has gained a block of zeros, and its other blocks are as they were.
+spec fn adds_block(before: Machine, after: Machine, space: SpaceId, block: Block) -> Bool {
+  after.is_sound()
+    and keeps_workers(before, after, space)
+    and keeps_others(before, after, space)
+    and after.has_block(space, block)
+    and (every at in block.address..block.end() { after.byte_at(space, at) == 0 })
+    and (every other: Block {
+      before.has_block(space, other)
+        == (after.has_block(space, other) and other.address != block.address)
+    })
+    and every other: Block {
+      if before.has_block(space, other) {
+        block.is_apart_from(other) and keeps_bytes(before, after, space, other)
+      }
+    }
+}
+
+// The same, in terms of pages.
+spec fn adds_pieces(before: Machine, after: Machine, space: SpaceId, block: Block) -> Bool {
+  after.has_sound_pages()
+    and keeps_workers(before, after, space)
+    and leaves_others_alone(before.memory, after.memory, space)
+    and (every other: SpaceId, page: Page {
+      other == space or keeps_blocks(before.state(other, page), after.state(other, page))
+    })
+    and lacks_block(before, after, space, block)
+    and every at: Int {
+      after.byte_at(space, at)
+        == if block.address <= at < block.end() { 0 } else { before.byte_at(space, at) }
+    }
+}
+
+proof fn pieces_make_block(before: Machine, after: Machine, space: SpaceId, block: Block) {
+  require before.is_sound(), adds_pieces(before, after, space, block)
+  claim adds_block(before, after, space, block)
+
+  others_keep_blocks(before, after, space)
+  only_one_block_differs(before, after, space, block)
+  blocks_stay_complete(before, after, space, block)
+  prove every other: Block {
+    if before.has_block(space, other) { block.is_apart_from(other) }
+  } by {
+    blocks_are_apart(after, space, block, other)
+  }
+}
+
+proof fn unused_page_has_no_bytes(machine: Machine, space: SpaceId, address: Int) {
+  require machine.is_well_formed()
+  claim if Page.of(address / page_size) is some(page)
+      and not machine.state(space, page).is_in_use() {
+    machine.byte_at(space, address) == 0
   }
 }

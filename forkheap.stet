@@ -5,7 +5,7 @@
 
 pub module
 
-part machine, access, placement, freeing, sharing, report, soundness, blocks
+part machine, access, placement, freeing, sharing, report, soundness, blocks, room
 
 import ./internals/frames { FrameId, SpaceId }
 import ./internals/granules { Granule, Granules, Length, granule_size, granules_per_page }
@@ -13,6 +13,9 @@ import ./internals/hole_index { HoleIndex }
 import ./internals/layout { Layout }
 import ./internals/memory { Memory, Page, leaves_others_alone, owner_is_alone, same_bytes }
 import ./internals/unused_pages { UnusedPages }
+
+// Every copy is made by the one function that reports it.
+claim never uses Memory.copy_page except [Machine.copy_page]
 
 pub const page_size = frames.page_size
 
@@ -97,8 +100,7 @@ pub fn Heap.allocate(edit self, worker: Worker, size: Size, usage: Usage) -> Blo
       and identical(@machine.layouts, old @machine.layouts)
   }
 
-  space = @machine.space_of(worker)
-  @machine.place(space, size, usage) else fail :out_of_room
+  @machine.allocate(@machine.space_of(worker), size, usage)
 }
 
 // Frees a block in this worker alone. That never copies a page, even if the block was inherited.

@@ -66,7 +66,13 @@ fn Machine.free_piece(edit self, space: SpaceId, piece: Piece) {
   proved require @has_sound_pages() and was.blocks().has_piece(piece.from(), piece.to(), is_first)
   claim changes_pages(old self, self, space, piece.page, piece.page + 1)
   claim @state(space, piece.page).is_sound() and only_lets_go(old self, self, space)
-  claim lacks_piece(@state(space, piece.page), was, piece.from(), piece.to(), is_first)
+  claim lacks_piece(
+    @state(space, piece.page).blocks(),
+    was.blocks(),
+    piece.from(),
+    piece.to(),
+    is_first,
+  )
 
   start = piece.offset / granule_size
   end = start + piece.size / granule_size
@@ -104,7 +110,7 @@ fn Machine.note_free(edit self, space: SpaceId, page: Page, start: Granule, end:
   proved require was.is_shared
   claim changes_pages(old self, self, space, page, page + 1)
   claim @state(space, page).is_sound() and only_lets_go(old self, self, space)
-  claim lacks_piece(@state(space, page), was, start, end, is_first)
+  claim lacks_piece(@state(space, page).blocks(), was.blocks(), start, end, is_first)
 
   blocks = @layouts[@memory.frame_in_use(space, page)]
   prove identical(was.layout, blocks) and was.is_consistent()

@@ -6,10 +6,45 @@ data Hole { page: Page, start: Granule }
 
 const zeros = [u8(0); page_size]
 
+fn Machine.allocate(edit self, space: SpaceId, size: Size, usage: Usage) -> Block fails Problem {
+  proved require @is_sound() and space < @books.size
+  claim @is_sound() and keeps_others(old self, self, space)
+  claim succeeds == (old self).has_room(space, size)
+  claim if fails {
+    only_corrects_bounds(old self, self, space) and has_same_blocks(old self, space, self, space)
+  }
+
+  claim if succeeds {
+    result.size == size and adds_block(old self, self, space, result)
+  }
+
+  claim if succeeds { is_well_placed(old self, self, space, result, usage) }
+
+  block = @place(space, size, usage) else {
+    proof others_keep_blocks(old self, self, space)
+    proof blocks_follow_pages(old self, space, self, space)
+    fail :out_of_room
+  }
+
+  proof pieces_make_block(old self, self, space, block)
+  block
+}
+
 // Tries the places in order of the harm that they do. Copying a shared page comes last, because it
 // costs as much memory as an unused page does, and gives less room.
 fn Machine.place(edit self, space: SpaceId, size: Size, usage: Usage) -> Block? {
-  claim before Memory.copy_page(_, _, _) {
+  proved require @has_sound_pages() and space < @books.size
+  claim (result is not none) == (old self).has_room(space, size)
+  claim if result is none {
+    only_corrects_bounds(old self, self, space) and has_same_pages(old self, self)
+  }
+
+  claim if result is some(block) {
+    block.size == size and adds_pieces(old self, self, space, block)
+  }
+
+  claim if result is some(block) { is_well_placed(old self, self, space, block, usage) }
+  claim before Machine.copy_page(_, _, _, _) {
     Machine.private_hole(_, space, length_of(size), :read_mostly) returned none
       and Machine.private_hole(_, space, length_of(size), :busy) returned none
   }
@@ -19,9 +54,32 @@ fn Machine.place(edit self, space: SpaceId, size: Size, usage: Usage) -> Block? 
   if @place_on_unused_pages(space, size, usage) is some(block) { return block }
   other = opposite(usage)
   if @private_hole(space, length, other) is some(hole) { return @fill_hole(space, hole, size) }
+  @place_on_shared_page(space, size, usage)
+}
 
-  hole = try (@shared_hole(space, length, usage) else @shared_hole(space, length, other))
+fn Machine.place_on_shared_page(edit self, space: SpaceId, size: Size, usage: Usage) -> Block? {
+  proved require @has_sound_pages()
+  claim (result is not none) == (old self).has_hole(space, size, true)
+  claim if result is none {
+    only_corrects_bounds(old self, self, space) and has_same_pages(old self, self)
+  }
+
+  claim if result is some(block) {
+    block.size == size
+      and adds_pieces(old self, self, space, block)
+      and reports_copy(old self, self, space, block)
+  }
+
+  length = length_of(size)
+  hole = try (@shared_hole(space, length, usage) else @shared_hole(space, length, opposite(usage)))
+  prove (old self).state(space, hole.page).is_shared
+    and (old self).state(space, hole.page).has_hole(hole.start, length)
   @copy_page(space, hole.page, :allocation(block_in(hole, size)))
+  prove every each: SpaceId, page: Page {
+    keeps_blocks((old self).state(each, page), @state(each, page))
+  }
+
+  prove every at: Int { @byte_at(space, at) == (old self).byte_at(space, at) }
   @fill_hole(space, hole, size)
 }
 
@@ -32,23 +90,44 @@ table opposite(usage: Usage) -> Usage {
 
 // Returns the lowest hole that fits, on a private page for this usage.
 fn Machine.private_hole(edit self, space: SpaceId, length: Size, usage: Usage) -> Hole? {
+  proved require @has_sound_pages() and length > 0
+  claim only_corrects_bounds(old self, self, space) and has_same_pages(old self, self)
+  claim (old self).is_search_result(space, length, usage, false, result)
+
+  proof index_lists_holes(self, space, length)
   if length >= granules_per_page { return none }
   edit holes = @books[space].private_holes
   loop {
+    invariant only_corrects_bounds(old self, self, space) and has_same_pages(old self, self)
+
+    spec before = self
+    proof index_lists_holes(self, space, length)
     page = try holes.first_candidate(usage, length)
+    proof listed_page_is_in_use(@state(space, page), usage)
     used = @layouts[@memory.frame_in_use(space, page)].used
     if used.first_hole(length) is some(start) { return Hole { page, start } }
     holes.set(usage, page, used.longest_hole())
+    prove changes_only(before, self, space, page) and @state(space, page).is_sound()
   }
 }
 
 // Returns a hole that fits on a shared page for this usage. It picks the page with the longest
 // hole, so that the copy is likely to serve later blocks too.
 fn Machine.shared_hole(edit self, space: SpaceId, length: Size, usage: Usage) -> Hole? {
+  proved require @has_sound_pages() and length > 0
+  claim only_corrects_bounds(old self, self, space) and has_same_pages(old self, self)
+  claim (old self).is_search_result(space, length, usage, true, result)
+
+  proof index_lists_holes(self, space, length)
   if length >= granules_per_page { return none }
   edit books = @books[space]
   loop {
+    invariant only_corrects_bounds(old self, self, space) and has_same_pages(old self, self)
+
+    spec before = self
+    proof index_lists_holes(self, space, length)
     (page, bound) = try books.shared_holes.best_candidate(usage, length)
+    proof listed_page_is_in_use(@state(space, page), usage)
     var used = @layouts[@memory.frame_in_use(space, page)].used
     if books.notes.get(page) is some(freed) { used = used.minus(freed) }
     longest = used.longest_hole()
@@ -57,15 +136,50 @@ fn Machine.shared_hole(edit self, space: SpaceId, length: Size, usage: Usage) ->
     }
 
     books.shared_holes.set(usage, page, longest)
+    prove changes_only(before, self, space, page) and @state(space, page).is_sound()
   }
 }
 
-// The hole's page has to be private.
 fn Machine.fill_hole(edit self, space: SpaceId, hole: Hole, size: Size) -> Block {
+  spec was = (old self).state(space, hole.page)
+
+  proved require @has_sound_pages()
+    and was.is_private()
+    and was.has_hole(hole.start, length_of(size))
+  claim result == block_in(hole, size) and adds_pieces(old self, self, space, result)
+  claim copies_nothing(old self, self, space)
+  claim is_among_its_kind(old self, self, space, result, was.blocks().usage)
+
   length = length_of(size)
+  block = block_in(hole, size)
+  proof owner_is_alone(@memory, space, hole.page)
+  prove was.note is none and was.is_consistent()
+  proof layout.overflow_fills_page(was.blocks())
+  prove was.blocks().overflow == 0
   @layouts[@memory.frame_in_use(space, hole.page)].add_block(hole.start, length)
-  @memory.store(space, hole.page, hole.start * granule_size, zeros[..length * granule_size])
-  block_in(hole, size)
+  prove every from: Granule, to: Length {
+    if @state(space, hole.page).blocks().used.is_hole(from, to) {
+      was.blocks().used.is_hole(from, to)
+    }
+  }
+
+  prove layout.lacks_piece(
+    was.blocks(),
+    @state(space, hole.page).blocks(),
+    hole.start,
+    hole.start + length,
+    true,
+  )
+  prove block.first_page() == hole.page
+    and block.from(hole.page) == hole.start
+    and block.to(hole.page) == hole.start + length
+  prove changes_only(old self, self, space, hole.page) and @state(space, hole.page).is_sound()
+  prove every at: Int { @byte_at(space, at) == (old self).byte_at(space, at) }
+  prove every page: Page { block.is_on(page) == (page == hole.page) }
+  prove lacks_piece_of(was, @state(space, hole.page), block, hole.page)
+  @store(space, hole.page, hole.start * granule_size, zeros[..length * granule_size])
+  prove lacks_block(old self, self, space, block)
+  block
 }
 
 fn block_in(hole: Hole, size: Size) -> Block {
@@ -74,25 +188,77 @@ fn block_in(hole: Hole, size: Size) -> Block {
 
 // What the block leaves of its last page is a hole like any other.
 fn Machine.place_on_unused_pages(edit self, space: SpaceId, size: Size, usage: Usage) -> Block? {
+  proved require @has_sound_pages() and space < @books.size
+  claim (result is not none) == (old self).has_unused_pages(space, size)
+  claim if result is none { identical(self, old self) }
+  claim if result is some(block) {
+    block.size == size
+      and adds_pieces(old self, self, space, block)
+      and copies_nothing(old self, self, space)
+      and is_among_its_kind(old self, self, space, block, usage)
+  }
+
   length = length_of(size)
   count = length.ceil_div(granules_per_page)
   first = try @books[space].unused.take_run(count)
-  for index in 0..count {
-    here = min(length - index * granules_per_page, granules_per_page)
-    frame = @memory.map(space, first + index)
-    @set_layout(
-      frame,
-      if index == 0 {
-        Layout.first_page(usage, here, length - here)
-      } else {
-        Layout.later_page(usage, here)
-      },
-    )
-
-    @books[space].private_holes.set(usage, first + index, granules_per_page - here)
+  block = Block { address: first * page_size, size }
+  spec taken = self
+  prove every page in first..first + count { not (old self).state(space, page).is_in_use() }
+  prove every page in first..first + count {
+    identical(@state(space, page), PageState { is_within_capacity: true })
+  } by {
+    prove (old self).state(space, page).is_sound()
   }
 
-  Block { address: first * page_size, size }
+  prove changes_pages(old self, self, space, first, first + count)
+  for index in 0..count {
+    invariant changes_pages(taken, self, space, first, first + index)
+    invariant leaves_others_alone(old @memory, @memory, space)
+      and copies_nothing(old self, self, space)
+    invariant every at: Int { @byte_at(space, at) == (old self).byte_at(space, at) }
+    invariant every page in first..first + index {
+      @state(space, page).is_new_page_of(block, page, usage)
+    }
+
+    here = min(length - index * granules_per_page, granules_per_page)
+    blocks = if index == 0 {
+      Layout.first_page(usage, here, length - here)
+    } else {
+      Layout.later_page(usage, here)
+    }
+
+    prove here == block.to(first + index)
+    @add_page(space, first + index, blocks, granules_per_page - here)
+  }
+
+  prove every page: Page { block.is_on(page) == (first <= page < first + count) }
+  prove @state(space, first).is_new_page_of(block, first, usage) and @has_block(space, block)
+  prove every page in first..first + count {
+    lacks_piece_of((old self).state(space, page), @state(space, page), block, page)
+  } by {
+    new_page_has_one_piece(@state(space, page), block, page, usage)
+  }
+
+  prove every at in block.address..block.end() { (old self).byte_at(space, at) == 0 } by {
+    unused_page_has_no_bytes(old self, space, at)
+  }
+
+  block
+}
+
+inline fn Machine.add_page(edit self, space: SpaceId, page: Page, blocks: Layout, hole: Length) {
+  proved require @is_well_formed()
+    and identical(@state(space, page), PageState { is_within_capacity: true })
+  proved require blocks.is_sound() and blocks.used.holds(0) and blocks.used.has_no_hole_over(hole)
+  claim changes_only(old self, self, space, page) and copies_nothing(old self, self, space)
+  claim leaves_others_alone(old @memory, @memory, space)
+  claim @state(space, page).is_sound() and identical(@state(space, page).blocks(), blocks)
+  claim every at: Int { @byte_at(space, at) == (old self).byte_at(space, at) }
+
+  frame = @memory.map(space, page)
+  proof owner_is_alone(@memory, space, page)
+  @set_layout(frame, blocks)
+  @books[space].private_holes.set(blocks.usage, page, hole)
 }
 
 // Frames are numbered in the order of their first use, so a new one is next in the list.

@@ -95,6 +95,18 @@ spec fn PageState.is_consistent(self) -> Bool {
     and @shared_bounds.of(opposite(all.usage)) == 0
 }
 
+spec fn PageState.has_hole(self, start: Granule, length: Int) -> Bool {
+  @is_in_use() and @blocks().has_hole(start, length)
+}
+
+proof fn bound_covers_holes(state: PageState) {
+  require state.is_sound()
+  claim every start: Granule, length: Size {
+    bounds = if state.is_shared { state.shared_bounds } else { state.private_bounds }
+    if state.has_hole(start, length) { length <= bounds.of(state.blocks().usage) }
+  }
+}
+
 // What a fork makes of a page, in both the parent and the clone.
 spec fn PageState.forked(self) -> PageState {
   opaque
@@ -207,4 +219,30 @@ spec fn Machine.runs(self, worker: Worker) -> Bool {
   worker.space < @books.size
     and @books[worker.space].is_running
     and @books[worker.space].generation == worker.generation
+}
+
+// A search may lower the bounds that misled it. They still cover every hole.
+spec fn only_corrects_bounds(before: Machine, after: Machine, space: SpaceId) -> Bool {
+  after.has_sound_pages()
+    and identical(after, Machine { ..before, books: after.books })
+    and after.books.size == before.books.size
+    and every each in 0..before.books.size {
+      now = after.books[each]
+      was = before.books[each]
+      identical(
+        now,
+        if each == space {
+          Books { ..was, private_holes: now.private_holes, shared_holes: now.shared_holes }
+        } else {
+          was
+        },
+      )
+    }
+}
+
+spec fn has_same_pages(before: Machine, after: Machine) -> Bool {
+  every space: SpaceId, page: Page {
+    keeps_blocks(before.state(space, page), after.state(space, page))
+      and after.state(space, page).is_shared == before.state(space, page).is_shared
+  }
 }

@@ -31,6 +31,7 @@ pub fn Layout.later_page(usage: Usage, length: Length) -> Layout {
 }
 
 pub fn Layout.add_block(edit self, start: Granule, length: Length) {
+  claim every at: Granule { @used.holds(at) or not (old @used).holds(at) }
   claim if (old self).is_sound()
       and old @overflow == 0
       and length > 0
@@ -94,6 +95,11 @@ spec fn Layout.continues(self, at: Int) -> Bool { @used.holds(at) and not @start
 
 pub spec fn Layout.has_block(self, start: Int, length: Int) -> Bool {
   @has_piece(start, start + length - @overflow, true)
+}
+
+pub spec fn Layout.has_hole(self, start: Int, length: Int) -> Bool {
+  opaque
+  @used.is_hole(start, start + length)
 }
 
 // Each granule in use belongs to a piece, and a block that overflows has the page to itself.
