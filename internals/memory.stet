@@ -109,7 +109,7 @@ pub fn Memory.fork(edit self, parent: SpaceId, child: SpaceId) {
 
 // Puts a private frame of zeros behind an unused page.
 pub fn Memory.map(edit self, space: SpaceId, page: Page) -> FrameId {
-  require @frame_at(space, page) is none
+  proved require @frame(space, page) == no_frame
   claim leaves_others_alone(old self, self, space)
   claim changes_one_page(old self, self, space, page, none)
   claim @owns(space, page) and result == @frame(space, page) and is_zeroed(@contents(space, page))
@@ -147,12 +147,11 @@ fn trim(edit table: List<FrameId>) {
 
 // Replaces a shared page with a private copy. Like unmap, it returns the original's heir.
 pub fn Memory.copy_page(edit self, space: SpaceId, page: Page) -> SpaceId? {
+  proved require @shares(space, page)
   claim every each: SpaceId { same_bytes(old self, self, each) }
   claim changes_one_page(old self, self, space, page, result) and @owns(space, page)
 
   original = @frame_in_use(space, page)
-  if not @is_shared(original) { panic("only a shared page is copied") }
-
   duplicate = @frames.acquire(space)
   @frames.copy_bytes(original, duplicate)
   @tables[space][page] = duplicate
@@ -168,15 +167,13 @@ pub fn Memory.load(self, space: SpaceId, page: Page) -> [u8] {
 // Changes bytes on one page, which the caller has to make private first.
 pub fn Memory.store(edit self, space: SpaceId, page: Page, offset: Size, bytes: [u8]) {
   require offset + bytes.size <= page_size
+  proved require @owns(space, page)
   claim leaves_others_alone(old self, self, space)
   claim changes_one_page(old self, self, space, page, none)
   claim @owns(space, page) and @frame(space, page) == (old self).frame(space, page)
   claim is_overwritten((old self).contents(space, page), @contents(space, page), offset, bytes)
 
-  frame = @frame_in_use(space, page)
-  if @is_shared(frame) { panic("a shared page is copied before it's written") }
-
-  @frames.store(frame, offset, bytes)
+  @frames.store(@frame_in_use(space, page), offset, bytes)
 }
 
 pub spec fn Memory.space_count(self) -> Int { @tables.size }
