@@ -11,6 +11,22 @@ spec fn Machine.has_block(self, space: SpaceId, block: Block) -> Bool {
       .has_block(block.from(block.first_page()), block.length())
 }
 
+spec fn Machine.has_sound_blocks(self, space: SpaceId) -> Bool {
+  @has_complete_blocks(space) and @has_no_stray_piece(space)
+}
+
+// Each piece belongs to a block, so no room is ever lost.
+spec fn Machine.has_no_stray_piece(self, space: SpaceId) -> Bool {
+  opaque
+  every page: Page, from: Granule, to: Length, is_first: Bool {
+    if @state(space, page).blocks().has_piece(from, to, is_first) {
+      any block: Block {
+        @has_block(space, block) and block.is_on(page) and block.from(page) == from
+      }
+    }
+  }
+}
+
 // Each block has a piece on every page that it covers.
 spec fn Machine.has_complete_blocks(self, space: SpaceId) -> Bool {
   opaque
@@ -55,24 +71,24 @@ spec fn has_same_blocks(before: Machine, from: SpaceId, after: Machine, to: Spac
 }
 
 proof fn blocks_follow_pages(before: Machine, from: SpaceId, after: Machine, to: SpaceId) {
-  require before.has_complete_blocks(from)
+  require before.has_sound_blocks(from)
   require every page: Page {
     identical(after.state(to, page).blocks(), before.state(from, page).blocks())
   }
 
   claim has_same_blocks(before, from, after, to)
-  claim after.has_complete_blocks(to)
+  claim after.has_sound_blocks(to)
 }
 
 proof fn others_keep_blocks(before: Machine, after: Machine, space: SpaceId) {
-  require every other: SpaceId { before.has_complete_blocks(other) }
+  require every other: SpaceId { before.has_sound_blocks(other) }
   require every other: SpaceId, page: Page {
     other == space or keeps_blocks(before.state(other, page), after.state(other, page))
   }
 
   claim every other: SpaceId {
     if other != space {
-      after.has_complete_blocks(other) and has_same_blocks(before, other, after, other)
+      after.has_sound_blocks(other) and has_same_blocks(before, other, after, other)
     }
   } by {
     blocks_follow_pages(before, other, after, other)
@@ -104,6 +120,15 @@ spec fn Machine.byte_at(self, space: SpaceId, address: Int) -> u8 {
   opaque
   page = Page.of(address / page_size) else return 0
   @memory.contents(space, page).get(address % page_size) else 0
+}
+
+spec fn Machine.bytes_of(self, space: SpaceId, block: Block) -> [u8] {
+  opaque
+
+  claim result.size == block.size
+  claim every at in 0..block.size { result[at] == @byte_at(space, block.address + at) }
+
+  range_list(0, block.size).map(at => @byte_at(space, block.address + at))
 }
 
 // The worker's bytes are as they were, except that this many have been written at the address.
@@ -274,6 +299,29 @@ proof fn blocks_stay_complete(fewer: Machine, more: Machine, space: SpaceId, blo
   }
 }
 
+proof fn no_piece_strays(fewer: Machine, more: Machine, space: SpaceId, block: Block) {
+  require lacks_block(fewer, more, space, block), more.has_complete_blocks(space)
+  claim if fewer.has_no_stray_piece(space) { more.has_no_stray_piece(space) }
+  claim if more.has_no_stray_piece(space) { fewer.has_no_stray_piece(space) }
+
+  only_one_block_differs(fewer, more, space, block)
+  prove every other: Block {
+    if more.has_block(space, other) and other.address == block.address {
+      other.end() == block.end()
+    }
+  } by {
+    blocks_are_apart(more, space, block, other)
+  }
+
+  prove every page: Page, from: Granule, to: Length, is_first: Bool {
+    fewer.state(space, page).blocks().has_piece(from, to, is_first)
+      == (more.state(space, page).blocks().has_piece(from, to, is_first)
+        and not (block.is_on(page) and from == block.from(page)))
+  } by {
+    cases block.is_on(page)
+  }
+}
+
 spec fn keeps_bytes(before: Machine, after: Machine, space: SpaceId, block: Block) -> Bool {
   every at in block.address..block.address + block.size {
     after.byte_at(space, at) == before.byte_at(space, at)
@@ -329,6 +377,7 @@ proof fn pieces_make_block(before: Machine, after: Machine, space: SpaceId, bloc
   others_keep_blocks(before, after, space)
   only_one_block_differs(before, after, space, block)
   blocks_stay_complete(before, after, space, block)
+  no_piece_strays(before, after, space, block)
   prove every other: Block {
     if before.has_block(space, other) { block.is_apart_from(other) }
   } by {

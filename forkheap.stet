@@ -5,7 +5,7 @@
 
 pub module
 
-part machine, access, placement, freeing, sharing, report, soundness, blocks, room
+part machine, access, placement, freeing, sharing, report, terms, soundness, blocks, room
 
 import ./internals/frames { FrameId, SpaceId }
 import ./internals/granules { Granule, Granules, Length, granule_size, granules_per_page }
@@ -46,10 +46,27 @@ Problem is Shown {
 
 pub type Heap { machine: Machine }
   claim @machine.is_sound()
+  claim every pub method {
+    every each: Worker {
+      if @runs(each) and (old self).runs(each) { @capacity(each) == (old self).capacity(each) }
+    }
+  }
+
+// A worker's blocks never overlap. Two that only differ before they're rounded up are the same one.
+pub proof fn blocks_never_overlap(heap: Heap, worker: Worker, one: Block, other: Block) {
+  require heap.has_block(worker, one), heap.has_block(worker, other)
+  claim one.is_apart_from(other) or (one.address == other.address and one.end() == other.end())
+
+  blocks_are_apart(heap.machine, worker.space, one, other)
+}
 
 // Makes a heap with one worker, whose addresses can cover this many pages. A page takes no memory
 // until it's used.
 pub fn Heap.new(pages_per_worker: PageCount) -> Heap {
+  claim result.runs(result.first_worker())
+    and result.capacity(result.first_worker()) == pages_per_worker
+  claim every worker: Worker, block: Block { not result.has_block(worker, block) }
+
   Heap { machine: Machine.new(pages_per_worker) }
 }
 
@@ -72,6 +89,18 @@ pub fn Heap.fork(edit self, parent: Worker) -> Worker fails Problem {
     }
   }
 
+  claim succeeds == (old self).runs(parent)
+  claim if succeeds {
+    affects_only(old self, self, result) and not (old self).runs(result)
+  }
+
+  claim if succeeds {
+    @runs(result)
+      and @copies(result) == []
+      and @capacity(result) == @capacity(parent)
+      and every block: Block { @sees(result, block) == @sees(parent, block) }
+  }
+
   claim Memory.copy_page never called
   claim if fails { identical(self, old self) }
 
@@ -82,6 +111,8 @@ pub fn Heap.fork(edit self, parent: Worker) -> Worker fails Problem {
 pub fn Heap.exit(edit self, worker: Worker) fails Problem {
   claim leaves_others_alone(old @machine.memory, @machine.memory, worker.space)
   claim if fails { identical(self, old self) }
+  claim succeeds == (old self).runs(worker)
+  claim affects_only(old self, self, worker) and not @runs(worker)
 
   @machine.exit(@machine.space_of(worker))
 }
@@ -93,12 +124,49 @@ pub fn Heap.pages_in_use(self) -> Size { @machine.memory.frames_in_use() }
 // if the worker has no unused page, and no hole that fits on a private one.
 pub fn Heap.allocate(edit self, worker: Worker, size: Size, usage: Usage) -> Block fails Problem {
   claim leaves_others_alone(old @machine.memory, @machine.memory, worker.space)
+  claim affects_only(old self, self, worker)
+  claim if succeeds {
+    @sees(worker, result) == repeated_byte(0, size)
+      and changes_one_block(old self, self, worker, result)
+  }
+
+  claim every other: Block {
+    if succeeds and (old self).has_block(worker, other) { result.is_apart_from(other) }
+  }
+
+  // Each spot is a place where a block of this size could go.
+  claim every spot: Block {
+    if spot.size == size and (old self).is_hole(worker, spot) { succeeds }
+  } by {
+    layout_shows_hole(old @machine, worker.space, spot)
+  }
+
+  claim every spot: Block {
+    if spot.size == size and (old self).is_private_hole(worker, spot) {
+      copies_nothing(old @machine, @machine, worker.space)
+    }
+  } by {
+    layout_shows_hole(old @machine, worker.space, spot)
+    count_shows_private(old self, worker, spot.first_page())
+  }
+
+  claim every spot: Block {
+    if spot.size == size and (old self).is_unused(worker, spot) {
+      succeeds
+        and copies_nothing(old @machine, @machine, worker.space)
+        and is_among_its_kind(old @machine, @machine, worker.space, result, usage)
+    }
+  } by {
+    books_show_unused_pages(old @machine, worker.space, spot)
+  }
+
+  claim if succeeds {
+    copies_nothing(old @machine, @machine, worker.space)
+      or reports_copy(old @machine, @machine, worker.space, result)
+  }
 
   // A search that finds nothing may still correct the hole indexes, which no caller can see.
-  claim if fails {
-    identical(@machine.memory, old @machine.memory)
-      and identical(@machine.layouts, old @machine.layouts)
-  }
+  claim if fails { only_corrects_bounds(old @machine, @machine, worker.space) }
 
   @machine.allocate(@machine.space_of(worker), size, usage)
 }
@@ -109,6 +177,9 @@ pub fn Heap.free(edit self, worker: Worker, block: Block) fails Problem {
   claim Memory.copy_page never called and Memory.store never called
   claim @pages_in_use() <= (old self).pages_in_use()
   claim if fails { identical(self, old self) }
+  claim succeeds == (old self).has_block(worker, block)
+  claim affects_only(old self, self, worker) and changes_one_block(old self, self, worker, block)
+  claim not @has_block(worker, block) and @copies(worker) == (old self).copies(worker)
 
   @machine.free(@machine.space_of(worker), block)
 }
@@ -125,12 +196,37 @@ pub fn Heap.write(
 ) fails Problem {
   claim leaves_others_alone(old @machine.memory, @machine.memory, worker.space)
   claim if fails { identical(self, old self) }
+  claim succeeds == ((old self).has_block(worker, block) and offset + bytes.size <= block.size)
+  claim affects_only(old self, self, worker)
+  claim changes_one_block(old self, self, worker, block) by {
+    prove every other: Block {
+      if succeeds and other.address != block.address and (old self).has_block(worker, other) {
+        keeps_bytes(old @machine, @machine, worker.space, other)
+      }
+    } by {
+      blocks_never_overlap(old self, worker, block, other)
+    }
+  }
+
+  claim if succeeds and (old self).sees(worker, block) is some(was) {
+    @sees(worker, block) == was[..offset] + bytes + was[offset + bytes.size..]
+  }
+
+  claim if succeeds {
+    cause = Cause.write(Write { block, offset, size: bytes.size, label })
+    @copies(worker)
+      == (old self).copies(worker)
+        + (old @machine).copies_for(worker.space, block.address + offset, bytes.size, cause)
+  }
 
   @machine.write(@machine.space_of(worker), block, offset, bytes, label)
 }
 
 // Returns a copy of all of a block's bytes.
 pub fn Heap.read(self, worker: Worker, block: Block) -> List<u8> fails Problem {
+  claim succeeds == @has_block(worker, block)
+  claim if succeeds { @sees(worker, block) == result }
+
   // The size can't be trusted until the block has been found.
   @machine.check_block(@machine.space_of(worker), block)
   var bytes = List.filled(block.size, u8(0))
@@ -141,5 +237,12 @@ pub fn Heap.read(self, worker: Worker, block: Block) -> List<u8> fails Problem {
 // Fills a buffer from a block, starting at an offset from its beginning.
 pub fn Heap.read_into(self, worker: Worker, block: Block, offset: Size, edit buffer: [u8])
     fails Problem {
+  claim succeeds == (@has_block(worker, block) and offset + buffer.size <= block.size)
+  claim if succeeds and @sees(worker, block) is some(bytes) {
+    buffer == bytes[offset..offset + buffer.size]
+  }
+
+  claim if fails { buffer == old buffer }
+
   @machine.read_into(@machine.space_of(worker), block, offset, edit buffer)
 }

@@ -56,6 +56,7 @@ fn Machine.free(edit self, space: SpaceId, block: Block) fails Problem {
   prove lacks_block(self, old self, space, block)
   proof only_one_block_differs(self, old self, space, block)
   proof blocks_stay_complete(self, old self, space, block)
+  proof no_piece_strays(self, old self, space, block)
 }
 
 // Frees the part of a block that's on one page.

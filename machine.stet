@@ -24,7 +24,9 @@ type Machine {
 }
 
 fn Machine.new(pages_per_worker: PageCount) -> Machine {
-  claim result.is_sound()
+  claim result.is_sound() and result.books.size == 1
+  claim result.runs(Worker { space: 0, generation: 0 }) and result.capacity(0) == pages_per_worker
+  claim every block: Block { not result.has_block(0, block) }
 
   var machine = Machine { memory: Memory.new(), layouts: [], books: [] }
   first = machine.add_space()
@@ -36,6 +38,8 @@ fn Machine.fork(edit self, from: SpaceId) -> Worker {
   proved require @is_sound() and from < @books.size and @books[from].is_running
   claim @is_sound()
   claim keeps_others(old self, self, result.space)
+    and keeps_other_books(old self, self, result.space)
+  claim @copies(result.space) == [] and @capacity(result.space) == @capacity(from)
   claim has_same_blocks(old self, from, self, result.space)
   claim every page: Page {
     @memory.contents(result.space, page) == (old @memory).contents(from, page)
@@ -80,7 +84,7 @@ fn Machine.fork(edit self, from: SpaceId) -> Worker {
 fn Machine.exit(edit self, space: SpaceId) {
   proved require @is_sound() and space < @books.size and @books[space].is_running
   claim @is_sound()
-  claim keeps_others(old self, self, space)
+  claim keeps_others(old self, self, space) and keeps_other_books(old self, self, space)
   claim every worker: Worker {
     @runs(worker) == ((old self).runs(worker) and worker.space != space)
   }
@@ -105,7 +109,7 @@ fn Machine.exit(edit self, space: SpaceId) {
     prove not unmapped.state(space, page).is_in_use()
   }
 
-  prove @has_complete_blocks(space)
+  prove @has_sound_blocks(space)
   proof others_keep_blocks(old self, self, space)
 }
 

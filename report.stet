@@ -26,9 +26,23 @@ pub data Report {
 const note_size = 8 + granules_per_page / 8
 
 pub fn Heap.report(self, worker: Worker) -> Report fails Problem {
+  claim succeeds == @runs(worker)
+  claim if succeeds { result.copies == @copies(worker) }
+  claim every page: Size {
+    if succeeds {
+      result.private_pages.count_of(page) == Int(@is_private(worker, page))
+    }
+  } by {
+    count_shows_private(self, worker, page)
+  }
+
   space = @machine.space_of(worker)
   var private_pages = List<Size>(), shared_page_count: Size = 0
   for page in 0..@machine.memory.top(space) {
+    invariant every each: Page {
+      private_pages.count_of(each) == Int(each < page and @machine.memory.owns(space, each))
+    }
+
     frame = @machine.memory.frame_at(space, page) else continue
     if @machine.memory.is_shared(frame) { shared_page_count += 1 } else { private_pages.push(page) }
   }

@@ -134,3 +134,95 @@ proof fn new_page_has_one_piece(state: PageState, block: Block, page: Page, usag
   require state.is_new_page_of(block, page, usage), block.from(page) == 0
   claim lacks_piece_of(PageState {}, state, block, page)
 }
+
+proof fn granule_is_in_block(machine: Machine, space: SpaceId, page: Page, at: Granule) {
+  require machine.is_sound(), machine.state(space, page).is_in_use()
+  claim if machine.state(space, page).blocks().used.holds(at) {
+    any block: Block {
+      machine.has_block(space, block)
+        and block.is_on(page)
+        and block.from(page) <= at < block.to(page)
+    }
+  }
+
+  blocks = machine.state(space, page).blocks()
+  prove machine.state(space, page).is_consistent() and machine.has_no_stray_piece(space)
+  if blocks.used.holds(at) { layout.granule_is_in_piece(blocks, at) }
+  prove every block: Block, from: Granule, to: Length, is_first: Bool {
+    if machine.has_block(space, block)
+        and block.is_on(page)
+        and blocks.has_piece(from, to, is_first)
+        and from == block.from(page) {
+      to == block.to(page)
+    }
+  } by {
+    prove machine.has_piece(space, block, page)
+    layout.pieces_are_apart(blocks, from, to, is_first)
+  }
+}
+
+// The spot is aligned, lies on one page that's in use, and is clear of the worker's blocks.
+spec fn Machine.is_hole(self, space: SpaceId, spot: Block) -> Bool {
+  spot.address % granule_size == 0
+    and spot.end() <= (spot.first_page() + 1) * page_size
+    and @state(space, spot.first_page()).is_in_use()
+    and every block: Block {
+      if @has_block(space, block) { block.is_apart_from(spot) }
+    }
+}
+
+proof fn layout_shows_hole(machine: Machine, space: SpaceId, spot: Block) {
+  require machine.is_sound(), machine.is_hole(space, spot)
+  claim machine.has_hole(space, spot.size, machine.state(space, spot.first_page()).is_shared)
+
+  page = spot.first_page()
+  prove every block: Block {
+    if machine.has_block(space, block) { block.address % granule_size == 0 }
+  }
+
+  prove every at in spot.from(page)..spot.to(page) {
+    not machine.state(space, page).blocks().used.holds(at)
+  } by {
+    granule_is_in_block(machine, space, page, at)
+  }
+
+  prove machine.state(space, page).has_hole(spot.from(page), length_of(spot.size))
+}
+
+// The spot starts a page, is within the worker's capacity, and shares no page with its blocks.
+spec fn Machine.is_unused(self, space: SpaceId, spot: Block) -> Bool {
+  spot.address % page_size == 0
+    and spot.end() <= @capacity(space) * page_size
+    and every block: Block, page: Page {
+      if @has_block(space, block) and block.is_on(page) { not spot.is_on(page) }
+    }
+}
+
+proof fn page_has_block(machine: Machine, space: SpaceId, page: Page) {
+  require machine.is_sound(), machine.state(space, page).is_in_use()
+  claim any block: Block { machine.has_block(space, block) and block.is_on(page) }
+
+  prove machine.state(space, page).is_sound()
+  prove every at: Granule {
+    if machine.state(space, page).blocks().used.holds(at) {
+      any block: Block { machine.has_block(space, block) and block.is_on(page) }
+    }
+  } by {
+    granule_is_in_block(machine, space, page, at)
+  }
+}
+
+proof fn books_show_unused_pages(machine: Machine, space: SpaceId, spot: Block) {
+  require machine.is_sound(), machine.is_unused(space, spot)
+  claim machine.has_unused_pages(space, spot.size)
+
+  unused = machine.books[space].unused
+  prove every page: Page {
+    if spot.is_on(page) { unused.has(page) }
+  } by {
+    if machine.state(space, page).is_in_use() { page_has_block(machine, space, page) }
+    prove machine.state(space, page).is_sound() and not machine.state(space, page).is_in_use()
+  }
+
+  prove unused.has_run(spot.first_page(), length_of(spot.size).ceil_div(granules_per_page))
+}

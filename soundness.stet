@@ -4,7 +4,10 @@ part of forkheap
 
 spec fn Machine.is_sound(self) -> Bool {
   @has_sound_pages()
-    and (every space: SpaceId { @has_complete_blocks(space) })
+    and (every space: SpaceId { @has_sound_blocks(space) })
+    and (every space in 0..@books.size {
+      @books[space].is_running or @books[space].unused.capacity == 0
+    })
     and (every space in @vacant_spaces { space < @books.size and not @books[space].is_running })
     and every i in 0..@vacant_spaces.size {
       every j in 0..i { @vacant_spaces[i] != @vacant_spaces[j] }
@@ -209,6 +212,19 @@ spec fn only_lets_go(before: Machine, after: Machine, space: SpaceId) -> Bool {
         or (after.memory.frame(space, page) == before.memory.frame(space, page)
           and after.memory.contents(space, page) == before.memory.contents(space, page))
     }
+}
+
+spec fn keeps_other_books(before: Machine, after: Machine, space: SpaceId) -> Bool {
+  every other: SpaceId {
+    if other != space {
+      after.copies(other) == before.copies(other)
+        and after.capacity(other) == before.capacity(other)
+    }
+  }
+}
+
+spec fn Machine.capacity(self, space: SpaceId) -> Int {
+  if space < @books.size { @books[space].unused.capacity } else { 0 }
 }
 
 spec fn Machine.copies(self, space: SpaceId) -> [PageCopy] {

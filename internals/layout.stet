@@ -206,3 +206,30 @@ pub spec fn frees_piece(before: Layout, after: Layout, from: Int, to: Int, is_fi
     after.used.holds(at) == (before.used.holds(at) and not from <= at < to)
   }
 }
+
+// Returns the ends of the piece that a granule is in.
+spec fn Layout.piece_start(self, at: Granule) -> Granule {
+  claim result <= at and (result == 0 or not @continues(result))
+  claim every each in result + 1..=at { @continues(each) }
+
+  if at > 0 and @continues(at) { @piece_start(at - 1) } else { at }
+}
+
+spec fn Layout.piece_end(self, at: Granule) -> Length {
+  decreases granules_per_page - at
+  claim at < result and not @continues(result)
+  claim every each in at + 1..result { @continues(each) }
+
+  if at + 1 < granules_per_page and @continues(at + 1) { @piece_end(at + 1) } else { at + 1 }
+}
+
+pub proof fn granule_is_in_piece(blocks: Layout, at: Granule) {
+  require blocks.is_sound(), blocks.used.holds(at)
+  claim any from: Granule, to: Length, is_first: Bool {
+    blocks.has_piece(from, to, is_first) and from <= at < to
+  }
+
+  start = blocks.piece_start(at)
+  prove start == at or blocks.continues(start + 1)
+  prove blocks.has_piece(start, blocks.piece_end(at), blocks.starts.holds(start))
+}

@@ -206,6 +206,18 @@ pub proof fn owner_is_alone(memory: Memory, space: SpaceId, page: Page) {
   }
 }
 
+pub proof fn sharer_exists(memory: Memory, space: SpaceId, page: Page) {
+  claim if memory.shares(space, page) {
+    any other: SpaceId {
+      other != space and memory.frame(other, page) == memory.frame(space, page)
+    }
+  }
+
+  if memory.shares(space, page) {
+    frames.another_holder(memory.frames, memory.frame(space, page), space)
+  }
+}
+
 // Every other page of every space stays as it was, except that the heir's is no longer shared.
 pub spec fn changes_one_page(
   before: Memory,

@@ -1,0 +1,85 @@
+// Defines the words that the Heap's own claims use.
+
+part of forkheap
+
+pub spec fn Heap.runs(self, worker: Worker) -> Bool { @machine.runs(worker) }
+
+pub spec fn Heap.has_block(self, worker: Worker, block: Block) -> Bool {
+  @runs(worker) and @machine.has_block(worker.space, block)
+}
+
+// These are the bytes that `read` returns, or none if it fails.
+pub spec fn Heap.sees(self, worker: Worker, block: Block) -> [u8]? {
+  if @has_block(worker, block) { @machine.bytes_of(worker.space, block) } else { none }
+}
+
+pub spec fn Heap.copies(self, worker: Worker) -> [PageCopy] { @machine.copies(worker.space) }
+
+pub spec fn Heap.capacity(self, worker: Worker) -> Int { @machine.capacity(worker.space) }
+
+// Every other worker still runs if it did, and has the same blocks, bytes and list of copies.
+pub spec fn affects_only(before: Heap, after: Heap, worker: Worker) -> Bool {
+  every other: Worker, block: Block {
+    if other != worker {
+      after.runs(other) == before.runs(other)
+        and after.sees(other, block) == before.sees(other, block)
+        and (after.copies(other) == before.copies(other) or not before.runs(other))
+    }
+  }
+}
+
+// At every other address, the worker has the same blocks, with the same bytes.
+pub spec fn changes_one_block(before: Heap, after: Heap, worker: Worker, block: Block) -> Bool {
+  every other: Block {
+    other.address == block.address or after.sees(worker, other) == before.sees(worker, other)
+  }
+}
+
+// The worker holds this page, and no other worker does.
+pub spec fn Heap.is_private(self, worker: Worker, page: Size) -> Bool {
+  opaque
+  frame = @machine.memory.frame(worker.space, page)
+  @runs(worker) and frame != frames.no_frame and every other: Worker {
+    if @runs(other) and other != worker { @machine.memory.frame(other.space, page) != frame }
+  }
+}
+
+// A block could go at this spot, which is on a private page and clear of the worker's blocks.
+pub spec fn Heap.is_private_hole(self, worker: Worker, spot: Block) -> Bool {
+  @is_hole(worker, spot) and @is_private(worker, spot.first_page())
+}
+
+pub spec fn Heap.is_hole(self, worker: Worker, spot: Block) -> Bool {
+  @runs(worker) and @machine.is_hole(worker.space, spot)
+}
+
+pub spec fn Heap.is_unused(self, worker: Worker, spot: Block) -> Bool {
+  @runs(worker) and @machine.is_unused(worker.space, spot)
+}
+
+proof fn count_shows_private(heap: Heap, worker: Worker, page: Page) {
+  claim heap.is_private(worker, page)
+    == (heap.runs(worker) and heap.machine.memory.owns(worker.space, page))
+
+  machine = heap.machine
+  memory.sharer_exists(machine.memory, worker.space, page)
+  if machine.memory.owns(worker.space, page) { owner_is_alone(machine.memory, worker.space, page) }
+  prove every space: SpaceId {
+    if machine.memory.frame(space, page) != frames.no_frame {
+      space < machine.books.size
+        and heap.runs(Worker { space, generation: machine.books[space].generation })
+    }
+  } by {
+    prove machine.state(space, page).is_in_use() and machine.state(space, page).is_consistent()
+  }
+}
+
+proof fn others_see_the_same(before: Machine, after: Machine, space: SpaceId) {
+  about keeps_others(before, after, space)
+
+  require keeps_others(before, after, space)
+
+  claim every other: SpaceId, block: Block {
+    other == space or after.bytes_of(other, block) == before.bytes_of(other, block)
+  }
+}
