@@ -5,7 +5,9 @@
 
 pub module
 
-part machine, access, placement, freeing, sharing, report, terms, soundness, blocks, room
+part machine, access, placement, freeing, sharing, report
+part specs/terms, specs/soundness, specs/blocks, specs/room
+part proofs/block_lemmas, proofs/room_lemmas
 
 import ./internals/frames { FrameId, SpaceId }
 import ./internals/granules { Granule, Granules, Length, granule_size, granules_per_page }

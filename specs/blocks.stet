@@ -1,4 +1,4 @@
-// Says which blocks a worker has, and what's in them. It's only for proofs.
+// Says which blocks a worker has, and what's in them.
 
 part of forkheap
 
@@ -70,48 +70,9 @@ spec fn has_same_blocks(before: Machine, from: SpaceId, after: Machine, to: Spac
   every block: Block { after.has_block(to, block) == before.has_block(from, block) }
 }
 
-proof fn blocks_follow_pages(before: Machine, from: SpaceId, after: Machine, to: SpaceId) {
-  require before.has_sound_blocks(from)
-  require every page: Page {
-    identical(after.state(to, page).blocks(), before.state(from, page).blocks())
-  }
-
-  claim has_same_blocks(before, from, after, to)
-  claim after.has_sound_blocks(to)
-}
-
-proof fn others_keep_blocks(before: Machine, after: Machine, space: SpaceId) {
-  require every other: SpaceId { before.has_sound_blocks(other) }
-  require every other: SpaceId, page: Page {
-    other == space or keeps_blocks(before.state(other, page), after.state(other, page))
-  }
-
-  claim every other: SpaceId {
-    if other != space {
-      after.has_sound_blocks(other) and has_same_blocks(before, other, after, other)
-    }
-  } by {
-    blocks_follow_pages(before, other, after, other)
-  }
-}
-
 spec fn keeps_others(before: Machine, after: Machine, space: SpaceId) -> Bool {
   leaves_others_alone(before.memory, after.memory, space) and every other: SpaceId {
     other == space or has_same_blocks(before, other, after, other)
-  }
-}
-
-proof fn note_hides_pieces(state: PageState) {
-  require state.is_sound()
-  claim every from: Granule, to: Length, is_first: Bool {
-    state.blocks().has_piece(from, to, is_first)
-      == (state.layout is some(all)
-        and all.has_piece(from, to, is_first)
-        and not (state.note is some(freed) and freed.holds(from)))
-  }
-
-  if state.layout is some(all) and state.note is some(freed) {
-    layout.other_pieces_remain(all, freed)
   }
 }
 
@@ -217,123 +178,9 @@ spec fn lacks_piece(fewer: Layout, more: Layout, from: Int, to: Int, is_first: B
       })
 }
 
-// Two Blocks are the same one if they only differ in how much of the last granule they use.
-proof fn blocks_are_apart(machine: Machine, space: SpaceId, one: Block, other: Block) {
-  require machine.has_complete_blocks(space)
-  claim if machine.has_block(space, one) and machine.has_block(space, other) {
-    one.is_apart_from(other) or (one.address == other.address and one.end() == other.end())
-  }
-
-  if machine.has_block(space, one)
-      and machine.has_block(space, other)
-      and not one.is_apart_from(other) {
-    page = max(one.first_page(), other.first_page())
-    prove machine.has_piece(space, one, page) and machine.has_piece(space, other, page)
-    layout.pieces_are_apart(
-      machine.state(space, page).blocks(),
-      one.from(page),
-      one.to(page),
-      page == one.first_page(),
-    )
-  }
-}
-
-proof fn only_one_block_differs(fewer: Machine, more: Machine, space: SpaceId, block: Block) {
-  require lacks_block(fewer, more, space, block)
-  claim every other: Block {
-    fewer.has_block(space, other)
-      == (more.has_block(space, other) and other.address != block.address)
-  } by {
-    page = other.first_page()
-    if other.address % granule_size == 0 and block.is_on(page) {
-      before = fewer.state(space, page).blocks()
-      after = more.state(space, page).blocks()
-      prove lacks_piece_of(fewer.state(space, page), more.state(space, page), block, page)
-      layout.pieces_are_apart(after, block.from(page), block.to(page), page == block.first_page())
-      prove before.has_block(other.from(page), other.length())
-        == (after.has_block(other.from(page), other.length())
-          and other.from(page) != block.from(page))
-      prove if after.has_block(other.from(page), other.length()) {
-        (other.from(page) == block.from(page)) == (other.address == block.address)
-      }
-    }
-
-    cases other.address % granule_size == 0, block.is_on(page)
-  }
-}
-
-proof fn blocks_stay_complete(fewer: Machine, more: Machine, space: SpaceId, block: Block) {
-  require lacks_block(fewer, more, space, block)
-  claim fewer.has_complete_blocks(space) == more.has_complete_blocks(space)
-
-  only_one_block_differs(fewer, more, space, block)
-  if more.has_complete_blocks(space) {
-    prove every other: Block, page: Page {
-      if fewer.has_block(space, other) and other.is_on(page) { fewer.has_piece(space, other, page) }
-    } by {
-      blocks_are_apart(more, space, block, other)
-      prove more.has_piece(space, other, page)
-      cases block.is_on(page)
-    }
-  }
-
-  if fewer.has_complete_blocks(space) {
-    first = block.first_page()
-    layout.pieces_are_apart(
-      more.state(space, first).blocks(),
-      block.from(first),
-      block.to(first),
-      true,
-    )
-    prove every other: Block, page: Page {
-      if more.has_block(space, other) and other.is_on(page) { more.has_piece(space, other, page) }
-    } by {
-      if other.address == block.address {
-        prove other.length() == block.length()
-      } else {
-        prove fewer.has_piece(space, other, page)
-      }
-
-      cases block.is_on(page)
-    }
-  }
-}
-
-proof fn no_piece_strays(fewer: Machine, more: Machine, space: SpaceId, block: Block) {
-  require lacks_block(fewer, more, space, block), more.has_complete_blocks(space)
-  claim if fewer.has_no_stray_piece(space) { more.has_no_stray_piece(space) }
-  claim if more.has_no_stray_piece(space) { fewer.has_no_stray_piece(space) }
-
-  only_one_block_differs(fewer, more, space, block)
-  prove every other: Block {
-    if more.has_block(space, other) and other.address == block.address {
-      other.end() == block.end()
-    }
-  } by {
-    blocks_are_apart(more, space, block, other)
-  }
-
-  prove every page: Page, from: Granule, to: Length, is_first: Bool {
-    fewer.state(space, page).blocks().has_piece(from, to, is_first)
-      == (more.state(space, page).blocks().has_piece(from, to, is_first)
-        and not (block.is_on(page) and from == block.from(page)))
-  } by {
-    cases block.is_on(page)
-  }
-}
-
 spec fn keeps_bytes(before: Machine, after: Machine, space: SpaceId, block: Block) -> Bool {
   every at in block.address..block.address + block.size {
     after.byte_at(space, at) == before.byte_at(space, at)
-  }
-}
-
-proof fn is_on_pages_in_use(machine: Machine, space: SpaceId, block: Block) {
-  require machine.has_complete_blocks(space), machine.has_block(space, block)
-  claim every page: Page {
-    if block.is_on(page) { machine.memory.frame(space, page) != frames.no_frame }
-  } by {
-    prove machine.has_piece(space, block, page) and machine.state(space, page).is_in_use()
   }
 }
 
@@ -368,27 +215,4 @@ spec fn adds_pieces(before: Machine, after: Machine, space: SpaceId, block: Bloc
       after.byte_at(space, at)
         == if block.address <= at < block.end() { 0 } else { before.byte_at(space, at) }
     }
-}
-
-proof fn pieces_make_block(before: Machine, after: Machine, space: SpaceId, block: Block) {
-  require before.is_sound(), adds_pieces(before, after, space, block)
-  claim adds_block(before, after, space, block)
-
-  others_keep_blocks(before, after, space)
-  only_one_block_differs(before, after, space, block)
-  blocks_stay_complete(before, after, space, block)
-  no_piece_strays(before, after, space, block)
-  prove every other: Block {
-    if before.has_block(space, other) { block.is_apart_from(other) }
-  } by {
-    blocks_are_apart(after, space, block, other)
-  }
-}
-
-proof fn unused_page_has_no_bytes(machine: Machine, space: SpaceId, address: Int) {
-  require machine.is_well_formed()
-  claim if Page.of(address / page_size) is some(page)
-      and not machine.state(space, page).is_in_use() {
-    machine.byte_at(space, address) == 0
-  }
 }

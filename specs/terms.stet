@@ -56,30 +56,3 @@ pub spec fn Heap.is_hole(self, worker: Worker, spot: Block) -> Bool {
 pub spec fn Heap.is_unused(self, worker: Worker, spot: Block) -> Bool {
   @runs(worker) and @machine.is_unused(worker.space, spot)
 }
-
-proof fn count_shows_private(heap: Heap, worker: Worker, page: Page) {
-  claim heap.is_private(worker, page)
-    == (heap.runs(worker) and heap.machine.memory.owns(worker.space, page))
-
-  machine = heap.machine
-  memory.sharer_exists(machine.memory, worker.space, page)
-  if machine.memory.owns(worker.space, page) { owner_is_alone(machine.memory, worker.space, page) }
-  prove every space: SpaceId {
-    if machine.memory.frame(space, page) != frames.no_frame {
-      space < machine.books.size
-        and heap.runs(Worker { space, generation: machine.books[space].generation })
-    }
-  } by {
-    prove machine.state(space, page).is_in_use() and machine.state(space, page).is_consistent()
-  }
-}
-
-proof fn others_see_the_same(before: Machine, after: Machine, space: SpaceId) {
-  about keeps_others(before, after, space)
-
-  require keeps_others(before, after, space)
-
-  claim every other: SpaceId, block: Block {
-    other == space or after.bytes_of(other, block) == before.bytes_of(other, block)
-  }
-}

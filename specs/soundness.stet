@@ -1,4 +1,4 @@
-// Says what's true of a Machine between calls, and what a call may change. It's only for proofs.
+// Says what's true of a Machine between calls, and what a call may change.
 
 part of forkheap
 
@@ -100,14 +100,6 @@ spec fn PageState.is_consistent(self) -> Bool {
 
 spec fn PageState.has_hole(self, start: Granule, length: Int) -> Bool {
   @is_in_use() and @blocks().has_hole(start, length)
-}
-
-proof fn bound_covers_holes(state: PageState) {
-  require state.is_sound()
-  claim every start: Granule, length: Size {
-    bounds = if state.is_shared { state.shared_bounds } else { state.private_bounds }
-    if state.has_hole(start, length) { length <= bounds.of(state.blocks().usage) }
-  }
 }
 
 // What a fork makes of a page, in both the parent and the clone.

@@ -1,0 +1,134 @@
+// Lemmas that the indexes and counts show all the room that a worker really has.
+
+part of forkheap
+
+proof fn bound_covers_holes(state: PageState) {
+  require state.is_sound()
+  claim every start: Granule, length: Size {
+    bounds = if state.is_shared { state.shared_bounds } else { state.private_bounds }
+    if state.has_hole(start, length) { length <= bounds.of(state.blocks().usage) }
+  }
+}
+
+proof fn index_lists_holes(machine: Machine, space: SpaceId, length: Size) {
+  require machine.has_sound_pages()
+  claim every page: Page, start: Granule {
+    state = machine.state(space, page)
+    if state.has_hole(start, length) {
+      machine.books.get(space) is some(books)
+        and length
+          <= (if state.is_shared { books.shared_holes } else { books.private_holes }).bound(
+            state.blocks().usage,
+            page,
+          )
+    }
+  } by {
+    bound_covers_holes(machine.state(space, page))
+  }
+}
+
+proof fn listed_page_is_in_use(state: PageState, usage: Usage) {
+  require state.is_sound()
+  claim if state.private_bounds.of(usage) > 0 {
+    state.is_private() and state.blocks().usage == usage and state.note is none
+  }
+
+  claim if state.shared_bounds.of(usage) > 0 {
+    state.is_in_use() and state.is_shared and state.blocks().usage == usage
+  }
+}
+
+proof fn new_page_has_one_piece(state: PageState, block: Block, page: Page, usage: Usage) {
+  require state.is_new_page_of(block, page, usage), block.from(page) == 0
+  claim lacks_piece_of(PageState {}, state, block, page)
+}
+
+proof fn granule_is_in_block(machine: Machine, space: SpaceId, page: Page, at: Granule) {
+  require machine.is_sound(), machine.state(space, page).is_in_use()
+  claim if machine.state(space, page).blocks().used.holds(at) {
+    any block: Block {
+      machine.has_block(space, block)
+        and block.is_on(page)
+        and block.from(page) <= at < block.to(page)
+    }
+  }
+
+  blocks = machine.state(space, page).blocks()
+  prove machine.state(space, page).is_consistent() and machine.has_no_stray_piece(space)
+  if blocks.used.holds(at) { layout.granule_is_in_piece(blocks, at) }
+  prove every block: Block, from: Granule, to: Length, is_first: Bool {
+    if machine.has_block(space, block)
+        and block.is_on(page)
+        and blocks.has_piece(from, to, is_first)
+        and from == block.from(page) {
+      to == block.to(page)
+    }
+  } by {
+    prove machine.has_piece(space, block, page)
+    layout.pieces_are_apart(blocks, from, to, is_first)
+  }
+}
+
+proof fn layout_shows_hole(machine: Machine, space: SpaceId, spot: Block) {
+  require machine.is_sound(), machine.is_hole(space, spot)
+  claim machine.has_hole(space, spot.size, machine.state(space, spot.first_page()).is_shared)
+
+  page = spot.first_page()
+  prove every block: Block {
+    if machine.has_block(space, block) { block.address % granule_size == 0 }
+  }
+
+  prove every at in spot.from(page)..spot.to(page) {
+    not machine.state(space, page).blocks().used.holds(at)
+  } by {
+    granule_is_in_block(machine, space, page, at)
+  }
+
+  prove machine.state(space, page).has_hole(spot.from(page), length_of(spot.size))
+}
+
+proof fn page_has_block(machine: Machine, space: SpaceId, page: Page) {
+  require machine.is_sound(), machine.state(space, page).is_in_use()
+  claim any block: Block { machine.has_block(space, block) and block.is_on(page) }
+
+  prove machine.state(space, page).is_sound()
+  prove every at: Granule {
+    if machine.state(space, page).blocks().used.holds(at) {
+      any block: Block { machine.has_block(space, block) and block.is_on(page) }
+    }
+  } by {
+    granule_is_in_block(machine, space, page, at)
+  }
+}
+
+proof fn books_show_unused_pages(machine: Machine, space: SpaceId, spot: Block) {
+  require machine.is_sound(), machine.is_unused(space, spot)
+  claim machine.has_unused_pages(space, spot.size)
+
+  unused = machine.books[space].unused
+  prove every page: Page {
+    if spot.is_on(page) { unused.has(page) }
+  } by {
+    if machine.state(space, page).is_in_use() { page_has_block(machine, space, page) }
+    prove machine.state(space, page).is_sound() and not machine.state(space, page).is_in_use()
+  }
+
+  prove unused.has_run(spot.first_page(), length_of(spot.size).ceil_div(granules_per_page))
+}
+
+proof fn count_shows_private(heap: Heap, worker: Worker, page: Page) {
+  claim heap.is_private(worker, page)
+    == (heap.runs(worker) and heap.machine.memory.owns(worker.space, page))
+
+  machine = heap.machine
+  memory.sharer_exists(machine.memory, worker.space, page)
+  if machine.memory.owns(worker.space, page) { owner_is_alone(machine.memory, worker.space, page) }
+  prove every space: SpaceId {
+    if machine.memory.frame(space, page) != frames.no_frame {
+      space < machine.books.size
+        and heap.runs(Worker { space, generation: machine.books[space].generation })
+    }
+  } by {
+    prove machine.state(space, page).is_in_use() and machine.state(space, page).is_consistent()
+  }
+}

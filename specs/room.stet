@@ -1,0 +1,122 @@
+// Says where a worker has room for a block, and where one should go.
+
+part of forkheap
+
+spec fn Machine.has_room(self, space: SpaceId, size: Size) -> Bool {
+  @has_unused_pages(space, size) or @has_hole(space, size, false) or @has_hole(space, size, true)
+}
+
+spec fn Machine.has_hole(self, space: SpaceId, size: Size, is_shared: Bool) -> Bool {
+  any page: Page, start: Granule {
+    @state(space, page).is_shared == is_shared
+      and @state(space, page).has_hole(start, length_of(size))
+  }
+}
+
+spec fn Machine.has_unused_pages(self, space: SpaceId, size: Size) -> Bool {
+  space < @books.size and any first: Page {
+    @books[space].unused.has_run(first, length_of(size).ceil_div(granules_per_page))
+  }
+}
+
+spec fn is_well_placed(
+  before: Machine,
+  after: Machine,
+  space: SpaceId,
+  block: Block,
+  usage: Usage,
+) -> Bool {
+  if before.has_unused_pages(space, block.size) {
+    copies_nothing(before, after, space) and is_among_its_kind(before, after, space, block, usage)
+  } else if before.has_hole(space, block.size, false) {
+    copies_nothing(before, after, space)
+  } else {
+    reports_copy(before, after, space, block)
+  }
+}
+
+spec fn reports_copy(before: Machine, after: Machine, space: SpaceId, block: Block) -> Bool {
+  page = block.first_page()
+  usage = before.state(space, page).blocks().usage
+  after.copies(space)
+    == before.copies(space) + [PageCopy { page, usage, cause: :allocation(block) }]
+}
+
+// No copy is reported, and just the same pages are shared.
+spec fn copies_nothing(before: Machine, after: Machine, space: SpaceId) -> Bool {
+  after.copies(space) == before.copies(space) and every each: SpaceId, page: Page {
+    after.memory.shares(each, page) == before.memory.shares(each, page)
+  }
+}
+
+// Each of the block's pages is for this usage, and already was unless it's new.
+spec fn is_among_its_kind(
+  before: Machine,
+  after: Machine,
+  space: SpaceId,
+  block: Block,
+  usage: Usage,
+) -> Bool {
+  every page: Page {
+    was = before.state(space, page)
+    if block.is_on(page) {
+      after.state(space, page).blocks().usage == usage
+        and (was.blocks().usage == usage or not was.is_in_use())
+    }
+  }
+}
+
+// A search returns a hole of the kind that it was asked for, and none only if there's none.
+spec fn Machine.is_search_result(
+  self,
+  space: SpaceId,
+  length: Size,
+  usage: Usage,
+  is_shared: Bool,
+  found: Hole?,
+) -> Bool {
+  if found is some(hole) {
+    @state(space, hole.page).offers(hole.start, length, usage, is_shared)
+  } else {
+    every page: Page, start: Granule {
+      not @state(space, page).offers(start, length, usage, is_shared)
+    }
+  }
+}
+
+spec fn PageState.offers(
+  self,
+  start: Granule,
+  length: Size,
+  usage: Usage,
+  is_shared: Bool,
+) -> Bool {
+  @is_shared == is_shared and @blocks().usage == usage and @has_hole(start, length)
+}
+
+spec fn PageState.is_new_page_of(self, block: Block, page: Page, usage: Usage) -> Bool {
+  is_first = page == block.first_page()
+  @is_sound()
+    and @blocks().usage == usage
+    and @blocks().has_only(block.to(page), is_first)
+    and (not is_first or @blocks().overflow == block.length() - block.to(page))
+}
+
+// The spot is aligned, lies on one page that's in use, and is clear of the worker's blocks.
+spec fn Machine.is_hole(self, space: SpaceId, spot: Block) -> Bool {
+  spot.address % granule_size == 0
+    and spot.end() <= (spot.first_page() + 1) * page_size
+    and @state(space, spot.first_page()).is_in_use()
+    and every block: Block {
+      if @has_block(space, block) { block.is_apart_from(spot) }
+    }
+}
+
+// The spot starts a page, is within the worker's capacity, and shares no page with its blocks.
+spec fn Machine.is_unused(self, space: SpaceId, spot: Block) -> Bool {
+  spot.address % page_size == 0
+    and spot.end() <= @capacity(space) * page_size
+    and every block: Block, page: Page {
+      if @has_block(space, block) and block.is_on(page) { not spot.is_on(page) }
+    }
+}
