@@ -47,6 +47,7 @@ fn Machine.write(edit self, space: SpaceId, block: Block, offset: Size, bytes: [
   proof blocks_follow_pages(old self, space, self, space)
 }
 
+// This is Memory.store, with its claims put in terms of addresses and page states.
 inline fn Machine.store(edit self, space: SpaceId, page: Page, offset: Size, bytes: [u8]) {
   proved require @is_well_formed() and @state(space, page).is_private()
   claim changes_only(old self, self, space, page)
@@ -68,8 +69,10 @@ fn Machine.read_into(self, space: SpaceId, block: Block, offset: Size, edit buff
 
   @check_range(space, block, offset, buffer.size)
   each_piece(block.address + offset, buffer.size, (done, piece) => {
-    invariant 0 <= done <= buffer.size
-    invariant every at in 0..done { buffer[at] == @byte_at(space, block.address + offset + at) }
+    // The buffer is right as far as it has been filled.
+    invariant every at in 0..min(done, buffer.size) {
+      buffer[at] == @byte_at(space, block.address + offset + at)
+    }
 
     bytes = @memory.load(space, piece.page)[piece.offset..piece.offset + piece.size]
     buffer[done..done + piece.size].copy_from(bytes)

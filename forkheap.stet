@@ -148,6 +148,7 @@ pub fn Heap.allocate(edit self, worker: Worker, size: Size, usage: Usage) -> Blo
       copies_nothing(old @machine, @machine, worker.space)
     }
   } by {
+    // The layout shows that hole, and the count shows that its page is private.
     layout_shows_hole(old @machine, worker.space, spot)
     count_shows_private(old self, worker, spot.first_page())
   }

@@ -27,6 +27,8 @@ fn Machine.free(edit self, space: SpaceId, block: Block) fails Problem {
     invariant done == 0
       or block.address + done == block.end()
       or (block.address + done) % page_size == 0
+
+    // Each page stays sound, though the block is incomplete until its last piece has gone.
     invariant @has_sound_pages() and only_lets_go(old self, self, space)
     invariant changes_pages(
       old self,
@@ -53,7 +55,6 @@ fn Machine.free(edit self, space: SpaceId, block: Block) fails Problem {
   })
 
   proof others_keep_blocks(old self, self, space)
-  prove lacks_block(self, old self, space, block)
   proof only_one_block_differs(self, old self, space, block)
   proof blocks_stay_complete(self, old self, space, block)
   proof no_piece_strays(self, old self, space, block)

@@ -91,7 +91,6 @@ fn Machine.exit(edit self, space: SpaceId) {
 
   for page in 0..@memory.top(space) {
     invariant changes_pages(old self, self, space, 0, page)
-    invariant leaves_others_alone(old @memory, @memory, space)
     invariant every each in 0..page { not @state(space, each).is_in_use() }
 
     if @memory.frame_at(space, page) is not none { @unmap(space, page) }

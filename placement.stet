@@ -170,15 +170,8 @@ fn Machine.fill_hole(edit self, space: SpaceId, hole: Hole, size: Size) -> Block
     hole.start + length,
     true,
   )
-  prove block.first_page() == hole.page
-    and block.from(hole.page) == hole.start
-    and block.to(hole.page) == hole.start + length
   prove changes_only(old self, self, space, hole.page) and @state(space, hole.page).is_sound()
-  prove every at: Int { @byte_at(space, at) == (old self).byte_at(space, at) }
-  prove every page: Page { block.is_on(page) == (page == hole.page) }
-  prove lacks_piece_of(was, @state(space, hole.page), block, hole.page)
   @store(space, hole.page, hole.start * granule_size, zeros[..length * granule_size])
-  prove lacks_block(old self, self, space, block)
   block
 }
 
@@ -215,7 +208,6 @@ fn Machine.place_on_unused_pages(edit self, space: SpaceId, size: Size, usage: U
     invariant changes_pages(taken, self, space, first, first + index)
     invariant leaves_others_alone(old @memory, @memory, space)
       and copies_nothing(old self, self, space)
-    invariant every at: Int { @byte_at(space, at) == (old self).byte_at(space, at) }
     invariant every page in first..first + index {
       @state(space, page).is_new_page_of(block, page, usage)
     }
@@ -227,11 +219,9 @@ fn Machine.place_on_unused_pages(edit self, space: SpaceId, size: Size, usage: U
       Layout.later_page(usage, here)
     }
 
-    prove here == block.to(first + index)
     @add_page(space, first + index, blocks, granules_per_page - here)
   }
 
-  prove every page: Page { block.is_on(page) == (first <= page < first + count) }
   prove @state(space, first).is_new_page_of(block, first, usage) and @has_block(space, block)
   prove every page in first..first + count {
     lacks_piece_of((old self).state(space, page), @state(space, page), block, page)

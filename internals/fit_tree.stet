@@ -40,8 +40,6 @@ pub fn FitTree.set(edit self, page: Page, number: u8) {
   var at = page, value = number
   spec was = @levels
   for depth, edit level in @levels {
-    invariant @levels.size == was.size
-    invariant every d in 0..was.size { @levels[d].size == was[d].size }
     invariant every d in depth..was.size { identical(@levels[d], was[d]) }
     invariant every d in 1..depth { summarizes(@levels[d], @levels[d - 1]) }
     invariant if depth == 0 { at == page and value == number }
@@ -142,10 +140,6 @@ fn FitTree.grow_to(edit self, pages: Size) {
       every each: Page { each == 0 or row_largest(@levels[depth - 1], each) == 0 }
     }
 
-    invariant if depth > 0 {
-      every page: Page { entry(@levels[0], page) == (old self).number(page) }
-    }
-
     if depth == @levels.size {
       // The old root's pages are all under the first number of the new one.
       var root: Row = [0; row_size]
@@ -219,8 +213,6 @@ proof fn root_is_largest(tree: FitTree, depth: Size, at: Page) {
   require depth < tree.levels.size
   decreases tree.levels.size - depth
   claim entry(tree.levels[depth], at) <= row_largest(tree.levels[tree.levels.size - 1], 0)
-
-  prove entry(tree.levels[depth], at) <= row_largest(tree.levels[depth], at / row_size)
 
   if depth + 1 < tree.levels.size { root_is_largest(tree, depth + 1, at / row_size) }
 }

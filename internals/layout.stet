@@ -188,9 +188,7 @@ pub proof fn other_pieces_remain(blocks: Layout, freed: Granules) {
     all_or_none(blocks, freed, from, to, is_first)
   }
 
-  claim blocks.without(freed).is_sound() by {
-    all_or_none(blocks, freed, 0, granules_per_page, true)
-  }
+  claim blocks.without(freed).is_sound()
 }
 
 proof fn all_or_none(blocks: Layout, freed: Granules, from: Int, to: Int, is_first: Bool) {
@@ -207,7 +205,7 @@ pub spec fn frees_piece(before: Layout, after: Layout, from: Int, to: Int, is_fi
   }
 }
 
-// Returns the ends of the piece that a granule is in.
+// These two return the ends of the piece that a granule is in.
 spec fn Layout.piece_start(self, at: Granule) -> Granule {
   claim result <= at and (result == 0 or not @continues(result))
   claim every each in result + 1..=at { @continues(each) }
@@ -230,6 +228,5 @@ pub proof fn granule_is_in_piece(blocks: Layout, at: Granule) {
   }
 
   start = blocks.piece_start(at)
-  prove start == at or blocks.continues(start + 1)
   prove blocks.has_piece(start, blocks.piece_end(at), blocks.starts.holds(start))
 }

@@ -201,8 +201,6 @@ pub proof fn owner_is_alone(memory: Memory, space: SpaceId, page: Page) {
   require memory.owns(space, page)
   claim every other: SpaceId, each: Page {
     if memory.frame(other, each) == memory.frame(space, page) { other == space and each == page }
-  } by {
-    frames.two_holders(memory.frames, memory.frame(space, page), space, other)
   }
 }
 

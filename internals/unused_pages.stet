@@ -134,7 +134,6 @@ proof fn run_is_in_one_gap(pages: UnusedPages, first: Page, count: Size) {
   require pages.is_sound(), pages.has_run(first, count), count > 0
   claim first >= pages.top or any start: Page { start <= first and pages.gap_at(start) >= count }
 
-  prove pages.has(first)
   prove every start: Page {
     pages.gap_at(start) == 0 or not pages.has(start + pages.gap_at(start))
   }

@@ -77,12 +77,7 @@ proof fn only_one_block_differs(fewer: Machine, more: Machine, space: SpaceId, b
       prove before.has_block(other.from(page), other.length())
         == (after.has_block(other.from(page), other.length())
           and other.from(page) != block.from(page))
-      prove if after.has_block(other.from(page), other.length()) {
-        (other.from(page) == block.from(page)) == (other.address == block.address)
-      }
     }
-
-    cases other.address % granule_size == 0, block.is_on(page)
   }
 }
 
@@ -97,7 +92,6 @@ proof fn blocks_stay_complete(fewer: Machine, more: Machine, space: SpaceId, blo
     } by {
       blocks_are_apart(more, space, block, other)
       prove more.has_piece(space, other, page)
-      cases block.is_on(page)
     }
   }
 
@@ -117,8 +111,6 @@ proof fn blocks_stay_complete(fewer: Machine, more: Machine, space: SpaceId, blo
       } else {
         prove fewer.has_piece(space, other, page)
       }
-
-      cases block.is_on(page)
     }
   }
 }
@@ -141,8 +133,6 @@ proof fn no_piece_strays(fewer: Machine, more: Machine, space: SpaceId, block: B
     fewer.state(space, page).blocks().has_piece(from, to, is_first)
       == (more.state(space, page).blocks().has_piece(from, to, is_first)
         and not (block.is_on(page) and from == block.from(page)))
-  } by {
-    cases block.is_on(page)
   }
 }
 
@@ -150,8 +140,6 @@ proof fn is_on_pages_in_use(machine: Machine, space: SpaceId, block: Block) {
   require machine.has_complete_blocks(space), machine.has_block(space, block)
   claim every page: Page {
     if block.is_on(page) { machine.memory.frame(space, page) != frames.no_frame }
-  } by {
-    prove machine.has_piece(space, block, page) and machine.state(space, page).is_in_use()
   }
 }
 

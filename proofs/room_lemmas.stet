@@ -2,14 +2,6 @@
 
 part of forkheap
 
-proof fn bound_covers_holes(state: PageState) {
-  require state.is_sound()
-  claim every start: Granule, length: Size {
-    bounds = if state.is_shared { state.shared_bounds } else { state.private_bounds }
-    if state.has_hole(start, length) { length <= bounds.of(state.blocks().usage) }
-  }
-}
-
 proof fn index_lists_holes(machine: Machine, space: SpaceId, length: Size) {
   require machine.has_sound_pages()
   claim every page: Page, start: Granule {
@@ -22,8 +14,6 @@ proof fn index_lists_holes(machine: Machine, space: SpaceId, length: Size) {
             page,
           )
     }
-  } by {
-    bound_covers_holes(machine.state(space, page))
   }
 }
 
@@ -74,9 +64,6 @@ proof fn layout_shows_hole(machine: Machine, space: SpaceId, spot: Block) {
   claim machine.has_hole(space, spot.size, machine.state(space, spot.first_page()).is_shared)
 
   page = spot.first_page()
-  prove every block: Block {
-    if machine.has_block(space, block) { block.address % granule_size == 0 }
-  }
 
   prove every at in spot.from(page)..spot.to(page) {
     not machine.state(space, page).blocks().used.holds(at)
@@ -91,7 +78,6 @@ proof fn page_has_block(machine: Machine, space: SpaceId, page: Page) {
   require machine.is_sound(), machine.state(space, page).is_in_use()
   claim any block: Block { machine.has_block(space, block) and block.is_on(page) }
 
-  prove machine.state(space, page).is_sound()
   prove every at: Granule {
     if machine.state(space, page).blocks().used.holds(at) {
       any block: Block { machine.has_block(space, block) and block.is_on(page) }
@@ -110,10 +96,7 @@ proof fn books_show_unused_pages(machine: Machine, space: SpaceId, spot: Block) 
     if spot.is_on(page) { unused.has(page) }
   } by {
     if machine.state(space, page).is_in_use() { page_has_block(machine, space, page) }
-    prove machine.state(space, page).is_sound() and not machine.state(space, page).is_in_use()
   }
-
-  prove unused.has_run(spot.first_page(), length_of(spot.size).ceil_div(granules_per_page))
 }
 
 proof fn count_shows_private(heap: Heap, worker: Worker, page: Page) {
@@ -122,7 +105,6 @@ proof fn count_shows_private(heap: Heap, worker: Worker, page: Page) {
 
   machine = heap.machine
   memory.sharer_exists(machine.memory, worker.space, page)
-  if machine.memory.owns(worker.space, page) { owner_is_alone(machine.memory, worker.space, page) }
   prove every space: SpaceId {
     if machine.memory.frame(space, page) != frames.no_frame {
       space < machine.books.size
