@@ -55,13 +55,25 @@ A new block goes in the first of these places that fits:
 `stet build bench/main.stet -o tmp/bench && tmp/bench` times 64 workers on 1 GiB of small blocks, and needs 1.6 GB. On a small cloud machine, a free and an allocation together take about 200 ns, and a fork takes 2 ms. Beside its pages and notes, a worker costs about 10 bytes for each page that it can see, for its page table and indexes.
 
 ## What's proved
-These are about what a call can't do. That each call does its job is only tested.
-- No `allocate`, `free`, `write` or `exit` changes a byte on another worker's pages. A `fork` changes no byte on any worker's pages, and the clone's pages have its parent's bytes.
-- `free` never copies a page, writes to one or raises the number in use. `fork` never copies one.
-- An allocation copies a page only after searches for a private hole, for both usages, have found none. That a search finds a hole whenever there is one is only tested.
-- A refused `fork`, `exit`, `free` or `write` changes nothing. A refused `allocate` changes no page.
+These hold after any series of calls, for any number of workers and pages. They're numbered like the rules in NOTES.md. The claims are in forkheap.stet and report.stet, and specs/ defines their words.
 
-That a shared page is copied before it's written is checked on every write, and the first proof relies on that check. Indexes and sums that aren't proved safe are checked as they run too.
+1. Whatever one worker does, `read` and `read_into` give every other worker the same bytes as before, and refuse the same blocks. A clone reads just what its parent does. No shared page is ever written.
+2. `free` never copies a page, writes to one or raises the number in use. `fork` never copies one.
+3. If a block would fit among the worker's blocks on any page that it alone holds, `allocate` succeeds and copies nothing. The same goes for a long enough run of unused pages. If it would only fit on a shared page, it still succeeds.
+4. A worker's blocks never overlap. A new one reads as zeros, and a write changes just the bytes that it's given. An allocation, a write or a free leaves the worker's other blocks as they were. A freed block is refused, until a later one matches it.
+5. While a block would fit on unused pages, it only goes on pages for its own usage. That a page keeps its usage through later calls is only tested.
+6. A report lists each page that the worker alone holds, once, and no other. A write adds one copy to its list for each shared page that it lands on, and each names that write. An allocation that copies a page adds one too. Nothing else changes the list, and a clone's starts empty.
+7. A refused call changes nothing, except that a refused `allocate` may correct the worker's indexes of holes, which still cover every hole. No other call is refused unless its worker isn't running, it has no such block, or the bytes go past the block's end.
+
+Between calls, a worker only has notes for pages that it still shares, and only holds pages that it has a block on.
+
+## What's checked as it runs
+The proofs are about calls that return or are refused. That no call panics or loops forever is only tested. Indexes and sums that aren't proved safe are checked as they run, and so are a few of the helpers' assumptions, such as that a clone's address space starts empty.
 
 ## What's only tested
-Random runs are compared, after every step, with a slow and plain version of the heap (tests/plain.tests). That covers where each block goes, that blocks don't overlap and keep their bytes, that one worker's free leaves the block usable in the others, which calls are refused, and the pages and copies in each report. The size of the notes and the printed report are tested by examples.
+Random runs are compared, after every step, with a slow and plain version of the heap (tests/plain.tests). Most have up to 12 pages. Others start from a full heap of 300, or have blocks and gaps of about 255 pages. Beside the rules above, that covers:
+- Which of the places that fit is chosen, including that a private hole comes before an unused page.
+- Which problem a refused call gives. `:no_such_worker` is tested by examples.
+- The exact `pages_in_use`, and each report's `shared_page_count`, `note_bytes` and order of pages.
+
+The printed report is tested by examples.

@@ -1,7 +1,8 @@
 // An allocator for workers that are cloned from a parent, and share its pages until they write.
 //
 // A Heap is one simulated machine. Each call names the worker that makes it, and sees that
-// worker's memory. A call that fails changes nothing.
+// worker's memory. A call that fails changes nothing. The claims' words are defined in specs/,
+// beginning with terms.stet.
 
 pub module
 
@@ -136,13 +137,14 @@ pub fn Heap.allocate(edit self, worker: Worker, size: Size, usage: Usage) -> Blo
     if succeeds and (old self).has_block(worker, other) { result.is_apart_from(other) }
   }
 
-  // Each spot is a place where a block of this size could go.
+  // It isn't refused if the block would fit in a hole, on any of the worker's pages.
   claim every spot: Block {
     if spot.size == size and (old self).is_hole(worker, spot) { succeeds }
   } by {
     layout_shows_hole(old @machine, worker.space, spot)
   }
 
+  // No shared page is disturbed if it would fit in a hole on a private page, for either usage.
   claim every spot: Block {
     if spot.size == size and (old self).is_private_hole(worker, spot) {
       copies_nothing(old @machine, @machine, worker.space)
@@ -153,6 +155,7 @@ pub fn Heap.allocate(edit self, worker: Worker, size: Size, usage: Usage) -> Blo
     count_shows_private(old self, worker, spot.first_page())
   }
 
+  // Nor is one if it would fit on unused pages, and then the two usages are kept apart.
   claim every spot: Block {
     if spot.size == size and (old self).is_unused(worker, spot) {
       succeeds
