@@ -1,6 +1,7 @@
 // Measures the real memory that a clone's books take, which no report shows.
 
-import forkheap { Heap, Worker, page_size }
+import forkheap { Heap, Usage, Worker, page_size }
+import random
 import sim
 
 fn cost_of_clone(edit heap: Heap, parent: Worker) -> Int {
@@ -24,4 +25,25 @@ test "a clone doesn't pay for the old themes that its parent has freed" {
   heap.exit(old_worker)
   expect heap.pages_in_use() == 1
   expect cost_of_clone(edit heap, parent) <= before
+}
+
+type FewPages = Int where 0 <= it <= 64
+
+// The frees come in any order, and before or after a fork, so each table and index grows large.
+test "a clone's cost depends only on the pages that are left" (seed: u32, kept: FewPages) {
+  var heap = Heap.new(3000), rng = random.new(seed)
+  parent = heap.first_worker()
+  var blocks = List.filled_by(3000, _ => {
+    heap.allocate(parent, rng.below(page_size), Usage.all[rng.below(2)])
+  })
+
+  rng.shuffle(edit blocks)
+  fork_at = rng.below(blocks.size)
+  for index, block in blocks {
+    if index == fork_at { _ = heap.fork(parent) }
+    if block.address >= kept * page_size or rng.chance(0.5) { heap.free(parent, block) }
+  }
+
+  // A page can have a note or begin a gap, and either takes under 100 bytes with its hash tables.
+  expect cost_of_clone(edit heap, parent) <= 128 + 100 * kept
 }
