@@ -52,7 +52,7 @@ A new block goes in the first of these places that fits:
 ## The demo and the benchmark
 `stet build demo/main.stet -o tmp/demo && tmp/demo` runs a blogging platform with 5.4 MB of themes and 48 workers. Together they take 5.6 MB of pages. When the demo imitates an ordinary allocator, they take 56.3 MB.
 
-`stet build bench/main.stet -o tmp/bench && tmp/bench` times 64 workers on 1 GiB of small blocks, and needs 1.6 GB. On a small cloud machine, a free and an allocation together take about 200 ns, and a fork takes 2 ms. Beside its pages and notes, a worker costs about 10 bytes for each page that it can see, for its page table and indexes.
+`stet build bench/main.stet -o tmp/bench && tmp/bench` times 64 workers on 1 GiB of small blocks, and needs 1.6 GB. On a small cloud machine, a free and an allocation together take about 200 ns, and a fork takes 2 ms. Beside its pages and notes, a new worker costs about 10 bytes for each page up to the last one that it holds, for its page table and indexes. With their hash tables, a note takes up to 80 bytes, and a gap between its pages up to 112.
 
 ## What's proved
 These hold after any series of calls, for any number of workers and pages. They're numbered like the rules in NOTES.md. The claims are in forkheap.stet and report.stet, and specs/ defines their words.

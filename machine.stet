@@ -15,6 +15,13 @@ type Books {
   copies: List<PageCopy> = [],
 }
 
+// A table keeps the largest size that it ever had, and so would each clone's copy of it.
+fn Books.shrink_to_fit(edit self) {
+  @unused.shrink_to_fit()
+  @shared_holes.shrink_to_fit()
+  @notes.shrink_to_fit()
+}
+
 // There's a layout for each frame, and books for each address space.
 type Machine {
   memory: Memory,
@@ -59,6 +66,7 @@ fn Machine.fork(edit self, from: SpaceId) -> Worker {
   // All of the parent's pages are shared now.
   edit books = @books[from]
   books.shared_holes.add_all(replace(edit books.private_holes, HoleIndex.new()))
+  books.shrink_to_fit()
   @books[space] = Books {
     generation,
     unused: books.unused,

@@ -81,6 +81,16 @@ pub fn FitTree.raise_to(edit self, other: FitTree) {
   }
 }
 
+// Drops the rows after the last number that isn't 0.
+pub fn FitTree.shrink_to_fit(edit self) {
+  claim every page: Page { @number(page) == (old self).number(page) }
+
+  if @levels.first() is some(leaves) and leaves.last() is some(row) and largest_in(row) == 0 {
+    larger = replace(edit self, FitTree.new())
+    @raise_to(larger)
+  }
+}
+
 pub fn FitTree.largest(self) -> u8 {
   claim every page: Page { @number(page) <= result } by {
     if @levels.size > 0 { root_is_largest(self, 0, page) }

@@ -68,6 +68,15 @@ pub fn UnusedPages.give_back(edit self, page: Page) {
   if end == @top { @top = start } else { @add_gap(start, end) }
 }
 
+pub fn UnusedPages.shrink_to_fit(edit self) {
+  claim @capacity == old @capacity and @is_sound() == (old self).is_sound()
+  claim every page: Page { @has(page) == (old self).has(page) }
+
+  @end_by_start.shrink_to_fit()
+  @start_by_end.shrink_to_fit()
+  @length_by_start.shrink_to_fit()
+}
+
 fn UnusedPages.first_gap(self, count: Size) -> Page? {
   proved require count > 0
   claim if @is_sound() and result is some(start) { @gap_at(start) >= count }

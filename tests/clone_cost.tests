@@ -44,6 +44,7 @@ test "a clone's cost depends only on the pages that are left" (seed: u32, kept: 
     if block.address >= kept * page_size or rng.chance(0.5) { heap.free(parent, block) }
   }
 
-  // A page can have a note or begin a gap, and either takes under 100 bytes with its hash tables.
-  expect cost_of_clone(edit heap, parent) <= 128 + 100 * kept
+  // A page takes 10 bytes, and may have a note or begin a gap. Either takes up to 112 in the
+  // clone's hash tables, and 48 while the parent's are shrunk.
+  expect cost_of_clone(edit heap, parent) <= 128 + (10 + 112 + 48) * kept
 }
