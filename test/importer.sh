@@ -1,0 +1,29 @@
+#!/bin/sh
+# Uses the heap from another package. The tests in tests/ are inside this one, so they may do more.
+set -e
+
+package=$PWD
+scratch=$(mktemp -d)
+trap 'rm -rf "$scratch"' EXIT
+stet new "$scratch/importer" tool empty
+cd "$scratch/importer"
+stet add "$package" local/forkheap
+
+cat > src/main.stet <<'END'
+import local/forkheap { Heap, Worker }
+
+fn main() {
+  var heap = Heap.new(1), names = Map<Worker, Text>()
+  parent = heap.first_worker()
+  exited = heap.fork(parent)
+  heap.exit(exited)
+  replacement = heap.fork(parent)
+
+  names[parent] = "parent"
+  names[exited] = "exited"
+  names[replacement] = "replacement"
+  Console.print("{names[heap.first_worker()]} {names.size} {exited == replacement}")
+}
+END
+
+test "$(stet run src/main.stet)" = "parent 3 false"
