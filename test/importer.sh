@@ -9,6 +9,13 @@ stet new "$scratch/importer" tool empty
 cd "$scratch/importer"
 stet add "$package" local/forkheap
 
+# An importer can write all that those tests do.
+mkdir tests
+for file in "$package"/tests/*.tests; do
+  sed 's|^import forkheap|import local/forkheap|' "$file" > "tests/$(basename "$file")"
+done
+stet check
+
 cat > src/main.stet <<'END'
 import local/forkheap { Heap, Worker }
 
