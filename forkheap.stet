@@ -34,6 +34,8 @@ pub data Block { address: Size, size: Size }
 // Refers to a worker of the Heap that it came from. Once the worker has exited, it's refused.
 pub type Worker { space: SpaceId, generation: Size }
 
+pub Worker is Equal
+
 pub type Problem = out_of_room | no_such_worker | no_such_block | out_of_bounds
 
 Problem is Shown {
