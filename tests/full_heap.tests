@@ -47,3 +47,21 @@ test "a block that fits nowhere copies nothing" {
   expect heap.allocate(child, blocks[1].size + 1, :read_mostly) fails :out_of_room
   expect heap.report(child) == before
 }
+
+test "counters stay off the themes' pages, though the themes were loaded into a full heap" {
+  var heap = Heap.new(11)
+  parent = heap.first_worker()
+  buffers = List.filled_by(11, _ => heap.allocate(parent, 2080, :busy))
+  for _ in 0..10 { _ = heap.allocate(parent, page_size - 2080, :read_mostly) }
+  for buffer in buffers[..10] {
+    heap.free(parent, buffer)
+    _ = heap.allocate(parent, 2080 - 16, :read_mostly)
+  }
+
+  // This leaves an unused page, and ten that have only themes and a hole of 16 bytes.
+  heap.free(parent, buffers[10])
+  counters = List.filled_by(10, _ => heap.allocate(parent, 8, :busy))
+  child = heap.fork(parent)
+  for counter in counters { heap.write(child, counter, 0, [1]) }
+  expect heap.report(child).private_pages == [10]
+}
