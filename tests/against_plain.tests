@@ -62,6 +62,7 @@ fn Pair.allocate(edit self, who: Size, size: Size, usage: Usage) {
   before = @heap.report(worker)
   private_holes = before.private_pages.flat_map(page => @plain.holes(who, page))
   taken = @plain.workers[who].blocks.map(each => each.block)
+  had_unused_page = before.private_pages.size + before.shared_page_count < @plain.capacity
   block = @plain.allocate(who, size, usage) else {
     expect @heap.allocate(worker, size, usage) fails :out_of_room
     return
@@ -70,12 +71,16 @@ fn Pair.allocate(edit self, who: Size, size: Size, usage: Usage) {
   expect @heap.allocate(worker, size, usage) == block
   @seen.push(block)
 
-  // These two hold whatever order the plain version tries its places in.
+  // These three hold whatever order the plain version tries its places in.
   expect taken.all(
     other => other.address + other.size <= block.address or block.address + size <= other.address
   )
   if private_holes.any(hole => hole.size >= max(size, 1)) {
     expect @heap.report(worker).copies == before.copies
+  }
+
+  if had_unused_page {
+    expect @plain.usages_on(who, block.address / 4096).all(each => each == usage)
   }
 }
 
@@ -113,7 +118,9 @@ fn Pair.compare(self) {
   expect @heap.pages_in_use() == @plain.pages_in_use()
   for who, worker in @workers {
     expected = @plain.workers[who]
-    for PlainBlock { block, bytes } in expected.blocks { expect @heap.read(worker, block) == bytes }
+    for PlainBlock { block, bytes, .. } in expected.blocks {
+      expect @heap.read(worker, block) == bytes
+    }
 
     report = @heap.report(worker)
     expect report.private_pages == @plain.private_pages(who) and report.copies == expected.copies

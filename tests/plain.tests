@@ -3,7 +3,7 @@
 
 import forkheap { Block, Cause, PageCopy, Usage, Write }
 
-pub data PlainBlock { block: Block, bytes: List<u8> }
+pub data PlainBlock { block: Block, usage: Usage, bytes: List<u8> }
 
 // Two workers share a page if it has the same identity in both. It's noted if a block has been
 // freed from it since it was last private.
@@ -45,6 +45,13 @@ pub fn PlainHeap.pages_in_use(self) -> Size {
   Set.of(@workers.flat_map(worker => worker.pages.map((_, page) => page.identity))).size
 }
 
+pub fn PlainHeap.usages_on(self, who: Size, page: Size) -> List<Usage> {
+  @workers[who].blocks.filter_map(each => {
+    last = each.block.address + padded(each.block.size) - 1
+    if each.block.address / 4096 <= page <= last / 4096 { each.usage } else { none }
+  })
+}
+
 pub fn PlainHeap.holes(self, who: Size, page: Size) -> List<PlainHole> {
   var holes = List<PlainHole>(), at = page * 4096
   end = at + 4096
@@ -80,7 +87,7 @@ pub fn PlainHeap.allocate(edit self, who: Size, size: Size, usage: Usage) -> Blo
     @copy_if_shared(who, page, :allocation(block))
   }
 
-  @workers[who].blocks.push(PlainBlock { block, bytes: List.filled(size, u8(0)) })
+  @workers[who].blocks.push(PlainBlock { block, usage, bytes: List.filled(size, u8(0)) })
   @workers[who].blocks.sort_by(each => each.block.address)
   block
 }
