@@ -10,7 +10,7 @@
 2. Freeing an inherited block never copies a page.
 3. A fitting hole on a private page is always chosen before a shared page is disturbed.
 4. A block keeps its bytes until it's freed, and never overlaps another of that worker's blocks.
-5. Read-mostly and busy blocks get separate pages, for as long as the worker has an unused page.
+5. While the worker has an unused page, a new block never goes on a page with one of its blocks of the other usage.
 6. A worker's report lists exactly its private pages, and for each copy the write that caused it.
 7. A call that's refused changes nothing.
 
@@ -18,8 +18,9 @@
 - A block's address is a multiple of 16, and it takes its size rounded up to 16. An empty block takes 16.
 - A block of up to a page never crosses pages, so holes on two neighboring pages don't count as one.
 - A larger block needs a run of unused pages, and starts at the first. The rest of its last page is a hole like any other.
-- Among private holes or unused pages, the lowest address that fits is chosen. Among shared pages, it's the one with the longest hole, trying those for the same usage first.
-- A page keeps the usage of its first block until the worker has freed everything on it. The worker then lets go of it, even if it's shared, and the page is unused again.
+- Among private holes or unused pages, the lowest address that fits is chosen. Among shared pages, it's the one with the longest hole, trying those for the same usage first, and then mixed ones.
+- A page has the usage of the blocks that the worker now has on it, and is mixed while it has both kinds. A copy is reported with the usage that the page had just before.
+- Once a worker has freed everything on a page, it lets go of it, even if it's shared, and the page is unused again.
 - A page is private when no other worker holds it. So a fork makes all of the parent's pages shared, and the last holder of a page gets it without a copy.
 - A write copies a shared page even if its bytes are the ones that were there. An empty write copies nothing.
 - A Block is accepted if the worker has a block at that address, of the same size when rounded up. So, as with a pointer, a freed Block reaches a later one that matches it.

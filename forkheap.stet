@@ -28,6 +28,9 @@ pub type PageCount = Int where 0 <= it <= 1 << 44
 // Allocate a block as :read_mostly if it will seldom be written after a fork, and else as :busy.
 pub type Usage = layout.Usage
 
+// A page is :read_mostly or :busy if all of a worker's blocks there are, and otherwise :mixed.
+pub type PageUsage = layout.PageUsage
+
 // Like a pointer and its size, a Block is only numbers, which can be stored in other blocks.
 pub data Block { address: Size, size: Size }
 
@@ -162,7 +165,7 @@ pub fn Heap.allocate(edit self, worker: Worker, size: Size, usage: Usage) -> Blo
     if spot.size == size and (old self).is_unused(worker, spot) {
       succeeds
         and copies_nothing(old @machine, @machine, worker.space)
-        and is_among_its_kind(old @machine, @machine, worker.space, result, usage)
+        and is_among_its_kind(@machine, worker.space, result, usage)
     }
   } by {
     books_show_unused_pages(old @machine, worker.space, spot)

@@ -88,18 +88,21 @@ fn Machine.free_piece(edit self, space: SpaceId, piece: Piece) {
   proof layout.pieces_are_apart(was.blocks(), start, end, is_first)
 
   edit blocks = @layouts[@memory.frame_in_use(space, piece.page)]
+  old_usage = blocks.usage()
   blocks.remove(freed)
   prove layout.frees_piece(was.blocks(), blocks, start, end, is_first)
   prove changes_only(old self, self, space, piece.page)
   prove identical(@state(space, piece.page), PageState { ..was, layout: blocks })
   if blocks.used.is_empty() { return @give_back(space, piece.page) }
-  @books[space].private_holes.add_hole(blocks.usage, piece.page, blocks.used.hole_around(start))
+  usage = blocks.usage()
+  @books[space].private_holes.move(piece.page, old_usage, usage)
+  @books[space].private_holes.add_hole(usage, piece.page, blocks.used.hole_around(start))
   proof granules.one_hole_grows(
     was.blocks().used,
     blocks.used,
     start,
     end,
-    was.private_bounds.of(blocks.usage),
+    was.private_bounds.of(old_usage),
   )
   prove changes_only(old self, self, space, piece.page)
 }
@@ -119,6 +122,7 @@ fn Machine.note_free(edit self, space: SpaceId, page: Page, start: Granule, end:
   proof note_hides_pieces(was)
   proof layout.pieces_are_apart(blocks, start, end, is_first)
 
+  old_usage = @books[space].own_blocks(page, blocks).usage()
   edit note = @books[space].notes.get_or_insert(page, Granules.empty())
   proof layout.stays_whole(blocks, note, start, end, is_first)
   note = note.plus(Granules.span(start, end))
@@ -127,15 +131,18 @@ fn Machine.note_free(edit self, space: SpaceId, page: Page, start: Granule, end:
   prove changes_only(old self, self, space, page)
   prove identical(@state(space, page), PageState { ..was, note })
 
-  used = blocks.used.minus(note)
-  if used.is_empty() { return @give_back(space, page) }
-  @books[space].shared_holes.add_hole(blocks.usage, page, used.hole_around(start))
+  var left = copy blocks
+  left.remove(note)
+  if left.used.is_empty() { return @give_back(space, page) }
+  usage = left.usage()
+  @books[space].shared_holes.move(page, old_usage, usage)
+  @books[space].shared_holes.add_hole(usage, page, left.used.hole_around(start))
   proof granules.one_hole_grows(
     was.blocks().used,
-    used,
+    left.used,
     start,
     end,
-    was.shared_bounds.of(blocks.usage),
+    was.shared_bounds.of(old_usage),
   )
   prove changes_only(old self, self, space, page)
 }
@@ -147,10 +154,9 @@ fn Machine.give_back(edit self, space: SpaceId, page: Page) {
   claim changes_pages(old self, self, space, page, page + 1) and only_lets_go(old self, self, space)
   claim @state(space, page).is_sound() and not @state(space, page).is_in_use()
 
-  usage = @layouts[@memory.frame_in_use(space, page)].usage
   edit books = @books[space]
-  books.private_holes.set(usage, page, 0)
-  books.shared_holes.set(usage, page, 0)
+  books.private_holes.remove(page)
+  books.shared_holes.remove(page)
   books.notes.swap_remove(page)
   books.unused.give_back(page)
   prove changes_only(old self, self, space, page)

@@ -15,6 +15,13 @@ type Books {
   copies: List<PageCopy> = [],
 }
 
+// Returns a frame's layout, without the blocks that this worker's note says it has freed.
+fn Books.own_blocks(self, page: Page, all: Layout) -> Layout {
+  var blocks = all
+  if @notes.get(page) is some(freed) { blocks.remove(freed) }
+  blocks
+}
+
 // A table keeps the largest size that it ever had, and so would each clone's copy of it.
 fn Books.shrink_to_fit(edit self) {
   @unused.shrink_to_fit()

@@ -47,13 +47,17 @@ fn Machine.place(edit self, space: SpaceId, size: Size, usage: Usage) -> Block? 
   claim before Machine.copy_page(_, _, _, _) {
     Machine.private_hole(_, space, length_of(size), :read_mostly) returned none
       and Machine.private_hole(_, space, length_of(size), :busy) returned none
+      and Machine.private_hole(_, space, length_of(size), :mixed) returned none
   }
 
   length = length_of(size)
-  if @private_hole(space, length, usage) is some(hole) { return @fill_hole(space, hole, size) }
+  if @private_hole(space, length, same(usage)) is some(hole) {
+    return @fill_hole(space, hole, size, usage)
+  }
+
   if @place_on_unused_pages(space, size, usage) is some(block) { return block }
-  other = opposite(usage)
-  if @private_hole(space, length, other) is some(hole) { return @fill_hole(space, hole, size) }
+  other = @private_hole(space, length, :mixed) else @private_hole(space, length, opposite(usage))
+  if other is some(hole) { return @fill_hole(space, hole, size, usage) }
   @place_on_shared_page(space, size, usage)
 }
 
@@ -71,7 +75,9 @@ fn Machine.place_on_shared_page(edit self, space: SpaceId, size: Size, usage: Us
   }
 
   length = length_of(size)
-  hole = try (@shared_hole(space, length, usage) else @shared_hole(space, length, opposite(usage)))
+  hole = try (@shared_hole(space, length, same(usage))
+    else @shared_hole(space, length, :mixed)
+    else @shared_hole(space, length, opposite(usage)))
   prove (old self).state(space, hole.page).is_shared
     and (old self).state(space, hole.page).has_hole(hole.start, length)
   @copy_page(space, hole.page, :allocation(block_in(hole, size)))
@@ -80,16 +86,21 @@ fn Machine.place_on_shared_page(edit self, space: SpaceId, size: Size, usage: Us
   }
 
   prove every at: Int { @byte_at(space, at) == (old self).byte_at(space, at) }
-  @fill_hole(space, hole, size)
+  @fill_hole(space, hole, size, usage)
 }
 
-table opposite(usage: Usage) -> Usage {
+table same(usage: Usage) -> PageUsage {
+  :read_mostly => :read_mostly
+  :busy        => :busy
+}
+
+table opposite(usage: Usage) -> PageUsage {
   :read_mostly => :busy
   :busy        => :read_mostly
 }
 
 // Returns the lowest hole that fits, on a private page for this usage.
-fn Machine.private_hole(edit self, space: SpaceId, length: Size, usage: Usage) -> Hole? {
+fn Machine.private_hole(edit self, space: SpaceId, length: Size, usage: PageUsage) -> Hole? {
   proved require @has_sound_pages() and length > 0
   claim only_corrects_bounds(old self, self, space) and has_same_pages(old self, self)
   claim (old self).is_search_result(space, length, usage, false, result)
@@ -113,7 +124,7 @@ fn Machine.private_hole(edit self, space: SpaceId, length: Size, usage: Usage) -
 
 // Returns a hole that fits on a shared page for this usage. It picks the page with the longest
 // hole, so that the copy is likely to serve later blocks too.
-fn Machine.shared_hole(edit self, space: SpaceId, length: Size, usage: Usage) -> Hole? {
+fn Machine.shared_hole(edit self, space: SpaceId, length: Size, usage: PageUsage) -> Hole? {
   proved require @has_sound_pages() and length > 0
   claim only_corrects_bounds(old self, self, space) and has_same_pages(old self, self)
   claim (old self).is_search_result(space, length, usage, true, result)
@@ -128,8 +139,7 @@ fn Machine.shared_hole(edit self, space: SpaceId, length: Size, usage: Usage) ->
     proof index_lists_holes(self, space, length)
     (page, bound) = try books.shared_holes.best_candidate(usage, length)
     proof listed_page_is_in_use(@state(space, page), usage)
-    var used = @layouts[@memory.frame_in_use(space, page)].used
-    if books.notes.get(page) is some(freed) { used = used.minus(freed) }
+    used = books.own_blocks(page, @layouts[@memory.frame_in_use(space, page)]).used
     longest = used.longest_hole()
     if longest == bound {
       return Hole { page, start: used.first_hole(length) else panic("the longest hole fits") }
@@ -140,7 +150,7 @@ fn Machine.shared_hole(edit self, space: SpaceId, length: Size, usage: Usage) ->
   }
 }
 
-fn Machine.fill_hole(edit self, space: SpaceId, hole: Hole, size: Size) -> Block {
+fn Machine.fill_hole(edit self, space: SpaceId, hole: Hole, size: Size, usage: Usage) -> Block {
   spec was = (old self).state(space, hole.page)
 
   proved require @has_sound_pages()
@@ -148,7 +158,7 @@ fn Machine.fill_hole(edit self, space: SpaceId, hole: Hole, size: Size) -> Block
     and was.has_hole(hole.start, length_of(size))
   claim result == block_in(hole, size) and adds_pieces(old self, self, space, result)
   claim copies_nothing(old self, self, space)
-  claim is_among_its_kind(old self, self, space, result, was.blocks().usage)
+  claim if was.blocks().is_only_for(usage) { is_among_its_kind(self, space, result, usage) }
 
   length = length_of(size)
   block = block_in(hole, size)
@@ -156,7 +166,10 @@ fn Machine.fill_hole(edit self, space: SpaceId, hole: Hole, size: Size) -> Block
   prove was.note is none and was.is_consistent()
   proof layout.overflow_fills_page(was.blocks())
   prove was.blocks().overflow == 0
-  @layouts[@memory.frame_in_use(space, hole.page)].add_block(hole.start, length)
+  edit blocks = @layouts[@memory.frame_in_use(space, hole.page)]
+  old_usage = blocks.usage()
+  blocks.add_block(hole.start, length, usage)
+  @books[space].private_holes.move(hole.page, old_usage, blocks.usage())
   prove every from: Granule, to: Length {
     if @state(space, hole.page).blocks().used.is_hole(from, to) {
       was.blocks().used.is_hole(from, to)
@@ -188,7 +201,7 @@ fn Machine.place_on_unused_pages(edit self, space: SpaceId, size: Size, usage: U
     block.size == size
       and adds_pieces(old self, self, space, block)
       and copies_nothing(old self, self, space)
-      and is_among_its_kind(old self, self, space, block, usage)
+      and is_among_its_kind(self, space, block, usage)
   }
 
   length = length_of(size)
@@ -248,7 +261,7 @@ inline fn Machine.add_page(edit self, space: SpaceId, page: Page, blocks: Layout
   frame = @memory.map(space, page)
   proof owner_is_alone(@memory, space, page)
   @set_layout(frame, blocks)
-  @books[space].private_holes.set(blocks.usage, page, hole)
+  @books[space].private_holes.set(blocks.usage(), page, hole)
 }
 
 // Frames are numbered in the order of their first use, so a new one is next in the list.

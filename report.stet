@@ -8,7 +8,7 @@ pub data Write { block: Block, offset: Size, size: Size, label: Text }
 // The allocator's only write to a page is the zeros of a new block.
 pub type Cause = write(Write) | allocation(Block)
 
-pub data PageCopy { page: Size, usage: Usage, cause: Cause }
+pub data PageCopy { page: Size, usage: PageUsage, cause: Cause }
 
 pub data Report {
   // The numbers of the pages that no other worker holds, in order.
@@ -70,6 +70,7 @@ PageCopy is Shown {
     kind = match @usage {
       :read_mostly => "read-mostly"
       :busy => "busy"
+      :mixed => "mixed"
     }
 
     "{kind} page {@page} was copied by {@cause}"

@@ -17,10 +17,11 @@ fn Machine.copy_page(edit self, space: SpaceId, page: Page, take cause: Cause) {
   claim keeps_blocks(was, @state(space, page)) and @state(space, page).is_private()
   claim every each: SpaceId { same_bytes(old @memory, @memory, each) }
   claim @copies(space)
-    == (old self).copies(space) + [PageCopy { page, usage: was.blocks().usage, cause }]
+    == (old self).copies(space) + [PageCopy { page, usage: was.blocks().usage(), cause }]
 
   blocks = @layouts[@memory.frame_in_use(space, page)]
-  @books[space].copies.push(PageCopy { page, usage: blocks.usage, cause })
+  usage = @books[space].own_blocks(page, blocks).usage()
+  @books[space].copies.push(PageCopy { page, usage, cause })
   heir = @memory.copy_page(space, page)
   @set_layout(@memory.frame_in_use(space, page), blocks)
   proof owner_is_alone(@memory, space, page)
@@ -56,6 +57,7 @@ fn Machine.adopt(edit self, space: SpaceId, page: Page) {
   proved require @is_well_formed()
     and @memory.owns(space, page)
     and @state(space, page).is_consistent()
+    and @state(space, page).private_bounds.are_zero()
   claim changes_only(old self, self, space, page) and identical(@memory, old @memory)
   claim keeps_blocks((old self).state(space, page), @state(space, page))
   claim @state(space, page).is_sound() and @state(space, page).is_private()
@@ -64,6 +66,6 @@ fn Machine.adopt(edit self, space: SpaceId, page: Page) {
   edit blocks = @layouts[@memory.frame_in_use(space, page)]
   edit books = @books[space]
   if books.notes.swap_remove(page) is some(freed) { blocks.remove(freed) }
-  books.shared_holes.set(blocks.usage, page, 0)
-  books.private_holes.set(blocks.usage, page, blocks.used.longest_hole())
+  books.shared_holes.remove(page)
+  books.private_holes.set(blocks.usage(), page, blocks.used.longest_hole())
 }

@@ -5,32 +5,58 @@
 
 import ./fit_tree { FitTree }
 import ./granules { Length }
-import ./layout { Usage }
+import ./layout { PageUsage }
 import ./memory { Page }
 
 // A page with no blocks is given back, so a hole is shorter than a page, and its length fits a u8.
-pub type HoleIndex { trees: [FitTree; 2] }
+pub type HoleIndex { trees: [FitTree; 3] }
 
 pub fn HoleIndex.new() -> HoleIndex {
-  claim every usage: Usage, page: Page { result.bound(usage, page) == 0 }
+  claim every usage: PageUsage, page: Page { result.bound(usage, page) == 0 }
 
-  HoleIndex { trees: [FitTree.new(), FitTree.new()] }
+  HoleIndex { trees: [FitTree.new(), FitTree.new(), FitTree.new()] }
 }
 
-pub fn HoleIndex.set(edit self, usage: Usage, page: Page, longest: Length) {
+pub fn HoleIndex.set(edit self, usage: PageUsage, page: Page, longest: Length) {
   claim sets_bound(old self, self, usage, page, longest)
 
   @trees[Int(usage)].set(page, u8(longest))
 }
 
 // Records that a page has a hole of this length, beside any others.
-pub fn HoleIndex.add_hole(edit self, usage: Usage, page: Page, length: Length) {
+pub fn HoleIndex.add_hole(edit self, usage: PageUsage, page: Page, length: Length) {
   claim sets_bound(old self, self, usage, page, max((old self).bound(usage, page), length))
 
   if length > @trees[Int(usage)].get(page) { @set(usage, page, length) }
 }
 
-pub fn HoleIndex.first_candidate(self, usage: Usage, length: Length) -> Page? {
+// Keeps a page's bound when its usage changes.
+pub fn HoleIndex.move(edit self, page: Page, from: PageUsage, to: PageUsage) {
+  claim every usage: PageUsage, each: Page {
+    @bound(usage, each)
+      == if each == page and usage == to {
+        (old self).bound(from, page)
+      } else if each == page and usage == from {
+        0
+      } else {
+        (old self).bound(usage, each)
+      }
+  }
+
+  if from == to { return }
+  @set(to, page, @trees[Int(from)].get(page))
+  @set(from, page, 0)
+}
+
+pub fn HoleIndex.remove(edit self, page: Page) {
+  claim every usage: PageUsage, each: Page {
+    @bound(usage, each) == if each == page { 0 } else { (old self).bound(usage, each) }
+  }
+
+  for edit tree in @trees { tree.set(page, 0) }
+}
+
+pub fn HoleIndex.first_candidate(self, usage: PageUsage, length: Length) -> Page? {
   claim if result is some(found) { @bound(usage, found) >= length }
   claim every page: Page {
     if @bound(usage, page) >= length { result is some(found) and found <= page }
@@ -40,7 +66,7 @@ pub fn HoleIndex.first_candidate(self, usage: Usage, length: Length) -> Page? {
 }
 
 // Returns the page with the largest bound, and that bound, if it's at least this length.
-pub fn HoleIndex.best_candidate(self, usage: Usage, length: Length) -> (Page, Length)? {
+pub fn HoleIndex.best_candidate(self, usage: PageUsage, length: Length) -> (Page, Length)? {
   claim if result is some(found) { @bound(usage, found.0) >= length }
   claim if result is none {
     every page: Page { @bound(usage, page) < length }
@@ -52,7 +78,7 @@ pub fn HoleIndex.best_candidate(self, usage: Usage, length: Length) -> (Page, Le
 }
 
 pub fn HoleIndex.add_all(edit self, other: HoleIndex) {
-  claim every usage: Usage, page: Page {
+  claim every usage: PageUsage, page: Page {
     @bound(usage, page) == max((old self).bound(usage, page), other.bound(usage, page))
   }
 
@@ -60,12 +86,12 @@ pub fn HoleIndex.add_all(edit self, other: HoleIndex) {
 }
 
 pub fn HoleIndex.shrink_to_fit(edit self) {
-  claim every usage: Usage, page: Page { @bound(usage, page) == (old self).bound(usage, page) }
+  claim every usage: PageUsage, page: Page { @bound(usage, page) == (old self).bound(usage, page) }
 
   for edit tree in @trees { tree.shrink_to_fit() }
 }
 
-pub spec fn HoleIndex.bound(self, usage: Usage, page: Page) -> Int {
+pub spec fn HoleIndex.bound(self, usage: PageUsage, page: Page) -> Int {
   opaque
 
   claim 0 <= result <= 255
@@ -76,11 +102,11 @@ pub spec fn HoleIndex.bound(self, usage: Usage, page: Page) -> Int {
 pub spec fn sets_bound(
   before: HoleIndex,
   after: HoleIndex,
-  usage: Usage,
+  usage: PageUsage,
   page: Page,
   bound: Int,
 ) -> Bool {
-  every kind: Usage, each: Page {
+  every kind: PageUsage, each: Page {
     after.bound(kind, each)
       == if kind == usage and each == page { bound } else { before.bound(kind, each) }
   }

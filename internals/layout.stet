@@ -5,32 +5,60 @@ import ./granules { Granule, Granules, Length, granules_per_page }
 // A read-mostly block is written once, or seldom. A busy one keeps changing.
 pub type Usage = read_mostly | busy
 
+// A page is mixed while it has blocks of both usages.
+pub type PageUsage = read_mostly | busy | mixed
+
 // A block runs from its start up to the next start or hole. A large block fills its first page,
 // and overflow counts its granules on the pages after that one, where it has no start.
 pub type Layout {
-  pub readonly usage: Usage,
   pub readonly used: Granules,
   starts: Granules,
+  busy: Granules,  // This only has a meaning for the granules that are in use.
   pub readonly overflow: Size,
 }
 
 // Describes a page with just one block, which begins there and may go on past its end.
 pub fn Layout.first_page(usage: Usage, length: Length, overflow: Size) -> Layout {
   proved require length > 0 and (overflow == 0 or length == granules_per_page)
-  claim result.usage == usage and result.overflow == overflow and result.has_only(length, true)
+  claim result.is_only_for(usage) and result.overflow == overflow and result.has_only(length, true)
 
-  Layout { usage, used: Granules.span(0, length), starts: Granules.span(0, 1), overflow }
+  used = Granules.span(0, length)
+  Layout {
+    used,
+    starts: Granules.span(0, 1),
+    busy: marked(Granules.empty(), used, usage),
+    overflow,
+  }
 }
 
 // Describes a page that has only a part of a block that began before it.
 pub fn Layout.later_page(usage: Usage, length: Length) -> Layout {
   proved require length > 0
-  claim result.usage == usage and result.overflow == 0 and result.has_only(length, false)
+  claim result.is_only_for(usage) and result.overflow == 0 and result.has_only(length, false)
 
-  Layout { usage, used: Granules.span(0, length), starts: Granules.empty(), overflow: 0 }
+  used = Granules.span(0, length)
+  Layout {
+    used,
+    starts: Granules.empty(),
+    busy: marked(Granules.empty(), used, usage),
+    overflow: 0,
+  }
 }
 
-pub fn Layout.add_block(edit self, start: Granule, length: Length) {
+// Returns the granules that are busy once a block has been given these ones.
+fn marked(busy: Granules, block: Granules, usage: Usage) -> Granules {
+  match usage {
+    :read_mostly => busy.minus(block)
+    :busy => busy.plus(block)
+  }
+}
+
+pub fn Layout.add_block(edit self, start: Granule, length: Length, usage: Usage) {
+  claim every at: Granule {
+    @usage_at(at) == if start <= at < start + length { usage } else { (old self).usage_at(at) }
+  }
+
+  claim if (old self).is_only_for(usage) { @is_only_for(usage) }
   claim every at: Granule { @used.holds(at) or not (old @used).holds(at) }
   claim if (old self).is_sound()
       and old @overflow == 0
@@ -39,12 +67,14 @@ pub fn Layout.add_block(edit self, start: Granule, length: Length) {
     @is_sound() and lacks_piece(old self, self, start, start + length, true)
   }
 
-  @used = @used.plus(Granules.span(start, start + length))
+  block = Granules.span(start, start + length)
+  @used = @used.plus(block)
+  @busy = marked(@busy, block, usage)
   @starts.add(start)
   prove if (old self).is_sound() and length > 0 and (old @used).is_hole(start, start + length) {
-    every at: Length {
-      @continues(at) == ((old self).continues(at) or start < at < start + length)
-    }
+    lacks_piece(old self, self, start, start + length, true)
+  } by {
+    new_piece_leaves_others(old self, self, start, start + length)
   }
 }
 
@@ -65,12 +95,30 @@ pub fn Layout.block_length(self, start: Granule) -> Size? {
   min(@starts.next_present(start + 1), @used.next_absent(start)) - start + @overflow
 }
 
+pub fn Layout.usage(self) -> PageUsage {
+  claim (result == :busy) == @is_only_for(:busy)
+  claim (result == :mixed) == not (@is_only_for(:busy) or @is_only_for(:read_mostly))
+
+  read_mostly = @used.minus(@busy)
+  if read_mostly.is_empty() { return :busy }
+  if @used.minus(read_mostly).is_empty() { :read_mostly } else { :mixed }
+}
+
+pub spec fn Layout.usage_at(self, at: Int) -> Usage {
+  if @busy.holds(at) { :busy } else { :read_mostly }
+}
+
+pub spec fn Layout.is_only_for(self, usage: Usage) -> Bool {
+  opaque
+  every at: Granule { @usage_at(at) == usage or not @used.holds(at) }
+}
+
 pub spec fn Layout.blank() -> Layout {
   opaque
 
   claim every from: Granule, to: Length, is_first: Bool { not result.has_piece(from, to, is_first) }
 
-  Layout { usage: :busy, used: Granules.empty(), starts: Granules.empty(), overflow: 0 }
+  Layout { used: Granules.empty(), starts: Granules.empty(), busy: Granules.empty(), overflow: 0 }
 }
 
 // A piece is all that one block has on this page. A block's first piece has its start.
@@ -123,8 +171,7 @@ pub spec fn Layout.has_only(self, length: Int, is_first: Bool) -> Bool {
 
 // The two layouts are the same, except that only the second has this piece.
 pub spec fn lacks_piece(fewer: Layout, more: Layout, from: Int, to: Int, is_first: Bool) -> Bool {
-  fewer.usage == more.usage
-    and fewer.overflow == more.overflow
+  fewer.overflow == more.overflow
     and more.has_piece(from, to, is_first)
     and every start: Granule, end: Length, first: Bool {
       fewer.has_piece(start, end, first) == (more.has_piece(start, end, first) and start != from)
@@ -142,7 +189,7 @@ pub spec fn Layout.is_whole(self, freed: Granules) -> Bool {
 pub spec fn Layout.without(self, freed: Granules) -> Layout {
   opaque
 
-  claim result.usage == @usage and result.overflow == @overflow
+  claim result.overflow == @overflow
   claim identical(result.used, @used.minus(freed))
 
   Layout { ..self, used: @used.minus(freed), starts: @starts.minus(freed) }
@@ -155,6 +202,25 @@ pub proof fn pieces_are_apart(blocks: Layout, from: Int, to: Int, is_first: Bool
       end <= from or to <= start or (start == from and end == to and first == is_first)
     }
   }
+}
+
+proof fn new_piece_leaves_others(before: Layout, after: Layout, start: Int, end: Int) {
+  require before.is_sound(), start < end, before.used.is_hole(start, end)
+  require every at: Granule {
+    after.used.holds(at) == (before.used.holds(at) or start <= at < end)
+      and after.starts.holds(at) == (before.starts.holds(at) or at == start)
+  }
+
+  claim after.has_piece(start, end, true)
+  claim every from: Granule, to: Length, is_first: Bool {
+    before.has_piece(from, to, is_first) == (after.has_piece(from, to, is_first) and from != start)
+  }
+
+  prove every at: Length {
+    after.continues(at) == (before.continues(at) or start < at < end)
+  }
+
+  prove not after.continues(start) and not after.continues(end)
 }
 
 pub proof fn overflow_fills_page(blocks: Layout) {

@@ -10,21 +10,21 @@ proof fn index_lists_holes(machine: Machine, space: SpaceId, length: Size) {
       machine.books.get(space) is some(books)
         and length
           <= (if state.is_shared { books.shared_holes } else { books.private_holes }).bound(
-            state.blocks().usage,
+            state.blocks().usage(),
             page,
           )
     }
   }
 }
 
-proof fn listed_page_is_in_use(state: PageState, usage: Usage) {
+proof fn listed_page_is_in_use(state: PageState, usage: PageUsage) {
   require state.is_sound()
   claim if state.private_bounds.of(usage) > 0 {
-    state.is_private() and state.blocks().usage == usage and state.note is none
+    state.is_private() and state.blocks().usage() == usage and state.note is none
   }
 
   claim if state.shared_bounds.of(usage) > 0 {
-    state.is_in_use() and state.is_shared and state.blocks().usage == usage
+    state.is_in_use() and state.is_shared and state.blocks().usage() == usage
   }
 }
 

@@ -136,7 +136,7 @@ spec fn Machine.copies_of_pages(
   state = @state(space, page)
   earlier = @copies_of_pages(space, from, to - 1, cause)
   if state.is_shared {
-    earlier + [PageCopy { page, usage: state.blocks().usage, cause }]
+    earlier + [PageCopy { page, usage: state.blocks().usage(), cause }]
   } else {
     earlier
   }

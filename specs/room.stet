@@ -27,7 +27,7 @@ spec fn is_well_placed(
   usage: Usage,
 ) -> Bool {
   if before.has_unused_pages(space, block.size) {
-    copies_nothing(before, after, space) and is_among_its_kind(before, after, space, block, usage)
+    copies_nothing(before, after, space) and is_among_its_kind(after, space, block, usage)
   } else if before.has_hole(space, block.size, false) {
     copies_nothing(before, after, space)
   } else {
@@ -37,7 +37,7 @@ spec fn is_well_placed(
 
 spec fn reports_copy(before: Machine, after: Machine, space: SpaceId, block: Block) -> Bool {
   page = block.first_page()
-  usage = before.state(space, page).blocks().usage
+  usage = before.state(space, page).blocks().usage()
   after.copies(space)
     == before.copies(space) + [PageCopy { page, usage, cause: :allocation(block) }]
 }
@@ -49,20 +49,10 @@ spec fn copies_nothing(before: Machine, after: Machine, space: SpaceId) -> Bool 
   }
 }
 
-// Each of the block's pages is for this usage, and already was unless it's new.
-spec fn is_among_its_kind(
-  before: Machine,
-  after: Machine,
-  space: SpaceId,
-  block: Block,
-  usage: Usage,
-) -> Bool {
+// Everything on the block's pages has this usage.
+spec fn is_among_its_kind(machine: Machine, space: SpaceId, block: Block, usage: Usage) -> Bool {
   every page: Page {
-    was = before.state(space, page)
-    if block.is_on(page) {
-      after.state(space, page).blocks().usage == usage
-        and (was.blocks().usage == usage or not was.is_in_use())
-    }
+    if block.is_on(page) { machine.state(space, page).blocks().is_only_for(usage) }
   }
 }
 
@@ -71,7 +61,7 @@ spec fn Machine.is_search_result(
   self,
   space: SpaceId,
   length: Size,
-  usage: Usage,
+  usage: PageUsage,
   is_shared: Bool,
   found: Hole?,
 ) -> Bool {
@@ -88,16 +78,16 @@ spec fn PageState.offers(
   self,
   start: Granule,
   length: Size,
-  usage: Usage,
+  usage: PageUsage,
   is_shared: Bool,
 ) -> Bool {
-  @is_shared == is_shared and @blocks().usage == usage and @has_hole(start, length)
+  @is_shared == is_shared and @blocks().usage() == usage and @has_hole(start, length)
 }
 
 spec fn PageState.is_new_page_of(self, block: Block, page: Page, usage: Usage) -> Bool {
   is_first = page == block.first_page()
   @is_sound()
-    and @blocks().usage == usage
+    and @blocks().is_only_for(usage)
     and @blocks().has_only(block.to(page), is_first)
     and (not is_first or @blocks().overflow == block.length() - block.to(page))
 }

@@ -72,7 +72,8 @@ spec fn PageState.is_sound(self) -> Bool {
     bounds = if @is_shared { @shared_bounds } else { @private_bounds }
     @is_consistent()
       and not @blocks().used.is_hole(0, granules_per_page)
-      and @blocks().used.has_no_hole_over(bounds.of(@blocks().usage))
+      and @blocks().used.has_no_hole_over(bounds.of(@blocks().usage()))
+      and (every usage: PageUsage { usage == @blocks().usage() or bounds.of(usage) == 0 })
       and if @is_shared {
         @private_bounds.are_zero()
       } else {
@@ -94,8 +95,6 @@ spec fn PageState.is_consistent(self) -> Bool {
     and (if @note is some(freed) { all.is_whole(freed) } else { true })
     and @is_within_capacity
     and not @is_listed_unused
-    and @private_bounds.of(opposite(all.usage)) == 0
-    and @shared_bounds.of(opposite(all.usage)) == 0
 }
 
 spec fn PageState.has_hole(self, start: Granule, length: Int) -> Bool {
@@ -115,25 +114,31 @@ spec fn PageState.forked(self) -> PageState {
     shared_bounds: Bounds {
       read_mostly: max(@shared_bounds.read_mostly, @private_bounds.read_mostly),
       busy: max(@shared_bounds.busy, @private_bounds.busy),
+      mixed: max(@shared_bounds.mixed, @private_bounds.mixed),
     },
   }
 }
 
 // What a hole index has for one page.
-spec data Bounds { read_mostly: Int = 0, busy: Int = 0 }
+spec data Bounds { read_mostly: Int = 0, busy: Int = 0, mixed: Int = 0 }
 
 spec fn bounds_in(holes: HoleIndex, page: Page) -> Bounds {
-  Bounds { read_mostly: holes.bound(:read_mostly, page), busy: holes.bound(:busy, page) }
-}
-
-spec fn Bounds.of(self, usage: Usage) -> Int {
-  match usage {
-    :read_mostly => @read_mostly
-    :busy => @busy
+  Bounds {
+    read_mostly: holes.bound(:read_mostly, page),
+    busy: holes.bound(:busy, page),
+    mixed: holes.bound(:mixed, page),
   }
 }
 
-spec fn Bounds.are_zero(self) -> Bool { @read_mostly == 0 and @busy == 0 }
+spec fn Bounds.of(self, usage: PageUsage) -> Int {
+  match usage {
+    :read_mostly => @read_mostly
+    :busy => @busy
+    :mixed => @mixed
+  }
+}
+
+spec fn Bounds.are_zero(self) -> Bool { @read_mostly == 0 and @busy == 0 and @mixed == 0 }
 
 // The page has the same blocks, though it may have become shared or private.
 spec fn keeps_blocks(before: PageState, after: PageState) -> Bool {

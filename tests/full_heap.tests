@@ -65,3 +65,18 @@ test "counters stay off the themes' pages, though the themes were loaded into a 
   for counter in counters { heap.write(child, counter, 0, [1]) }
   expect heap.report(child).private_pages == [10]
 }
+
+test "a page is mixed only for the workers that still have both kinds of block on it" {
+  var heap = Heap.new(1)
+  parent = heap.first_worker()
+  theme = heap.allocate(parent, 16, :read_mostly)
+  views = heap.allocate(parent, 8, :busy)
+  with_theme = heap.fork(parent)
+  without_theme = heap.fork(parent)
+  heap.free(without_theme, theme)
+  for worker in [with_theme, without_theme] { heap.write(worker, views, 0, [1]) }
+
+  expect "{heap.report(with_theme).copies[0]}"
+    == "mixed page 0 was copied by a write of 1 byte at 0x10"
+  expect heap.report(without_theme).copies[0].usage == :busy
+}

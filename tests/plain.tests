@@ -1,13 +1,13 @@
 // A slow and plain version of the heap, written from the rules in NOTES.md. It has no bitmaps,
 // indexes or reference counts, and uses nothing of the package's but its data types.
 
-import forkheap { Block, Cause, PageCopy, Usage, Write }
+import forkheap { Block, Cause, PageCopy, PageUsage, Usage, Write }
 
 pub data PlainBlock { block: Block, usage: Usage, bytes: List<u8> }
 
 // Two workers share a page if it has the same identity in both. It's noted if a block has been
 // freed from it since it was last private.
-pub data PlainPage { identity: Int, usage: Usage, is_noted: Bool = false }
+pub data PlainPage { identity: Int, is_noted: Bool = false }
 
 // A fork copies all of this, so that no worker can affect another's bytes.
 pub data PlainWorker {
@@ -74,16 +74,19 @@ pub fn PlainHeap.fork(edit self, who: Size) {
 }
 
 pub fn PlainHeap.allocate(edit self, who: Size, size: Size, usage: Usage) -> Block? {
-  other: Usage = if usage == :busy { :read_mostly } else { :busy }
-  var address = @private_fit(who, size, usage)
-  if address is none { address = @unused_fit(who, size) }
-  if address is none { address = @private_fit(who, size, other) }
-  if address is none { address = @shared_fit(who, size, usage) }
-  if address is none { address = @shared_fit(who, size, other) }
+  same: PageUsage = if usage == :busy { :busy } else { :read_mostly }
+  other: PageUsage = if usage == :busy { :read_mostly } else { :busy }
+  address = @private_fit(who, size, same)
+    else @unused_fit(who, size)
+    else @private_fit(who, size, :mixed)
+    else @private_fit(who, size, other)
+    else @shared_fit(who, size, same)
+    else @shared_fit(who, size, :mixed)
+    else @shared_fit(who, size, other)
 
   block = Block { address: try address, size }
   for page in pages_under(block.address, padded(size)) {
-    if not @workers[who].pages.has(page) { @give_new_page(who, page, usage) }
+    if not @workers[who].pages.has(page) { @give_new_page(who, page) }
     @copy_if_shared(who, page, :allocation(block))
   }
 
@@ -110,11 +113,22 @@ pub fn PlainHeap.write(edit self, who: Size, index: Size, offset: Size, bytes: [
   @workers[who].blocks[index].bytes[offset..offset + bytes.size].copy_from(bytes)
 }
 
-fn PlainHeap.pages_for(self, who: Size, usage: Usage) -> List<Size> {
-  @workers[who].pages.filter((_, page) => page.usage == usage).keys().sorted()
+fn PlainHeap.page_usage(self, who: Size, page: Size) -> PageUsage {
+  usages = @usages_on(who, page)
+  if not usages.has(:busy) {
+    :read_mostly
+  } else if usages.has(:read_mostly) {
+    :mixed
+  } else {
+    :busy
+  }
 }
 
-fn PlainHeap.private_fit(self, who: Size, size: Size, usage: Usage) -> Size? {
+fn PlainHeap.pages_for(self, who: Size, usage: PageUsage) -> List<Size> {
+  @workers[who].pages.keys().filter(page => @page_usage(who, page) == usage).sorted()
+}
+
+fn PlainHeap.private_fit(self, who: Size, size: Size, usage: PageUsage) -> Size? {
   pages = @pages_for(who, usage).filter(page => not @is_shared(who, page))
   pages.flat_map(page => @holes(who, page)).first_where(hole => hole.size >= padded(size))?.address
 }
@@ -128,7 +142,7 @@ fn PlainHeap.unused_fit(self, who: Size, size: Size) -> Size? {
   none
 }
 
-fn PlainHeap.shared_fit(self, who: Size, size: Size, usage: Usage) -> Size? {
+fn PlainHeap.shared_fit(self, who: Size, size: Size, usage: PageUsage) -> Size? {
   pages = @pages_for(who, usage).filter(page => @is_shared(who, page))
   holes = pages.flat_map(page => @holes(who, page))
   longest = try holes.min_by(hole => (-hole.size, hole.address))
@@ -137,12 +151,11 @@ fn PlainHeap.shared_fit(self, who: Size, size: Size, usage: Usage) -> Size? {
 
 fn PlainHeap.copy_if_shared(edit self, who: Size, page: Size, cause: Cause) {
   if not @is_shared(who, page) { return }
-  usage = @workers[who].pages[page].usage
-  @give_new_page(who, page, usage)
-  @workers[who].copies.push(PageCopy { page, usage, cause })
+  @give_new_page(who, page)
+  @workers[who].copies.push(PageCopy { page, usage: @page_usage(who, page), cause })
 }
 
-fn PlainHeap.give_new_page(edit self, who: Size, page: Size, usage: Usage) {
+fn PlainHeap.give_new_page(edit self, who: Size, page: Size) {
   @last_identity += 1
-  @workers[who].pages[page] = PlainPage { identity: @last_identity, usage }
+  @workers[who].pages[page] = PlainPage { identity: @last_identity }
 }
