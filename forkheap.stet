@@ -60,6 +60,15 @@ pub type Heap { machine: Machine }
     }
   }
 
+  // A block keeps the usage that it was allocated with.
+  claim every pub method {
+    every each: Worker, kept: Block, kind: Usage {
+      if (old self).has_block_for(each, kept, kind) and @has_block(each, kept) {
+        @has_block_for(each, kept, kind)
+      }
+    }
+  }
+
 // A worker's blocks never overlap. Two that only differ before they're rounded up are the same one.
 pub proof fn blocks_never_overlap(heap: Heap, worker: Worker, one: Block, other: Block) {
   require heap.has_block(worker, one), heap.has_block(worker, other)
@@ -109,6 +118,12 @@ pub fn Heap.fork(edit self, parent: Worker) -> Worker fails Problem {
       and every block: Block { @sees(result, block) == @sees(parent, block) }
   }
 
+  claim every block: Block, usage: Usage {
+    if succeeds {
+      @has_block_for(result, block, usage) == @has_block_for(parent, block, usage)
+    }
+  }
+
   claim Memory.copy_page never called
   claim if fails { identical(self, old self) }
 
@@ -135,6 +150,7 @@ pub fn Heap.allocate(edit self, worker: Worker, size: Size, usage: Usage) -> Blo
   claim affects_only(old self, self, worker)
   claim if succeeds {
     @sees(worker, result) == repeated_byte(0, size)
+      and @has_block_for(worker, result, usage)
       and changes_one_block(old self, self, worker, result)
   }
 
@@ -160,15 +176,23 @@ pub fn Heap.allocate(edit self, worker: Worker, size: Size, usage: Usage) -> Blo
     count_shows_private(old self, worker, spot.first_page())
   }
 
-  // Nor is one if it would fit on unused pages, and then the two usages are kept apart.
+  // Nor is one if it would fit on unused pages.
   claim every spot: Block {
     if spot.size == size and (old self).is_unused(worker, spot) {
-      succeeds
-        and copies_nothing(old @machine, @machine, worker.space)
-        and is_among_its_kind(@machine, worker.space, result, usage)
+      succeeds and copies_nothing(old @machine, @machine, worker.space)
     }
   } by {
     books_show_unused_pages(old @machine, worker.space, spot)
+  }
+
+  // And then the two usages are kept apart, whatever a full heap has mixed before.
+  claim every spot: Block {
+    if succeeds and spot.size == size and (old self).is_unused(worker, spot) {
+      @is_kept_apart(worker, result, usage)
+    }
+  } by {
+    books_show_unused_pages(old @machine, worker.space, spot)
+    neighbors_are_alike(self, worker, result, usage)
   }
 
   claim if succeeds {

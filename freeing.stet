@@ -8,7 +8,7 @@ fn Machine.free(edit self, space: SpaceId, block: Block) fails Problem {
   claim succeeds == (old self).has_block(space, block)
   claim if fails { identical(self, old self) }
   claim keeps_workers(old self, self, space) and keeps_others(old self, self, space)
-  claim only_lets_go(old self, self, space)
+  claim only_lets_go(old self, self, space) and keeps_usages(self, old self, space)
   claim if succeeds {
     every other: Block {
       @has_block(space, other)
@@ -58,6 +58,7 @@ fn Machine.free(edit self, space: SpaceId, block: Block) fails Problem {
   proof only_one_block_differs(self, old self, space, block)
   proof blocks_stay_complete(self, old self, space, block)
   proof no_piece_strays(self, old self, space, block)
+  proof usages_stay(self, old self, space, block)
 }
 
 // Frees the part of a block that's on one page.

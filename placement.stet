@@ -19,6 +19,7 @@ fn Machine.allocate(edit self, space: SpaceId, size: Size, usage: Usage) -> Bloc
   }
 
   claim if succeeds { is_well_placed(old self, self, space, result, usage) }
+  claim if succeeds { @is_for(space, result, usage) }
 
   block = @place(space, size, usage) else {
     proof others_keep_blocks(old self, self, space)
@@ -44,6 +45,7 @@ fn Machine.place(edit self, space: SpaceId, size: Size, usage: Usage) -> Block? 
   }
 
   claim if result is some(block) { is_well_placed(old self, self, space, block, usage) }
+  claim if result is some(block) { @is_for(space, block, usage) }
   claim before Machine.copy_page(_, _, _, _) {
     Machine.private_hole(_, space, length_of(size), :read_mostly) returned none
       and Machine.private_hole(_, space, length_of(size), :busy) returned none
@@ -70,6 +72,7 @@ fn Machine.place_on_shared_page(edit self, space: SpaceId, size: Size, usage: Us
 
   claim if result is some(block) {
     block.size == size
+      and @is_for(space, block, usage)
       and adds_pieces(old self, self, space, block)
       and reports_copy(old self, self, space, block)
   }
@@ -157,7 +160,7 @@ fn Machine.fill_hole(edit self, space: SpaceId, hole: Hole, size: Size, usage: U
     and was.is_private()
     and was.has_hole(hole.start, length_of(size))
   claim result == block_in(hole, size) and adds_pieces(old self, self, space, result)
-  claim copies_nothing(old self, self, space)
+  claim copies_nothing(old self, self, space) and @is_for(space, result, usage)
   claim if was.blocks().is_only_for(usage) { is_among_its_kind(self, space, result, usage) }
 
   length = length_of(size)
@@ -199,6 +202,7 @@ fn Machine.place_on_unused_pages(edit self, space: SpaceId, size: Size, usage: U
   claim if result is none { identical(self, old self) }
   claim if result is some(block) {
     block.size == size
+      and @is_for(space, block, usage)
       and adds_pieces(old self, self, space, block)
       and copies_nothing(old self, self, space)
       and is_among_its_kind(self, space, block, usage)

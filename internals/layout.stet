@@ -172,6 +172,9 @@ pub spec fn Layout.has_only(self, length: Int, is_first: Bool) -> Bool {
 // The two layouts are the same, except that only the second has this piece.
 pub spec fn lacks_piece(fewer: Layout, more: Layout, from: Int, to: Int, is_first: Bool) -> Bool {
   fewer.overflow == more.overflow
+    and (every at: Granule {
+      fewer.usage_at(at) == more.usage_at(at) or not fewer.used.holds(at)
+    })
     and more.has_piece(from, to, is_first)
     and every start: Granule, end: Length, first: Bool {
       fewer.has_piece(start, end, first) == (more.has_piece(start, end, first) and start != from)

@@ -136,6 +136,20 @@ proof fn no_piece_strays(fewer: Machine, more: Machine, space: SpaceId, block: B
   }
 }
 
+proof fn usages_stay(fewer: Machine, more: Machine, space: SpaceId, block: Block) {
+  require lacks_block(fewer, more, space, block), fewer.has_complete_blocks(space)
+  claim keeps_usages(fewer, more, space)
+
+  prove every other: Block, page: Page {
+    if fewer.has_block(space, other) and other.is_on(page) {
+      fewer.state(space, page).blocks().usage_at(other.from(page))
+        == more.state(space, page).blocks().usage_at(other.from(page))
+    }
+  } by {
+    prove fewer.has_piece(space, other, page)
+  }
+}
+
 proof fn is_on_pages_in_use(machine: Machine, space: SpaceId, block: Block) {
   require machine.has_complete_blocks(space), machine.has_block(space, block)
   claim every page: Page {
@@ -151,6 +165,7 @@ proof fn pieces_make_block(before: Machine, after: Machine, space: SpaceId, bloc
   only_one_block_differs(before, after, space, block)
   blocks_stay_complete(before, after, space, block)
   no_piece_strays(before, after, space, block)
+  usages_stay(before, after, space, block)
   prove every other: Block {
     if before.has_block(space, other) { block.is_apart_from(other) }
   } by {

@@ -114,3 +114,10 @@ proof fn count_shows_private(heap: Heap, worker: Worker, page: Page) {
     prove machine.state(space, page).is_in_use() and machine.state(space, page).is_consistent()
   }
 }
+
+proof fn neighbors_are_alike(heap: Heap, worker: Worker, block: Block, usage: Usage) {
+  require is_among_its_kind(heap.machine, worker.space, block, usage)
+  claim heap.is_kept_apart(worker, block, usage)
+
+  prove heap.machine.has_complete_blocks(worker.space)
+}

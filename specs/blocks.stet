@@ -11,6 +11,16 @@ spec fn Machine.has_block(self, space: SpaceId, block: Block) -> Bool {
       .has_block(block.from(block.first_page()), block.length())
 }
 
+// Each of the block's pieces has this usage.
+spec fn Machine.is_for(self, space: SpaceId, block: Block, usage: Usage) -> Bool {
+  opaque
+  every page: Page {
+    if block.is_on(page) {
+      @state(space, page).blocks().usage_at(block.from(page)) == usage
+    }
+  }
+}
+
 spec fn Machine.has_sound_blocks(self, space: SpaceId) -> Bool {
   @has_complete_blocks(space) and @has_no_stray_piece(space)
 }
@@ -67,7 +77,19 @@ spec fn Block.to(self, page: Page) -> Int {
 }
 
 spec fn has_same_blocks(before: Machine, from: SpaceId, after: Machine, to: SpaceId) -> Bool {
-  every block: Block { after.has_block(to, block) == before.has_block(from, block) }
+  (every block: Block { after.has_block(to, block) == before.has_block(from, block) })
+    and every block: Block, usage: Usage {
+      after.is_for(to, block, usage) == before.is_for(from, block, usage)
+    }
+}
+
+// Each block that the worker has in the first has the same usage in the second.
+spec fn keeps_usages(fewer: Machine, more: Machine, space: SpaceId) -> Bool {
+  every block: Block, usage: Usage {
+    if fewer.has_block(space, block) {
+      more.is_for(space, block, usage) == fewer.is_for(space, block, usage)
+    }
+  }
 }
 
 spec fn keeps_others(before: Machine, after: Machine, space: SpaceId) -> Bool {
@@ -189,6 +211,7 @@ spec fn adds_block(before: Machine, after: Machine, space: SpaceId, block: Block
   after.is_sound()
     and keeps_workers(before, after, space)
     and keeps_others(before, after, space)
+    and keeps_usages(before, after, space)
     and after.has_block(space, block)
     and (every at in block.address..block.end() { after.byte_at(space, at) == 0 })
     and (every other: Block {

@@ -8,6 +8,20 @@ pub spec fn Heap.has_block(self, worker: Worker, block: Block) -> Bool {
   @runs(worker) and @machine.has_block(worker.space, block)
 }
 
+pub spec fn Heap.has_block_for(self, worker: Worker, block: Block, usage: Usage) -> Bool {
+  @has_block(worker, block) and @machine.is_for(worker.space, block, usage)
+}
+
+// The block shares no page with one of the worker's that has another usage.
+pub spec fn Heap.is_kept_apart(self, worker: Worker, block: Block, usage: Usage) -> Bool {
+  opaque
+  every other: Block, page: Page, kind: Usage {
+    if @has_block_for(worker, other, kind) and other.is_on(page) and block.is_on(page) {
+      kind == usage
+    }
+  }
+}
+
 // These are the bytes that `read` returns, or none if it fails.
 pub spec fn Heap.sees(self, worker: Worker, block: Block) -> [u8]? {
   if @has_block(worker, block) { @machine.bytes_of(worker.space, block) } else { none }
