@@ -60,6 +60,11 @@ pub type Heap { machine: Machine }
     }
   }
 
+  // A Worker that has exited can never reach the memory of a later one.
+  claim every pub method {
+    every each: Worker { @has_exited(each) or not (old self).has_exited(each) }
+  }
+
   // A block keeps the usage that it was allocated with.
   claim every pub method {
     every each: Worker, kept: Block, kind: Usage {
@@ -136,6 +141,7 @@ pub fn Heap.exit(edit self, worker: Worker) fails Problem {
   claim if fails { identical(self, old self) }
   claim succeeds == (old self).runs(worker)
   claim affects_only(old self, self, worker) and not @runs(worker)
+  claim if succeeds { @has_exited(worker) }
 
   @machine.exit(@machine.space_of(worker))
 }

@@ -65,6 +65,7 @@ fn Machine.fork(edit self, from: SpaceId) -> Worker {
   }
 
   claim every worker: Worker { worker.space != result.space or not (old self).runs(worker) }
+  claim keeps_exits(old self, self)
 
   space = @vacant_spaces.pop() else { @add_space() }
   generation = @books[space].generation
@@ -103,6 +104,8 @@ fn Machine.exit(edit self, space: SpaceId) {
   claim every worker: Worker {
     @runs(worker) == ((old self).runs(worker) and worker.space != space)
   }
+
+  claim keeps_exits(old self, self) and @books[space].generation > old @books[space].generation
 
   for page in 0..@memory.top(space) {
     invariant changes_pages(old self, self, space, 0, page)

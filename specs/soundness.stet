@@ -234,6 +234,14 @@ spec fn Machine.runs(self, worker: Worker) -> Bool {
     and @books[worker.space].generation == worker.generation
 }
 
+spec fn Machine.has_exited(self, worker: Worker) -> Bool {
+  worker.space < @books.size and @books[worker.space].generation > worker.generation
+}
+
+spec fn keeps_exits(before: Machine, after: Machine) -> Bool {
+  every worker: Worker { after.has_exited(worker) or not before.has_exited(worker) }
+}
+
 // A search may lower the bounds that misled it. They still cover every hole.
 spec fn only_corrects_bounds(before: Machine, after: Machine, space: SpaceId) -> Bool {
   after.has_sound_pages()

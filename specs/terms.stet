@@ -4,6 +4,12 @@ part of forkheap
 
 pub spec fn Heap.runs(self, worker: Worker) -> Bool { @machine.runs(worker) }
 
+pub spec fn Heap.has_exited(self, worker: Worker) -> Bool {
+  claim if result { not @runs(worker) }
+
+  @machine.has_exited(worker)
+}
+
 pub spec fn Heap.has_block(self, worker: Worker, block: Block) -> Bool {
   @runs(worker) and @machine.has_block(worker.space, block)
 }
