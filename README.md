@@ -63,7 +63,7 @@ These hold after any series of calls, for any number of workers and pages. They'
 4. A worker's blocks never overlap. A new one reads as zeros, and a write changes just the bytes that it's given. An allocation, a write or a free leaves the worker's other blocks as they were. A freed block is refused, until a later one matches it.
 5. While a block would fit on unused pages, it shares no page with a block of that worker's that was allocated for the other usage.
 6. A report lists each page that the worker alone holds, once, and no other. A write adds one copy to its list for each shared page that it lands on, and each names that write. An allocation that copies a page adds one too. Nothing else changes the list, and a clone's starts empty.
-7. A refused call changes nothing, except that a refused `allocate` may correct the worker's indexes of holes, which still cover every hole. No other call is refused unless its worker isn't running, it has no such block, or the bytes go past the block's end.
+7. A refused call changes nothing, except that a refused `allocate` may correct the worker's indexes of holes, which still cover every hole. No other call is refused unless its worker isn't running, it has no such block, or the bytes go past the block's end, and it gives the first of those problems that applies. `allocate` only refuses a running worker with `:out_of_room`.
 
 Between calls, a worker only has notes for pages that it still shares, and only holds pages that it has a block on.
 
@@ -73,7 +73,6 @@ The proofs are about calls that return or are refused. That no call panics or lo
 ## What's only tested
 Random runs are compared, after every step, with a slow and plain version of the heap (tests/plain.tests). Most have up to 12 pages. Others start from a full heap of 300, or have blocks and gaps of about 255 pages. Beside the rules above, that covers:
 - Which of the places that fit is chosen, including that a private hole comes before an unused page.
-- Which problem a refused call gives. `:no_such_worker` is tested by examples.
 - The exact `pages_in_use`, and each report's `shared_page_count`, `note_bytes` and order of pages.
 
 The printed report is tested by examples.

@@ -11,6 +11,8 @@ fn Machine.write(edit self, space: SpaceId, block: Block, offset: Size, bytes: [
   claim @is_sound()
   claim succeeds == ((old self).has_block(space, block) and offset + bytes.size <= block.size)
   claim if fails { identical(self, old self) }
+  claim succeeds
+    or if @has_block(space, block) { fails :out_of_bounds } else { fails :no_such_block }
   claim keeps_workers(old self, self, space) and keeps_others(old self, self, space)
   claim has_same_blocks(old self, space, self, space)
   claim if succeeds {
@@ -63,6 +65,8 @@ fn Machine.read_into(self, space: SpaceId, block: Block, offset: Size, edit buff
   proved require @is_sound()
   claim succeeds == (@has_block(space, block) and offset + buffer.size <= block.size)
   claim if fails { buffer == old buffer }
+  claim succeeds
+    or if @has_block(space, block) { fails :out_of_bounds } else { fails :no_such_block }
   claim if succeeds {
     every at in 0..buffer.size { buffer[at] == @byte_at(space, block.address + offset + at) }
   }
@@ -88,7 +92,7 @@ fn Machine.check_range(self, space: SpaceId, block: Block, offset: Size, size: S
 
 fn Machine.check_block(self, space: SpaceId, block: Block) fails Problem {
   proved require @has_sound_pages()
-  claim succeeds == @has_block(space, block)
+  claim if @has_block(space, block) { succeeds } else { fails :no_such_block }
 
   if block.address % granule_size != 0 { fail :no_such_block }
   page = block.address / page_size

@@ -111,7 +111,7 @@ pub fn Heap.fork(edit self, parent: Worker) -> Worker fails Problem {
     }
   }
 
-  claim succeeds == (old self).runs(parent)
+  claim if (old self).runs(parent) { succeeds } else { fails :no_such_worker }
   claim if succeeds {
     affects_only(old self, self, result) and not (old self).runs(result)
   }
@@ -139,7 +139,7 @@ pub fn Heap.fork(edit self, parent: Worker) -> Worker fails Problem {
 pub fn Heap.exit(edit self, worker: Worker) fails Problem {
   claim leaves_others_alone(old @machine.memory, @machine.memory, worker.space)
   claim if fails { identical(self, old self) }
-  claim succeeds == (old self).runs(worker)
+  claim if (old self).runs(worker) { succeeds } else { fails :no_such_worker }
   claim affects_only(old self, self, worker) and not @runs(worker)
   claim if succeeds { @has_exited(worker) }
 
@@ -206,6 +206,8 @@ pub fn Heap.allocate(edit self, worker: Worker, size: Size, usage: Usage) -> Blo
       or reports_copy(old @machine, @machine, worker.space, result)
   }
 
+  claim if (old self).runs(worker) { succeeds or fails :out_of_room } else { fails :no_such_worker }
+
   // A search that finds nothing may still correct the hole indexes, which no caller can see.
   claim if fails { only_corrects_bounds(old @machine, @machine, worker.space) }
 
@@ -219,6 +221,7 @@ pub fn Heap.free(edit self, worker: Worker, block: Block) fails Problem {
   claim @pages_in_use() <= (old self).pages_in_use()
   claim if fails { identical(self, old self) }
   claim succeeds == (old self).has_block(worker, block)
+  claim if fails problem { problem == (old self).problem_with(worker, block) }
   claim affects_only(old self, self, worker) and changes_one_block(old self, self, worker, block)
   claim not @has_block(worker, block) and @copies(worker) == (old self).copies(worker)
 
@@ -238,6 +241,7 @@ pub fn Heap.write(
   claim leaves_others_alone(old @machine.memory, @machine.memory, worker.space)
   claim if fails { identical(self, old self) }
   claim succeeds == ((old self).has_block(worker, block) and offset + bytes.size <= block.size)
+  claim if fails problem { problem == (old self).problem_with(worker, block) }
   claim affects_only(old self, self, worker)
   claim changes_one_block(old self, self, worker, block) by {
     prove every other: Block {
@@ -266,6 +270,7 @@ pub fn Heap.write(
 // Returns a copy of all of a block's bytes.
 pub fn Heap.read(self, worker: Worker, block: Block) -> List<u8> fails Problem {
   claim succeeds == @has_block(worker, block)
+  claim if fails problem { problem == @problem_with(worker, block) }
   claim if succeeds { @sees(worker, block) == result }
 
   // The size can't be trusted until the block has been found.
@@ -279,6 +284,7 @@ pub fn Heap.read(self, worker: Worker, block: Block) -> List<u8> fails Problem {
 pub fn Heap.read_into(self, worker: Worker, block: Block, offset: Size, edit buffer: [u8])
     fails Problem {
   claim succeeds == (@has_block(worker, block) and offset + buffer.size <= block.size)
+  claim if fails problem { problem == @problem_with(worker, block) }
   claim if succeeds and @sees(worker, block) is some(bytes) {
     buffer == bytes[offset..offset + buffer.size]
   }

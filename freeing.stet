@@ -5,7 +5,7 @@ part of forkheap
 fn Machine.free(edit self, space: SpaceId, block: Block) fails Problem {
   proved require @is_sound()
   claim @is_sound()
-  claim succeeds == (old self).has_block(space, block)
+  claim if (old self).has_block(space, block) { succeeds } else { fails :no_such_block }
   claim if fails { identical(self, old self) }
   claim keeps_workers(old self, self, space) and keeps_others(old self, self, space)
   claim only_lets_go(old self, self, space) and keeps_usages(self, old self, space)

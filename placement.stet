@@ -9,7 +9,7 @@ const zeros = [u8(0); page_size]
 fn Machine.allocate(edit self, space: SpaceId, size: Size, usage: Usage) -> Block fails Problem {
   proved require @is_sound() and space < @books.size
   claim @is_sound() and keeps_others(old self, self, space)
-  claim succeeds == (old self).has_room(space, size)
+  claim if (old self).has_room(space, size) { succeeds } else { fails :out_of_room }
   claim if fails {
     only_corrects_bounds(old self, self, space) and has_same_blocks(old self, space, self, space)
   }

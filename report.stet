@@ -26,7 +26,7 @@ pub data Report {
 const note_size = 8 + granules_per_page / 8
 
 pub fn Heap.report(self, worker: Worker) -> Report fails Problem {
-  claim succeeds == @runs(worker)
+  claim if @runs(worker) { succeeds } else { fails :no_such_worker }
   claim if succeeds { result.copies == @copies(worker) }
   claim every page: Size {
     if succeeds {

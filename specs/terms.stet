@@ -28,6 +28,12 @@ pub spec fn Heap.is_kept_apart(self, worker: Worker, block: Block, usage: Usage)
   }
 }
 
+// This is why a call that names a block is refused, if it is.
+pub spec fn Heap.problem_with(self, worker: Worker, block: Block) -> Problem {
+  if not @runs(worker) { return :no_such_worker }
+  if @has_block(worker, block) { :out_of_bounds } else { :no_such_block }
+}
+
 // These are the bytes that `read` returns, or none if it fails.
 pub spec fn Heap.sees(self, worker: Worker, block: Block) -> [u8]? {
   if @has_block(worker, block) { @machine.bytes_of(worker.space, block) } else { none }
