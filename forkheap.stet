@@ -130,6 +130,7 @@ pub fn Heap.fork(edit self, parent: Worker) -> Worker fails Problem {
   }
 
   claim Memory.copy_page never called
+  claim @pages_in_use() == (old self).pages_in_use()
   claim if fails { identical(self, old self) }
 
   @machine.fork(@machine.space_of(parent))
@@ -147,7 +148,11 @@ pub fn Heap.exit(edit self, worker: Worker) fails Problem {
 }
 
 // Counts the pages of real memory that all the workers use together. A shared page counts once.
-pub fn Heap.pages_in_use(self) -> Size { @machine.memory.frames_in_use() }
+pub fn Heap.pages_in_use(self) -> Size {
+  claim result == @machine.memory.held_count()
+
+  @machine.memory.frames_in_use()
+}
 
 // Returns a new block of zeros, whose address is a multiple of 16. This copies a shared page only
 // if the worker has no unused page, and no hole that fits on a private one.

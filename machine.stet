@@ -66,6 +66,7 @@ fn Machine.fork(edit self, from: SpaceId) -> Worker {
 
   claim every worker: Worker { worker.space != result.space or not (old self).runs(worker) }
   claim keeps_exits(old self, self)
+  claim @memory.frames_in_use() == (old @memory).frames_in_use()
 
   space = @vacant_spaces.pop() else { @add_space() }
   generation = @books[space].generation

@@ -36,12 +36,20 @@ pub fn Heap.report(self, worker: Worker) -> Report fails Problem {
     count_shows_private(self, worker, page)
   }
 
+  claim if succeeds {
+    result.private_pages.is_sorted()
+      and result.shared_page_count == @shared_pages_below(worker, @machine.memory.top(worker.space))
+  }
+
   space = @machine.space_of(worker)
   var private_pages = List<Size>(), shared_page_count: Size = 0
   for page in 0..@machine.memory.top(space) {
     invariant every each: Page {
       private_pages.count_of(each) == Int(each < page and @machine.memory.owns(space, each))
     }
+
+    invariant private_pages.is_sorted() and every each in private_pages { each < page }
+    invariant shared_page_count == @shared_pages_below(worker, page)
 
     frame = @machine.memory.frame_at(space, page) else continue
     if @machine.memory.is_shared(frame) { shared_page_count += 1 } else { private_pages.push(page) }

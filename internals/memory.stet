@@ -71,6 +71,7 @@ pub fn Memory.is_shared(self, frame: FrameId) -> Bool { @frames.is_shared(frame)
 pub fn Memory.fork(edit self, parent: SpaceId, child: SpaceId) {
   require @top(child) == 0
   claim leaves_others_alone(old self, self, child)
+  claim @frames_in_use() == (old self).frames_in_use()
   claim every page: Page { @contents(child, page) == (old self).contents(parent, page) }
   claim @space_count() == (old self).space_count()
   claim every space: SpaceId, page: Page {
@@ -87,6 +88,7 @@ pub fn Memory.fork(edit self, parent: SpaceId, child: SpaceId) {
   }
 
   for page, frame in @tables[parent] {
+    invariant @frames.in_use() == (old @frames).in_use()
     invariant every id: FrameId {
       id == no_frame
         or @frames.holders(id) == (old @frames).holders(id) + @tables[parent][..page].count_of(id)
@@ -175,6 +177,9 @@ pub fn Memory.store(edit self, space: SpaceId, page: Page, offset: Size, bytes: 
 
   @frames.store(@frame_in_use(space, page), offset, bytes)
 }
+
+// The number of different frames in the spaces' tables.
+pub spec fn Memory.held_count(self) -> Int { @frames.held_count() }
 
 pub spec fn Memory.space_count(self) -> Int { @tables.size }
 

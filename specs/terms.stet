@@ -70,6 +70,11 @@ pub spec fn Heap.is_private(self, worker: Worker, page: Size) -> Bool {
   }
 }
 
+pub spec fn Heap.shared_pages_below(self, worker: Worker, end: Size) -> Int {
+  range_list(0, end)
+    .count(page => Page.of(page) is some(each) and @machine.memory.shares(worker.space, each))
+}
+
 // A block could go at this spot, which is on a private page and clear of the worker's blocks.
 pub spec fn Heap.is_private_hole(self, worker: Worker, spot: Block) -> Bool {
   @is_hole(worker, spot) and @is_private(worker, spot.first_page())
