@@ -59,7 +59,7 @@ These hold after any series of calls, for any number of workers and pages. They'
 
 1. Whatever one worker does, `read` and `read_into` give every other worker the same bytes as before, and refuse the same blocks. A clone reads just what its parent does. No shared page is ever written. A worker that has exited is refused from then on.
 2. `free` never copies a page, writes to one or raises the number in use. `fork` never copies one, or changes that number. `pages_in_use` counts each real page that a worker holds, once.
-3. If a block would fit among the worker's blocks on any page that it alone holds, `allocate` succeeds and copies nothing. The same goes for a long enough run of unused pages. If it would only fit on a shared page, it still succeeds.
+3. If a block would fit among the worker's blocks on any page that it alone holds, `allocate` succeeds and copies nothing. The same goes for a long enough run of unused pages. If it would only fit on a shared page, it still succeeds. If it would fit on a private page where everything has its usage, it goes on a page that was already private.
 4. A worker's blocks never overlap. A new one reads as zeros, and a write changes just the bytes that it's given. An allocation, a write or a free leaves the worker's other blocks as they were. A freed block is refused, until a later one matches it.
 5. While a block would fit on unused pages, it shares no page with a block of that worker's that was allocated for the other usage.
 6. A report lists each page that the worker alone holds, once and in order, and no other, and counts those that it shares. A write adds one copy to its list for each shared page that it lands on, and each names that write. An allocation that copies a page adds one too. Nothing else changes the list, and a clone's starts empty.
@@ -72,7 +72,7 @@ The proofs are about calls that return or are refused. That no call panics or lo
 
 ## What's only tested
 Random runs are compared, after every step, with a slow and plain version of the heap (tests/plain.tests). Most have up to 12 pages. Others start from a full heap of 300, or have blocks and gaps of about 255 pages. Beside the rules above, that covers:
-- Which of the places that fit is chosen, including that a private hole comes before an unused page.
+- Which of the places that fit is chosen, where rules 3 and 5 leave a choice.
 - Each report's `note_bytes`.
 
 The printed report is tested by examples.

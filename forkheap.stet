@@ -176,6 +176,15 @@ pub fn Heap.allocate(edit self, worker: Worker, size: Size, usage: Usage) -> Blo
     layout_shows_hole(old @machine, worker.space, spot)
   }
 
+  // It takes no new page if it would fit in a hole on a private page for its own usage.
+  claim every spot: Block {
+    if succeeds and spot.size == size and (old self).is_private_hole_for(worker, spot, usage) {
+      (old self).is_private(worker, result.first_page())
+    }
+  } by {
+    search_finds_own_hole(old self, worker, spot, result, usage)
+  }
+
   // No shared page is disturbed if it would fit in a hole on a private page, for either usage.
   claim every spot: Block {
     if spot.size == size and (old self).is_private_hole(worker, spot) {

@@ -19,7 +19,9 @@ fn Machine.allocate(edit self, space: SpaceId, size: Size, usage: Usage) -> Bloc
   }
 
   claim if succeeds { is_well_placed(old self, self, space, result, usage) }
-  claim if succeeds { @is_for(space, result, usage) }
+  claim if succeeds {
+    @is_for(space, result, usage) and reuses_hole(old self, space, result, usage)
+  }
 
   block = @place(space, size, usage) else {
     proof others_keep_blocks(old self, self, space)
@@ -46,6 +48,7 @@ fn Machine.place(edit self, space: SpaceId, size: Size, usage: Usage) -> Block? 
 
   claim if result is some(block) { is_well_placed(old self, self, space, block, usage) }
   claim if result is some(block) { @is_for(space, block, usage) }
+  claim if result is some(block) { reuses_hole(old self, space, block, usage) }
   claim before Machine.copy_page(_, _, _, _) {
     Machine.private_hole(_, space, length_of(size), :read_mostly) returned none
       and Machine.private_hole(_, space, length_of(size), :busy) returned none

@@ -62,6 +62,8 @@ proof fn granule_is_in_block(machine: Machine, space: SpaceId, page: Page, at: G
 proof fn layout_shows_hole(machine: Machine, space: SpaceId, spot: Block) {
   require machine.is_sound(), machine.is_hole(space, spot)
   claim machine.has_hole(space, spot.size, machine.state(space, spot.first_page()).is_shared)
+  claim machine.state(space, spot.first_page())
+    .has_hole(spot.from(spot.first_page()), length_of(spot.size))
 
   page = spot.first_page()
 
@@ -120,4 +122,23 @@ proof fn neighbors_are_alike(heap: Heap, worker: Worker, block: Block, usage: Us
   claim heap.is_kept_apart(worker, block, usage)
 
   prove heap.machine.has_complete_blocks(worker.space)
+}
+
+proof fn search_finds_own_hole(
+  heap: Heap,
+  worker: Worker,
+  spot: Block,
+  block: Block,
+  usage: Usage,
+) {
+  require heap.is_private_hole_for(worker, spot, usage), block.size == spot.size
+  require reuses_hole(heap.machine, worker.space, block, usage)
+  claim heap.is_private(worker, block.first_page())
+
+  page = spot.first_page()
+  layout_shows_hole(heap.machine, worker.space, spot)
+  count_shows_private(heap, worker, page)
+  count_shows_private(heap, worker, block.first_page())
+  prove heap.machine.state(worker.space, page)
+    .offers(spot.from(page), length_of(spot.size), same(usage), false)
 }

@@ -35,6 +35,13 @@ spec fn is_well_placed(
   }
 }
 
+// If a private page for this usage had room for the block, it's on a page that was private.
+spec fn reuses_hole(before: Machine, space: SpaceId, block: Block, usage: Usage) -> Bool {
+  opaque
+  before.state(space, block.first_page()).is_private()
+    or before.is_search_result(space, length_of(block.size), same(usage), false, none)
+}
+
 spec fn reports_copy(before: Machine, after: Machine, space: SpaceId, block: Block) -> Bool {
   page = block.first_page()
   usage = before.state(space, page).blocks().usage()

@@ -80,6 +80,11 @@ pub spec fn Heap.is_private_hole(self, worker: Worker, spot: Block) -> Bool {
   @is_hole(worker, spot) and @is_private(worker, spot.first_page())
 }
 
+// The same, where everything on that page has this usage.
+pub spec fn Heap.is_private_hole_for(self, worker: Worker, spot: Block, usage: Usage) -> Bool {
+  @is_private_hole(worker, spot) and is_among_its_kind(@machine, worker.space, spot, usage)
+}
+
 pub spec fn Heap.is_hole(self, worker: Worker, spot: Block) -> Bool {
   @runs(worker) and @machine.is_hole(worker.space, spot)
 }
