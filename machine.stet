@@ -83,7 +83,6 @@ fn Machine.fork(edit self, from: SpaceId) -> Worker {
     notes: books.notes,
   }
 
-  prove space != from
   prove every other: SpaceId, page: Page {
     other == space or other == from or identical(@state(other, page), (old self).state(other, page))
   }

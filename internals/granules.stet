@@ -185,7 +185,6 @@ pub fn Granules.hole_around(self, at: Granule) -> Length {
       has_bit(@words[i], found.bit_width() - 1) and has_bit(wanted, found.bit_width() - 1)
     }
 
-    prove if found != 0 { @holds(64 * i + found.bit_width() - 1) }
     if found != 0 { return end - (64 * i + found.bit_width()) }
     wanted = u64.max_value()
   }

@@ -218,12 +218,6 @@ proof fn new_piece_leaves_others(before: Layout, after: Layout, start: Int, end:
   claim every from: Granule, to: Length, is_first: Bool {
     before.has_piece(from, to, is_first) == (after.has_piece(from, to, is_first) and from != start)
   }
-
-  prove every at: Length {
-    after.continues(at) == (before.continues(at) or start < at < end)
-  }
-
-  prove not after.continues(start) and not after.continues(end)
 }
 
 pub proof fn overflow_fills_page(blocks: Layout) {

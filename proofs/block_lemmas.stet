@@ -73,7 +73,6 @@ proof fn only_one_block_differs(fewer: Machine, more: Machine, space: SpaceId, b
       before = fewer.state(space, page).blocks()
       after = more.state(space, page).blocks()
       prove lacks_piece_of(fewer.state(space, page), more.state(space, page), block, page)
-      layout.pieces_are_apart(after, block.from(page), block.to(page), page == block.first_page())
       prove before.has_block(other.from(page), other.length())
         == (after.has_block(other.from(page), other.length())
           and other.from(page) != block.from(page))

@@ -138,7 +138,6 @@ proof fn search_finds_own_hole(
   page = spot.first_page()
   layout_shows_hole(heap.machine, worker.space, spot)
   count_shows_private(heap, worker, page)
-  count_shows_private(heap, worker, block.first_page())
   prove heap.machine.state(worker.space, page)
     .offers(spot.from(page), length_of(spot.size), same(usage), false)
 }
