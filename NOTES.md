@@ -4,6 +4,10 @@
 - **Is a hole for busy blocks ever "fitting" for a read-mostly one, or the other way round?** The spec asks both to keep the two apart and to reuse private holes. We keep them apart while the worker has an unused page, since taking one disturbs nothing shared. When it has none, a private hole of the other kind still comes before any shared page.
 - **When is a hole on a shared page worth using?** Copying that page costs as much memory as an unused page does, and gives less room. So we only do it when the worker has no unused page left.
 - **Does the allocator's bookkeeping live in the simulated pages?** We keep it outside them, so it isn't counted among a worker's private pages. The notes are reported separately, in bytes.
+- **Should a stale Block, or another heap's Worker, be refused?** Both are only numbers, like a pointer and a process id. So a double free can free that worker's later block at the same address, and one heap's first worker is accepted by every heap. Refusing them would take a serial number for each block, and an id for each heap.
+- **May a block use holes that cross pages?** We don't let it. So a shared page can be copied though two neighboring private pages have room across their boundary. And a heap of three pages with one block of 16 bytes refuses one of 8,193. Allowing it would pack tighter, but a write to a small block could then copy two pages.
+- **Should a worker's list of copies have a limit?** We keep them all, since the spec asks for the cause of each. A parent that writes after each of a million forks gathers about 80 MB of them. The alternative is a call that takes the list and clears it.
+- **Should the whole heap have a limit?** Only each worker's addresses do, and a block takes its real memory as soon as it's allocated. If the machine has too little, the program stops, and doesn't get `:out_of_room`. With a limit, a write that has to copy a page could be refused too.
 
 ## Rules that must always hold
 1. Nothing that one worker does changes another's bytes.
@@ -27,3 +31,4 @@
 - A Worker from another heap is refused only if this heap has no running worker with the same numbers.
 - A worker's list of copies starts empty, and grows until it exits.
 - `note_bytes` counts the notes themselves, and not the hash table that finds them.
+- A printed report shows a label as it was given, even if it has line breaks.

@@ -1,7 +1,7 @@
 # forkheap
 An allocator that keeps its own writes off pages shared with a parent process, so that many cloned workers stay nearly free. A `Heap` simulates the workers and their copy-on-write pages of 4,096 bytes, and reports what each worker costs.
 
-- Read-mostly and busy blocks go on separate pages.
+- Read-mostly and busy blocks go on separate pages, unless the worker has no unused page.
 - Freeing an inherited block only sets bits in a private note, of 40 bytes for each page.
 - Once a page is private, its holes are reused, including those in the note.
 
@@ -75,4 +75,4 @@ Random runs are compared, after every step, with a slow and plain version of the
 - Which of the places that fit is chosen, where rules 3 and 5 leave a choice.
 - Each report's `note_bytes`.
 
-The printed report is tested by examples.
+The memory that a new clone's books take is measured after random frees in its parent. The printed report is tested by examples, and test/importer.sh uses the package from another one.
