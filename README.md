@@ -49,6 +49,12 @@ A new block goes in the first of these places that fits:
 3. A hole on another private page, trying first those that are already `:mixed`, with blocks of both usages.
 4. A hole on a shared page, which is copied.
 
+## What to watch for
+- A Block and a Worker are only numbers. A second free can free a later block at the same address, and a Worker is only meant for its own heap.
+- A parent that allocates and keeps a small block after each fork takes a new page each time, so 1,000 blocks of 32 bytes take 1,000 pages. Allocating them before the forks avoids that.
+- A block can be refused though enough bytes are free across the boundary between two pages.
+- The heap has no total limit. If the machine runs out of real memory, the program stops, and doesn't get `:out_of_room`.
+
 ## The demo and the benchmark
 `stet build demo/main.stet -o tmp/demo && tmp/demo` runs a blogging platform with 5.4 MB of themes and 48 workers. Together they take 5.6 MB of pages. When the demo imitates an ordinary allocator, they take 56.3 MB.
 
