@@ -6,8 +6,10 @@
 3. A fitting hole on a private page is always chosen before a shared page is disturbed.
 4. A block keeps its bytes until it's freed, and never overlaps another of that worker's blocks.
 5. While the worker has an unused page, a new block never goes on a page with one of its blocks of the other usage.
-6. A worker's report lists exactly its private pages, and for each copy the write that caused it.
+6. A worker's report lists exactly its private pages, and for each copy that hasn't been taken, the write that caused it.
 7. A call that's refused changes nothing.
+8. Everything that's been taken from a running worker, followed by what its report lists now, is every copy that it has made, once each and in order.
+9. Taking a worker's copies changes nothing but that worker's list.
 
 ## Other rules
 - A block's address is a multiple of 16, and it takes its size rounded up to 16. An empty block takes 16.
@@ -23,7 +25,7 @@
 - A Block and a Worker are plain numbers, with no serial number or heap id.
 - A Block is accepted if the worker has a block at that address, of the same size when rounded up. So, as with a pointer, a freed Block reaches a later one that matches it.
 - A Worker from another heap is refused only if this heap has no running worker with the same numbers.
-- A worker's list of copies starts empty, and grows until it exits.
+- A worker's list of copies starts empty, and has no limit. The heap lets go of its memory when it's taken, or when the worker exits.
 - Only each worker's addresses are limited, and the heap has no total limit. A block takes its real memory as soon as it's allocated.
 - The bookkeeping is outside the simulated pages, so it isn't counted among a worker's private pages.
 - `note_bytes` counts the notes themselves, and not the hash table that finds them.
