@@ -39,6 +39,7 @@ fn main() {
 | `write(worker, block, offset, bytes, label)` | Writes into a block. The label is optional, and is for the report. |
 | `read(worker, block)`, `read_into(worker, block, offset, edit buffer)` | Returns all of a block's bytes, or fills a buffer with some of them. |
 | `report(worker)` | Lists the worker's private pages, and the write that caused each copy. |
+| `take_copies(worker)` | Returns the copies that its report would list, oldest first, and empties that list. The list has no limit, so call this now and then for a long-lived worker. |
 | `pages_in_use()` | Counts the real pages of all the workers together. |
 
 A call fails with `:out_of_room`, `:no_such_worker`, `:no_such_block` or `:out_of_bounds`. NOTES.md has the finer rules.

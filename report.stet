@@ -18,7 +18,8 @@ pub data Report {
   // The size of the notes that record this worker's frees on shared pages.
   note_bytes: Size,
 
-  // Every copy that this worker has made, oldest first, even if it no longer has that page.
+  // Every copy that this worker has made since its copies were last taken, oldest first, even if
+  // it no longer has that page.
   copies: List<PageCopy>,
 }
 
@@ -62,6 +63,13 @@ pub fn Heap.report(self, worker: Worker) -> Report fails Problem {
     note_bytes: books.notes.size * note_size,
     copies: books.copies,
   }
+}
+
+// Returns the copies that the worker's report would list, and leaves that list empty. The list's
+// memory goes to the caller with it.
+pub fn Heap.take_copies(edit self, worker: Worker) -> List<PageCopy> fails Problem {
+  space = @machine.space_of(worker)
+  replace(edit @machine.books[space].copies, [])
 }
 
 Report is Shown {

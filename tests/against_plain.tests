@@ -14,6 +14,7 @@ type Action =
   | free(Pick)
   | write(Pick, Pick, Pick)
   | misuse(Pick)
+  | take_copies
   | fork
   | exit
 
@@ -44,6 +45,7 @@ fn Pair.act(edit self, pick: Pick, action: Action) {
     :free(which) => if count > 0 { @free(who, which % count) }
     :write(which, offset, size) => if count > 0 { @write(who, which % count, offset, size) }
     :misuse(which) => if @seen.size > 0 { @misuse(who, @seen[which % @seen.size]) }
+    :take_copies => expect @heap.take_copies(@workers[who]) == @plain.take_copies(who)
     :fork => {
       @workers.push(@heap.fork(@workers[who]))
       @plain.fork(who)
@@ -182,6 +184,7 @@ fn Pair.act_at_random(edit self, steps: Size, edit rng: random.Rng) {
   for _ in 0..steps {
     pick = any_pick(edit rng)
     @act(pick, any_action(edit rng, may_fork: @workers.size < 5))
+    if rng.chance(0.05) { @act(any_pick(edit rng), :take_copies) }
   }
 }
 

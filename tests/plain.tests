@@ -113,6 +113,12 @@ pub fn PlainHeap.write(edit self, who: Size, index: Size, offset: Size, bytes: [
   @workers[who].blocks[index].bytes[offset..offset + bytes.size].copy_from(bytes)
 }
 
+pub fn PlainHeap.take_copies(edit self, who: Size) -> List<PageCopy> {
+  taken = @workers[who].copies
+  @workers[who].copies = []
+  taken
+}
+
 fn PlainHeap.page_usage(self, who: Size, page: Size) -> PageUsage {
   usages = @usages_on(who, page)
   if not usages.has(:busy) {
