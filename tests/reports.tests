@@ -1,4 +1,5 @@
 import forkheap { Heap, PageCopy, Report, Write, page_size }
+import ./counter { Counter, counter }
 import ./family { Family, family }
 
 test "a new clone has nothing of its own" {
@@ -52,4 +53,23 @@ test "a report prints a line for each copy" {
       busy page 1 was copied by a write of 2 bytes at 0x1fff
       busy page 2 was copied by a write of 2 bytes at 0x1fff
     """
+}
+
+test "a label's line break prints as spaces, and stays in the report's data" {
+  var Counter { heap, parent, count } = counter()
+  clone = heap.fork(parent)
+  heap.write(clone, count, 0, [1], "GET /\r\nHost: blog")
+  report = heap.report(clone)
+  expect "{report}" == """
+    1 private page, 0 shared, 0 bytes of notes
+      busy page 0 was copied by a write of 1 byte at 0x0 (GET /  Host: blog)
+    """
+  expect report.copies[0].cause is :write(write) and write.label == "GET /\r\nHost: blog"
+}
+
+test "a label's tab prints as a space, and its accent and backslash as they were given" {
+  var Counter { heap, parent, count } = counter()
+  clone = heap.fork(parent)
+  heap.write(clone, count, 0, [1], "café\ta\\b")
+  expect "{heap.report(clone)}".ends_with(`(café a\b)`)
 }
