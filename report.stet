@@ -74,6 +74,10 @@ pub fn Heap.take_copies(edit self, worker: Worker) -> List<PageCopy> fails Probl
 
 Report is Shown {
   fn text(self) -> Text {
+    // There's one line for the totals and one for each copy, whatever the labels are.
+    claim result.bytes.count_of('\n') == @copies.size
+    claim every byte in result.bytes { byte == '\n' or not is_control(byte) }
+
     var text = "{@private_pages.size.with_noun("private page", "private pages")}, "
     text.add("{@shared_page_count} shared, {@note_bytes} bytes of notes")
     for page_copy in @copies { text.add("\n  {page_copy}") }
@@ -83,6 +87,8 @@ Report is Shown {
 
 PageCopy is Shown {
   fn text(self) -> Text {
+    claim is_one_line(result)
+
     kind = match @usage {
       :read_mostly => "read-mostly"
       :busy => "busy"
@@ -95,6 +101,8 @@ PageCopy is Shown {
 
 Cause is Shown {
   fn text(self) -> Text {
+    claim is_one_line(result)
+
     match self {
       :write(write) => {
         what =

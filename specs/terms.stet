@@ -92,3 +92,9 @@ pub spec fn Heap.is_hole(self, worker: Worker, spot: Block) -> Bool {
 pub spec fn Heap.is_unused(self, worker: Worker, spot: Block) -> Bool {
   @runs(worker) and @machine.is_unused(worker.space, spot)
 }
+
+spec fn is_control(byte: u8) -> Bool { byte <= 31 or byte == 127 }
+
+spec fn is_one_line(text: [u8]) -> Bool {
+  every byte in text { not is_control(byte) }
+}

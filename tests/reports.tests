@@ -1,4 +1,4 @@
-import forkheap { Heap, PageCopy, Report, Write, page_size }
+import forkheap { Cause, Heap, PageCopy, Report, Write, page_size }
 import ./counter { Counter, counter }
 import ./family { Family, family }
 
@@ -72,4 +72,49 @@ test "a label's tab prints as a space, and its accent and backslash as they were
   clone = heap.fork(parent)
   heap.write(clone, count, 0, [1], "café\ta\\b")
   expect "{heap.report(clone)}".ends_with(`(café a\b)`)
+}
+
+fn expect_label_prints_as(label: Str, shown: Str) {
+  var Counter { heap, parent, count } = counter()
+  clone = heap.fork(parent)
+  heap.write(clone, count, 0, [1], label)
+  report = heap.report(clone)
+  page_copy = report.copies[0]
+  expect page_copy.cause == Cause.write(Write { block: count, offset: 0, size: 1, label })
+
+  cause = "a write of 1 byte at 0x0" + if label.is_empty() { "" } else { " ({shown})" }
+  line = "busy page 0 was copied by {cause}"
+  expect "{page_copy.cause}" == cause
+  expect "{page_copy}" == line
+  expect "{report}" == "1 private page, 0 shared, 0 bytes of notes\n  {line}"
+}
+
+type ControlCode = u8 where it <= 31 or it == 127
+type OtherChar = Char where Int(it) > 31 and Int(it) != 127
+type LabelPart = control(ControlCode) | other(OtherChar)
+
+test "each control character prints as one space, and the rest as given" (parts: List<LabelPart>) {
+  var label = "", shown = ""
+  for part in parts {
+    (given, printed) = match part {
+      :control(code) => (Char(code), ' ')
+      :other(char) => (char, char)
+    }
+
+    label.push_char(given)
+    shown.push_char(printed)
+  }
+
+  expect_label_prints_as(label, shown)
+}
+
+test "just the codes 0 to 31, and 127, count as control characters" {
+  code = each(0..=255)
+  label = "{Char(u8(code))}"
+  expect_label_prints_as(label, if code is 0..=31 | 127 { " " } else { label })
+}
+
+test "Unicode's separators and marks print as they were given" {
+  label = "\u{2028}\u{2029}\u{202e}\u{feff}"
+  expect_label_prints_as(label, label)
 }
