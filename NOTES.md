@@ -10,6 +10,7 @@
 7. A call that's refused changes nothing.
 8. Everything that's been taken from a running worker, followed by what its report lists now, is every copy that it has made, once each and in order.
 9. Taking a worker's copies changes nothing but that worker's list.
+10. A printed report has one line for its totals and one for each copy that it lists, whatever the labels are.
 
 ## Other rules
 - A block's address is a multiple of 16, and it takes its size rounded up to 16. An empty block takes 16.
@@ -29,4 +30,3 @@
 - Only each worker's addresses are limited, and the heap has no total limit. A block takes its real memory as soon as it's allocated.
 - The bookkeeping is outside the simulated pages, so it isn't counted among a worker's private pages.
 - `note_bytes` counts the notes themselves, and not the hash table that finds them.
-- A printed report shows a label as it was given, even if it has line breaks.

@@ -44,6 +44,8 @@ fn main() {
 
 A call fails with `:out_of_room`, `:no_such_worker`, `:no_such_block` or `:out_of_bounds`. NOTES.md has the finer rules.
 
+When a report, a copy or a cause is printed, each control character of a label (codes 0 to 31, and 127) shows as one space, and every other character as it was given. The label in the report's data isn't changed.
+
 A new block goes in the first of these places that fits:
 1. A hole on a private page whose blocks all have the same usage as it.
 2. Unused pages.

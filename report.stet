@@ -107,7 +107,7 @@ Cause is Shown {
       :write(write) => {
         what =
           "a write of {byte_count(write.size)} at 0x{(write.block.address + write.offset).hex(1)}"
-        if write.label.is_empty() { what } else { "{what} ({write.label})" }
+        if write.label.is_empty() { what } else { "{what} ({on_one_line(write.label)})" }
       }
       :allocation(block) => "an allocation of {byte_count(block.size)} at 0x{block.address.hex(1)}"
     }
@@ -115,3 +115,15 @@ Cause is Shown {
 }
 
 fn byte_count(size: Size) -> Text { size.with_noun("byte", "bytes") }
+
+// Shows each control character as a space, so that a label can't break a line or imitate one.
+fn on_one_line(label: Str) -> Text {
+  claim is_one_line(result)
+
+  var text = ""
+  for char in label.chars {
+    text.push_char(if Int(char) is 0..=31 | 127 { ' ' } else { char })
+  }
+
+  text
+}
