@@ -65,6 +65,15 @@ pub type Heap { machine: Machine }
     every each: Worker { @has_exited(each) or not (old self).has_exited(each) }
   }
 
+  // While a worker runs, no copy leaves its list unless it's taken, and new ones go at the end.
+  claim every pub method except [take_copies] {
+    every each: Worker {
+      if @runs(each) and (old self).runs(each) {
+        (old self).copies(each).is_prefix_of(@copies(each))
+      }
+    }
+  }
+
   // A block keeps the usage that it was allocated with.
   claim every pub method {
     every each: Worker, kept: Block, kind: Usage {

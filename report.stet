@@ -68,8 +68,29 @@ pub fn Heap.report(self, worker: Worker) -> Report fails Problem {
 // Returns the copies that the worker's report would list, and leaves that list empty. The list's
 // memory goes to the caller with it.
 pub fn Heap.take_copies(edit self, worker: Worker) -> List<PageCopy> fails Problem {
+  claim if (old self).runs(worker) { succeeds } else { fails :no_such_worker }
+  claim if fails { identical(self, old self) }
+  claim if succeeds {
+    result == (old self).copies(worker) and @copies(worker) == []
+  }
+
+  // Putting the list back would give the very same heap, so nothing else has changed.
+  claim if succeeds {
+    identical(@machine.with_copies(worker.space, result), old @machine)
+  }
+
+  claim affects_only(old self, self, worker)
+  claim every block: Block { @sees(worker, block) == (old self).sees(worker, block) }
+
   space = @machine.space_of(worker)
-  replace(edit @machine.books[space].copies, [])
+  taken = replace(edit @machine.books[space].copies, [])
+  prove every each: SpaceId, page: Page {
+    identical(@machine.state(each, page), (old @machine).state(each, page))
+  }
+
+  proof others_keep_blocks(old @machine, @machine, space)
+  proof blocks_follow_pages(old @machine, space, @machine, space)
+  taken
 }
 
 Report is Shown {

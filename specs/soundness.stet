@@ -228,6 +228,11 @@ spec fn Machine.copies(self, space: SpaceId) -> [PageCopy] {
   if space < @books.size { @books[space].copies } else { [] }
 }
 
+spec fn Machine.with_copies(self, space: SpaceId, copies: List<PageCopy>) -> Machine {
+  books = @books.get(space) else return self
+  Machine { ..self, books: @books.with_item_at(space, Books { ..books, copies }) }
+}
+
 spec fn Machine.runs(self, worker: Worker) -> Bool {
   worker.space < @books.size
     and @books[worker.space].is_running
