@@ -71,8 +71,11 @@ These hold after any series of calls, for any number of workers and pages. They'
 3. If a block would fit among the worker's blocks on any page that it alone holds, `allocate` succeeds and copies nothing. The same goes for a long enough run of unused pages. If it would only fit on a shared page, it still succeeds. If it would fit on a private page where everything has its usage, it goes on a page that was already private.
 4. A worker's blocks never overlap. A new one reads as zeros, and a write changes just the bytes that it's given. An allocation, a write or a free leaves the worker's other blocks as they were. A freed block is refused, until a later one matches it.
 5. If a new block would fit on unused pages, it isn't put on a page where the worker has a block that was allocated for the other usage.
-6. A report lists each page that the worker alone holds, once and in order, and no other, and counts those that it shares. A write adds one copy to its list for each shared page that it lands on, and each names that write. An allocation that copies a page adds one too. Nothing else changes the list, and a clone's starts empty.
+6. A report lists each page that the worker alone holds, once and in order, and no other, and counts those that it shares. A write adds one copy to its list for each shared page that it lands on, and each names that write. An allocation that copies a page adds one too. Apart from `take_copies`, nothing else changes the list, and a clone's starts empty.
 7. A refused call changes nothing, except that a refused `allocate` may correct the worker's indexes of holes, which still cover every hole. No other call is refused unless its worker isn't running, it has no such block, or the bytes go past the block's end, and it gives the first of those problems that applies. `allocate` only refuses a running worker with `:out_of_room`.
+8. `take_copies` returns just the copies that `report` would list, in that order, and leaves none. No other call drops or reorders a running worker's copies. So what's been taken, followed by what's listed, is each copy that the worker has made, once and in order.
+9. Apart from that worker's list, the heap is exactly the same after `take_copies` as before.
+10. A printed report has one line for its totals and one for each copy, and no control character but the line feeds between them. A printed copy or cause has no control character at all.
 
 Between calls, a worker only has notes for pages that it still shares, and only holds pages that it has a block on.
 
@@ -84,4 +87,4 @@ Random runs are compared, after every step, with a slow and plain version of the
 - Which of the places that fit is chosen, where rules 3 and 5 leave a choice.
 - Each report's `note_bytes`.
 
-The memory that a new clone's books take is measured after random frees in its parent. The printed report is tested by examples, and test/importer.sh uses the package from another one.
+The memory that a new clone's books take is measured after random frees in its parent. That the heap lets go of a taken list's memory is measured too, over a million copies. The printed report's wording is tested by examples, and what each character of a label prints as by random labels. test/importer.sh uses the package from another one.
