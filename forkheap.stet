@@ -226,7 +226,13 @@ pub fn Heap.allocate(edit self, worker: Worker, size: Size, usage: Usage) -> Blo
 
   claim if succeeds {
     copies_nothing(old @machine, @machine, worker.space)
-      or reports_copy(old @machine, @machine, worker.space, result)
+      or reports_copy(
+        old @machine,
+        @machine,
+        worker.space,
+        result.first_page(),
+        :allocation(result),
+      )
   }
 
   claim if (old self).runs(worker) { succeeds or fails :out_of_room } else { fails :no_such_worker }

@@ -55,38 +55,68 @@ fn Machine.place(edit self, space: SpaceId, size: Size, usage: Usage) -> Block? 
       and Machine.private_hole(_, space, length_of(size), :mixed) returned none
   }
 
+  if @place_without_copy(space, size, usage) is some(block) { return block }
+  hole = try @any_shared_hole(space, size, usage)
+  @fill_shared_hole(space, hole, size, usage, :allocation(block_in(hole, size)))
+}
+
+fn Machine.place_without_copy(edit self, space: SpaceId, size: Size, usage: Usage) -> Block? {
+  proved require @has_sound_pages() and space < @books.size
+  claim (result is not none)
+    == ((old self).has_unused_pages(space, size) or (old self).has_hole(space, size, false))
+  claim if result is none {
+    only_corrects_bounds(old self, self, space) and has_same_pages(old self, self)
+  }
+
+  claim if result is some(block) {
+    block.size == size and adds_pieces(old self, self, space, block)
+  }
+
+  claim if result is some(block) { is_well_placed(old self, self, space, block, usage) }
+  claim if result is some(block) { @is_for(space, block, usage) }
+  claim if result is some(block) { reuses_hole(old self, space, block, usage) }
+
   length = length_of(size)
   if @private_hole(space, length, same(usage)) is some(hole) {
     return @fill_hole(space, hole, size, usage)
   }
 
   if @place_on_unused_pages(space, size, usage) is some(block) { return block }
-  other = @private_hole(space, length, :mixed) else @private_hole(space, length, opposite(usage))
-  if other is some(hole) { return @fill_hole(space, hole, size, usage) }
-  @place_on_shared_page(space, size, usage)
+  hole =
+    try (@private_hole(space, length, :mixed) else @private_hole(space, length, opposite(usage)))
+  @fill_hole(space, hole, size, usage)
 }
 
-fn Machine.place_on_shared_page(edit self, space: SpaceId, size: Size, usage: Usage) -> Block? {
+fn Machine.any_shared_hole(edit self, space: SpaceId, size: Size, usage: Usage) -> Hole? {
   proved require @has_sound_pages()
   claim (result is not none) == (old self).has_hole(space, size, true)
-  claim if result is none {
-    only_corrects_bounds(old self, self, space) and has_same_pages(old self, self)
-  }
-
-  claim if result is some(block) {
-    block.size == size
-      and @is_for(space, block, usage)
-      and adds_pieces(old self, self, space, block)
-      and reports_copy(old self, self, space, block)
+  claim only_corrects_bounds(old self, self, space) and has_same_pages(old self, self)
+  claim if result is some(hole) {
+    @state(space, hole.page).is_shared
+      and @state(space, hole.page).has_hole(hole.start, length_of(size))
   }
 
   length = length_of(size)
-  hole = try (@shared_hole(space, length, same(usage))
+  @shared_hole(space, length, same(usage))
     else @shared_hole(space, length, :mixed)
-    else @shared_hole(space, length, opposite(usage)))
-  prove (old self).state(space, hole.page).is_shared
-    and (old self).state(space, hole.page).has_hole(hole.start, length)
-  @copy_page(space, hole.page, :allocation(block_in(hole, size)))
+    else @shared_hole(space, length, opposite(usage))
+}
+
+fn Machine.fill_shared_hole(
+  edit self,
+  space: SpaceId,
+  hole: Hole,
+  size: Size,
+  usage: Usage,
+  take cause: Cause,
+) -> Block {
+  spec was = (old self).state(space, hole.page)
+
+  proved require @has_sound_pages() and was.is_shared and was.has_hole(hole.start, length_of(size))
+  claim result == block_in(hole, size) and adds_pieces(old self, self, space, result)
+  claim @is_for(space, result, usage) and reports_copy(old self, self, space, hole.page, cause)
+
+  @copy_page(space, hole.page, cause)
   prove every each: SpaceId, page: Page {
     keeps_blocks((old self).state(each, page), @state(each, page))
   }

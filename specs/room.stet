@@ -31,7 +31,7 @@ spec fn is_well_placed(
   } else if before.has_hole(space, block.size, false) {
     copies_nothing(before, after, space)
   } else {
-    reports_copy(before, after, space, block)
+    reports_copy(before, after, space, block.first_page(), :allocation(block))
   }
 }
 
@@ -42,11 +42,15 @@ spec fn reuses_hole(before: Machine, space: SpaceId, block: Block, usage: Usage)
     or before.is_search_result(space, length_of(block.size), same(usage), false, none)
 }
 
-spec fn reports_copy(before: Machine, after: Machine, space: SpaceId, block: Block) -> Bool {
-  page = block.first_page()
+spec fn reports_copy(
+  before: Machine,
+  after: Machine,
+  space: SpaceId,
+  page: Page,
+  cause: Cause,
+) -> Bool {
   usage = before.state(space, page).blocks().usage()
-  after.copies(space)
-    == before.copies(space) + [PageCopy { page, usage, cause: :allocation(block) }]
+  after.copies(space) == before.copies(space) + [PageCopy { page, usage, cause }]
 }
 
 // No copy is reported, and just the same pages are shared.
