@@ -99,12 +99,15 @@ fn Machine.check_block(self, space: SpaceId, block: Block) fails Problem {
   start = block.address % page_size / granule_size
   proof note_hides_pieces(@state(space, page))
   frame = @memory.frame_at(space, page) else fail :no_such_block
-  if @layouts[frame].block_length(start) != length_of(block.size) { fail :no_such_block }
-  if @books[space].notes.get(page) is some(freed) and freed.has(start) { fail :no_such_block }
+  blocks = @books[space].own_blocks(page, @layouts[frame])
+  if blocks.block_length(start) != length_of(block.size) { fail :no_such_block }
 }
 
 // Returns the number of granules that a block takes. An empty one still needs its own address.
 fn length_of(size: Size) -> Size { max(size.ceil_div(granule_size), 1) }
+
+// Returns the address after the granules that a block takes.
+fn end_of(block: Block) -> Size { block.address + length_of(block.size) * granule_size }
 
 // The part of a range of addresses that's on one page.
 data Piece { page: Page, offset: Size, size: Size }

@@ -6,7 +6,7 @@
 
 pub module
 
-part machine, access, placement, freeing, sharing, report
+part machine, access, placement, freeing, resizing, sharing, report
 part specs/terms, specs/soundness, specs/blocks, specs/room
 part proofs/block_lemmas, proofs/room_lemmas
 
@@ -255,6 +255,11 @@ pub fn Heap.free(edit self, worker: Worker, block: Block) fails Problem {
   claim not @has_block(worker, block) and @copies(worker) == (old self).copies(worker)
 
   @machine.free(@machine.space_of(worker), block)
+}
+
+// Changes a block's size in this worker alone, and returns the Block to use from then on.
+pub fn Heap.resize(edit self, worker: Worker, block: Block, size: Size) -> Block fails Problem {
+  @machine.resize(@machine.space_of(worker), block, size)
 }
 
 // Writes bytes into a block, starting at an offset from its beginning. This copies each shared

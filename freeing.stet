@@ -61,7 +61,7 @@ fn Machine.free(edit self, space: SpaceId, block: Block) fails Problem {
   proof usages_stay(self, old self, space, block)
 }
 
-// Frees the part of a block that's on one page.
+// Frees the part of a block that's on one page, or the end of that part.
 fn Machine.free_piece(edit self, space: SpaceId, piece: Piece) {
   spec was = (old self).state(space, piece.page)
   spec is_first = was.blocks().has_piece(piece.from(), piece.to(), true)
@@ -159,6 +159,7 @@ fn Machine.give_back(edit self, space: SpaceId, page: Page) {
   books.private_holes.remove(page)
   books.shared_holes.remove(page)
   books.notes.swap_remove(page)
+  books.overflows.swap_remove(page)
   books.unused.give_back(page)
   prove changes_only(old self, self, space, page)
   @unmap(space, page)

@@ -12,13 +12,17 @@ type Books {
 
   // A shared frame's layout never changes. A note says what this worker has freed there.
   notes: Map<Page, Granules> = Map(),
+
+  // Nor does its overflow, so this has the worker's own, once it has resized the block there.
+  overflows: Map<Page, Size> = Map(),
   copies: List<PageCopy> = [],
 }
 
-// Returns a frame's layout, without the blocks that this worker's note says it has freed.
+// Returns a frame's layout, as this worker's frees and resizes have left it.
 fn Books.own_blocks(self, page: Page, all: Layout) -> Layout {
   var blocks = all
   if @notes.get(page) is some(freed) { blocks.remove(freed) }
+  if @overflows.get(page) is some(overflow) { blocks.set_overflow(overflow) }
   blocks
 }
 
@@ -27,6 +31,7 @@ fn Books.shrink_to_fit(edit self) {
   @unused.shrink_to_fit()
   @shared_holes.shrink_to_fit()
   @notes.shrink_to_fit()
+  @overflows.shrink_to_fit()
 }
 
 // There's a layout for each frame, and books for each address space.
@@ -81,6 +86,7 @@ fn Machine.fork(edit self, from: SpaceId) -> Worker {
     unused: books.unused,
     shared_holes: books.shared_holes,
     notes: books.notes,
+    overflows: books.overflows,
   }
 
   prove every other: SpaceId, page: Page {

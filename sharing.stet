@@ -66,6 +66,7 @@ fn Machine.adopt(edit self, space: SpaceId, page: Page) {
   edit blocks = @layouts[@memory.frame_in_use(space, page)]
   edit books = @books[space]
   if books.notes.swap_remove(page) is some(freed) { blocks.remove(freed) }
+  if books.overflows.swap_remove(page) is some(overflow) { blocks.set_overflow(overflow) }
   books.shared_holes.remove(page)
   books.private_holes.set(blocks.usage(), page, blocks.used.longest_hole())
 }

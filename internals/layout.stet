@@ -85,6 +85,8 @@ pub fn Layout.remove(edit self, freed: Granules) {
   @starts = @starts.minus(freed)
 }
 
+pub fn Layout.set_overflow(edit self, overflow: Size) { @overflow = overflow }
+
 // Returns the length in granules of the block that starts here, if one does.
 pub fn Layout.block_length(self, start: Granule) -> Size? {
   claim if @is_sound() {

@@ -9,10 +9,15 @@ type Pick = u32
 type BlockSize = Int where 0 <= it <= 3 * 4096
 type Capacity = Int where 0 <= it <= 12
 
+type Change = Int where -300 <= it <= 300
+type WholePages = Int where 0 <= it <= 3
+type NewSize = exactly(BlockSize) | changed_by(Change) | pages(WholePages)
+
 type Action =
   | allocate(BlockSize, Usage)
   | free(Pick)
   | write(Pick, Pick, Pick)
+  | resize(Pick, NewSize, Pick)
   | misuse(Pick)
   | take_copies
   | fork
@@ -44,6 +49,7 @@ fn Pair.act(edit self, pick: Pick, action: Action) {
     :allocate(size, usage) => @allocate(who, size, usage)
     :free(which) => if count > 0 { @free(who, which % count) }
     :write(which, offset, size) => if count > 0 { @write(who, which % count, offset, size) }
+    :resize(which, size, cut) => if count > 0 { @resize(who, which % count, size, cut) }
     :misuse(which) => if @seen.size > 0 { @misuse(who, @seen[which % @seen.size]) }
     :take_copies => expect @heap.take_copies(@workers[who]) == @plain.take_copies(who)
     :fork => {
@@ -101,6 +107,35 @@ fn Pair.write(edit self, who: Size, index: Size, offset_pick: Pick, size_pick: P
   @plain.write(who, index, offset, bytes, "step {@steps}")
 }
 
+fn Pair.resize(edit self, who: Size, index: Size, new_size: NewSize, cut: Pick) {
+  worker = @workers[who]
+  var block = copy @plain.workers[who].blocks[index].block
+
+  // A Block that's a few bytes short still matches, and then its size is the one that counts.
+  if cut % 4 == 0 and block.size > 0 { block.size -= cut / 4 % ((block.size - 1) % 16 + 1) }
+  size = min(block.size, match new_size {
+    :exactly(bytes) => bytes
+    :changed_by(change) => max(block.size + change, 0)
+    :pages(count) => count * 4096
+  })
+
+  before = @heap.report(worker)
+  pages_before = @heap.pages_in_use()
+  resized = @plain.resize(who, index, block, size) else {
+    expect @heap.resize(worker, block, size) fails :out_of_room
+    return
+  }
+
+  expect @heap.resize(worker, block, size) == resized
+  @seen.push(resized)
+
+  // These hold whatever order the plain version tries its places in.
+  copies = @heap.report(worker).copies.size - before.copies.size
+  if size <= block.size {
+    expect resized.address == block.address and copies == 0 and @heap.pages_in_use() <= pages_before
+  }
+}
+
 // Makes calls that have to be refused. The comparison afterward shows that they changed nothing.
 fn Pair.misuse(edit self, who: Size, block: Block) {
   worker = @workers[who]
@@ -113,6 +148,7 @@ fn Pair.misuse(edit self, who: Size, block: Block) {
   } else {
     expect @heap.write(worker, block, 0, "x") fails :no_such_block
     expect @heap.free(worker, block) fails :no_such_block
+    expect @heap.resize(worker, block, 100) fails :no_such_block
   }
 }
 
@@ -185,12 +221,24 @@ fn Pair.act_at_random(edit self, steps: Size, edit rng: random.Rng) {
     pick = any_pick(edit rng)
     @act(pick, any_action(edit rng, may_fork: @workers.size < 5))
     if rng.chance(0.05) { @act(any_pick(edit rng), :take_copies) }
+    if rng.chance(0.3) { @act(any_pick(edit rng), any_resize(edit rng)) }
   }
 }
 
 fn any_usage(edit rng: random.Rng) -> Usage { Usage.all[rng.below(2)] }
 
 fn any_pick(edit rng: random.Rng) -> Pick { u32(rng.below(1 << 32)) }
+
+fn any_resize(edit rng: random.Rng) -> Action {
+  size: NewSize = match rng.below(6) {
+    0 => :exactly(rng.below(3 * 4096))
+    1 => :pages(rng.below(4))
+    2 | 3 => :changed_by(rng.below(40) - 20)
+    else => :changed_by(rng.below(600) - 300)
+  }
+
+  :resize(any_pick(edit rng), size, any_pick(edit rng))
+}
 
 fn any_action(edit rng: random.Rng, may_fork: Bool) -> Action {
   match rng.below(20) {

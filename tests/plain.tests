@@ -5,8 +5,8 @@ import forkheap { Block, Cause, PageCopy, PageUsage, Usage, Write }
 
 pub data PlainBlock { block: Block, usage: Usage, bytes: List<u8> }
 
-// Two workers share a page if it has the same identity in both. It's noted if a block has been
-// freed from it since it was last private.
+// Two workers share a page if it has the same identity in both. It's noted if some room on it has
+// been given up since it was last private.
 pub data PlainPage { identity: Int, is_noted: Bool = false }
 
 // A fork copies all of this, so that no worker can affect another's bytes.
@@ -96,9 +96,24 @@ pub fn PlainHeap.allocate(edit self, who: Size, size: Size, usage: Usage) -> Blo
 }
 
 pub fn PlainHeap.free(edit self, who: Size, index: Size) {
+  block = @workers[who].blocks.remove(index).block
+  @give_up(who, block.address, padded(block.size))
+}
+
+// `block` is the Block that was passed, which may be a little smaller than the one at the index.
+pub fn PlainHeap.resize(edit self, who: Size, index: Size, block: Block, size: Size) -> Block? {
+  var bytes = @workers[who].blocks[index].bytes
+  bytes.truncate(min(block.size, size))
+  in_place = Block { address: block.address, size }
+  @workers[who].blocks[index].block = in_place
+  @workers[who].blocks[index].bytes = bytes
+  @give_up(who, block.address + padded(size), padded(block.size) - padded(size))
+  in_place
+}
+
+fn PlainHeap.give_up(edit self, who: Size, address: Size, size: Size) {
   edit worker = @workers[who]
-  block = worker.blocks.remove(index).block
-  for page in pages_under(block.address, padded(block.size)) { worker.pages[page].is_noted = true }
+  for page in pages_under(address, size) { worker.pages[page].is_noted = true }
   in_use =
     Set.of(worker.blocks.flat_map(each => pages_under(each.block.address, padded(each.block.size))))
   worker.pages.retain((page, _) => in_use.has(page))

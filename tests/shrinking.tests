@@ -1,0 +1,53 @@
+import forkheap { Block, page_size }
+import ./sevens { Loaded, loaded, sevens }
+
+test "the room that an inherited block gives up is noted, and reused once its page is private" {
+  var Loaded { heap, parent, block } = loaded(1000)
+  child = heap.fork(parent)
+  smaller = heap.resize(child, block, 100)
+  expect smaller == Block { address: 0, size: 100 }
+  expect "{heap.report(child)}" == "0 private pages, 1 shared, 40 bytes of notes"
+
+  heap.write(child, smaller, 0, [1])
+  expect heap.allocate(child, 800, :read_mostly).address == 0x70
+  expect heap.read(parent, block) == sevens(1000)
+}
+
+test "a large block lets go of the pages that it gives up, and keeps its size through a fork" {
+  var Loaded { heap, parent, block } = loaded(20_000)
+  child = heap.fork(parent)
+  smaller = heap.resize(child, block, 5000)
+  expect smaller == Block { address: 0, size: 5000 }
+  report = heap.report(child)
+  expect report.private_pages == [] and report.shared_page_count == 2 and report.copies == []
+  expect heap.pages_in_use() == 5
+
+  grandchild = heap.fork(child)
+  expect heap.read(grandchild, smaller) == sevens(5000)
+  expect heap.read(grandchild, block) fails :no_such_block
+  expect heap.read(parent, block) == sevens(20_000)
+
+  heap.exit(parent)
+  expect heap.pages_in_use() == 2
+  for worker in [child, grandchild] { expect heap.read(worker, smaller) == sevens(5000) }
+}
+
+test "a block shrinks where it is in a full heap, even to nothing" {
+  var Loaded { heap, parent, block } = loaded(2 * page_size, pages: 2)
+  child = heap.fork(parent)
+  size = each(0, 1, page_size - 16, page_size, page_size + 1, 2 * page_size)
+  smaller = heap.resize(child, block, size)
+  expect smaller == Block { address: 0, size } and heap.read(child, smaller) == sevens(size)
+  expect heap.report(child).private_pages == [] and heap.pages_in_use() == 2
+
+  heap.free(child, smaller)
+  expect "{heap.report(child)}" == "0 private pages, 0 shared, 0 bytes of notes"
+}
+
+test "a shrink that gives up no room notes nothing, and the old Block still matches" {
+  var Loaded { heap, parent, block } = loaded(100)
+  child = heap.fork(parent)
+  _ = heap.resize(child, block, each(97, 100))
+  expect "{heap.report(child)}" == "0 private pages, 1 shared, 0 bytes of notes"
+  expect heap.read(child, block) == sevens(100)
+}
