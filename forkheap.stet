@@ -258,8 +258,9 @@ pub fn Heap.free(edit self, worker: Worker, block: Block) fails Problem {
 }
 
 // Changes a block's size in this worker alone, and returns the Block to use from then on.
-pub fn Heap.resize(edit self, worker: Worker, block: Block, size: Size) -> Block fails Problem {
-  @machine.resize(@machine.space_of(worker), block, size)
+pub fn Heap.resize(edit self, worker: Worker, block: Block, size: Size, label: Str = "") -> Block
+    fails Problem {
+  @machine.resize(@machine.space_of(worker), block, size, label)
 }
 
 // Writes bytes into a block, starting at an offset from its beginning. This copies each shared

@@ -5,8 +5,11 @@ part of forkheap
 // A write, as it was passed to Heap.write. The offset is from the start of the block.
 pub data Write { block: Block, offset: Size, size: Size, label: Text }
 
-// The allocator's only write to a page is the zeros of a new block.
-pub type Cause = write(Write) | allocation(Block)
+// A resize, with the Block that was passed to Heap.resize and the one that it returned.
+pub data Resize { from: Block, to: Block, label: Text }
+
+// The allocator itself only writes to a page to fill a block that's new or has grown.
+pub type Cause = write(Write) | allocation(Block) | resize(Resize)
 
 pub data PageCopy { page: Size, usage: PageUsage, cause: Cause }
 
@@ -126,16 +129,21 @@ Cause is Shown {
 
     match self {
       :write(write) => {
-        what =
-          "a write of {byte_count(write.size)} at 0x{(write.block.address + write.offset).hex(1)}"
-        if write.label.is_empty() { what } else { "{what} ({on_one_line(write.label)})" }
+        address = write.block.address + write.offset
+        "a write of {byte_count(write.size)} at 0x{address.hex(1)}{label_suffix(write.label)}"
       }
       :allocation(block) => "an allocation of {byte_count(block.size)} at 0x{block.address.hex(1)}"
+      :resize(Resize { to, label, .. }) =>
+        "a resize to {byte_count(to.size)} at 0x{to.address.hex(1)}{label_suffix(label)}"
     }
   }
 }
 
 fn byte_count(size: Size) -> Text { size.with_noun("byte", "bytes") }
+
+fn label_suffix(label: Str) -> Text {
+  if label.is_empty() { "" } else { " ({on_one_line(label)})" }
+}
 
 // Shows each control character as a space, so that a label can't break a line or imitate one.
 fn on_one_line(label: Str) -> Text {

@@ -2,12 +2,43 @@
 
 part of forkheap
 
-fn Machine.resize(edit self, space: SpaceId, block: Block, size: Size) -> Block fails Problem {
+fn Machine.resize(edit self, space: SpaceId, block: Block, size: Size, label: Str) -> Block
+    fails Problem {
   @check_block(space, block)
   in_place = Block { ..block, size }
-  if size > block.size { todo() }
-  @shrink(space, block, in_place)
-  in_place
+  if size <= block.size {
+    @shrink(space, block, in_place)
+    return in_place
+  }
+
+  usage = @usage_of(space, block)
+  if @place_without_copy(space, size, usage) is some(moved) {
+    @move(space, block, moved)
+    return moved
+  }
+
+  hole = @any_shared_hole(space, size, usage) else fail :out_of_room
+  cause = Cause.resize(Resize { from: block, to: block_in(hole, size), label })
+  moved = @fill_shared_hole(space, hole, size, usage, cause)
+  @move(space, block, moved)
+  moved
+}
+
+fn Machine.usage_of(self, space: SpaceId, block: Block) -> Usage {
+  frame = @memory.frame_in_use(space, block.address / page_size)
+  @layouts[frame].usage_of(block.address % page_size / granule_size)
+}
+
+// Copies a block's bytes to a larger one that has just been placed, and frees it. Only a block that
+// starts a page can cross pages, so each piece lands on one page.
+fn Machine.move(edit self, space: SpaceId, block: Block, moved: Block) fails Problem {
+  each_piece(block.address, block.size, (done, piece) => {
+    bytes = copy @memory.load(space, piece.page)[piece.offset..piece.offset + piece.size]
+    address = moved.address + done
+    @store(space, address / page_size, address % page_size, bytes)
+  })
+
+  @free(space, block)
 }
 
 fn Machine.shrink(edit self, space: SpaceId, block: Block, smaller: Block) {

@@ -97,6 +97,10 @@ pub fn Layout.block_length(self, start: Granule) -> Size? {
   min(@starts.next_present(start + 1), @used.next_absent(start)) - start + @overflow
 }
 
+pub fn Layout.usage_of(self, at: Granule) -> Usage {
+  if @busy.has(at) { :busy } else { :read_mostly }
+}
+
 pub fn Layout.usage(self) -> PageUsage {
   claim (result == :busy) == @is_only_for(:busy)
   claim (result == :mixed) == not (@is_only_for(:busy) or @is_only_for(:read_mostly))

@@ -113,24 +113,26 @@ fn Pair.resize(edit self, who: Size, index: Size, new_size: NewSize, cut: Pick) 
 
   // A Block that's a few bytes short still matches, and then its size is the one that counts.
   if cut % 4 == 0 and block.size > 0 { block.size -= cut / 4 % ((block.size - 1) % 16 + 1) }
-  size = min(block.size, match new_size {
+  size = match new_size {
     :exactly(bytes) => bytes
     :changed_by(change) => max(block.size + change, 0)
     :pages(count) => count * 4096
-  })
+  }
 
   before = @heap.report(worker)
   pages_before = @heap.pages_in_use()
-  resized = @plain.resize(who, index, block, size) else {
+  private_holes = before.private_pages.flat_map(page => @plain.holes(who, page))
+  resized = @plain.resize(who, index, block, size, "step {@steps}") else {
     expect @heap.resize(worker, block, size) fails :out_of_room
     return
   }
 
-  expect @heap.resize(worker, block, size) == resized
+  expect @heap.resize(worker, block, size, "step {@steps}") == resized
   @seen.push(resized)
 
   // These hold whatever order the plain version tries its places in.
   copies = @heap.report(worker).copies.size - before.copies.size
+  expect copies <= if private_holes.any(hole => hole.size >= size) { 0 } else { 1 }
   if size <= block.size {
     expect resized.address == block.address and copies == 0 and @heap.pages_in_use() <= pages_before
   }

@@ -1,7 +1,7 @@
 // A slow and plain version of the heap, written from the rules in NOTES.md. It has no bitmaps,
 // indexes or reference counts, and uses nothing of the package's but its data types.
 
-import forkheap { Block, Cause, PageCopy, PageUsage, Usage, Write }
+import forkheap { Block, Cause, PageCopy, PageUsage, Resize, Usage, Write }
 
 pub data PlainBlock { block: Block, usage: Usage, bytes: List<u8> }
 
@@ -74,25 +74,35 @@ pub fn PlainHeap.fork(edit self, who: Size) {
 }
 
 pub fn PlainHeap.allocate(edit self, who: Size, size: Size, usage: Usage) -> Block? {
+  block = Block { address: try @place_for(who, size, usage), size }
+  @take_pages(who, block.address, padded(size), :allocation(block))
+  @add_block(who, PlainBlock { block, usage, bytes: List.filled(size, u8(0)) })
+  block
+}
+
+fn PlainHeap.place_for(self, who: Size, size: Size, usage: Usage) -> Size? {
   same: PageUsage = if usage == :busy { :busy } else { :read_mostly }
   other: PageUsage = if usage == :busy { :read_mostly } else { :busy }
-  address = @private_fit(who, size, same)
+  @private_fit(who, size, same)
     else @unused_fit(who, size)
     else @private_fit(who, size, :mixed)
     else @private_fit(who, size, other)
     else @shared_fit(who, size, same)
     else @shared_fit(who, size, :mixed)
     else @shared_fit(who, size, other)
+}
 
-  block = Block { address: try address, size }
-  for page in pages_under(block.address, padded(size)) {
+// Makes the pages under these addresses private.
+fn PlainHeap.take_pages(edit self, who: Size, address: Size, size: Size, cause: Cause) {
+  for page in pages_under(address, size) {
     if not @workers[who].pages.has(page) { @give_new_page(who, page) }
-    @copy_if_shared(who, page, :allocation(block))
+    @copy_if_shared(who, page, cause)
   }
+}
 
-  @workers[who].blocks.push(PlainBlock { block, usage, bytes: List.filled(size, u8(0)) })
+fn PlainHeap.add_block(edit self, who: Size, take added: PlainBlock) {
+  @workers[who].blocks.push(added)
   @workers[who].blocks.sort_by(each => each.block.address)
-  block
 }
 
 pub fn PlainHeap.free(edit self, who: Size, index: Size) {
@@ -101,14 +111,27 @@ pub fn PlainHeap.free(edit self, who: Size, index: Size) {
 }
 
 // `block` is the Block that was passed, which may be a little smaller than the one at the index.
-pub fn PlainHeap.resize(edit self, who: Size, index: Size, block: Block, size: Size) -> Block? {
-  var bytes = @workers[who].blocks[index].bytes
+pub fn PlainHeap.resize(
+  edit self,
+  who: Size,
+  index: Size,
+  block: Block,
+  size: Size,
+  label: Str,
+) -> Block? {
+  usage = @workers[who].blocks[index].usage
+  address = if size <= block.size { block.address } else { try @place_for(who, size, usage) }
+  resized = Block { address, size }
+  cause = Cause.resize(Resize { from: block, to: resized, label })
+  if address != block.address { @take_pages(who, address, size, cause) }
+
+  var bytes = @workers[who].blocks.remove(index).bytes
   bytes.truncate(min(block.size, size))
-  in_place = Block { address: block.address, size }
-  @workers[who].blocks[index].block = in_place
-  @workers[who].blocks[index].bytes = bytes
-  @give_up(who, block.address + padded(size), padded(block.size) - padded(size))
-  in_place
+  bytes.grow_to(size, 0)
+  @add_block(who, PlainBlock { block: resized, usage, bytes })
+  kept = if address == block.address { min(padded(size), padded(block.size)) } else { 0 }
+  @give_up(who, block.address + kept, padded(block.size) - kept)
+  resized
 }
 
 fn PlainHeap.give_up(edit self, who: Size, address: Size, size: Size) {
