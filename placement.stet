@@ -241,11 +241,9 @@ fn Machine.place_on_unused_pages(edit self, space: SpaceId, size: Size, usage: U
       and is_among_its_kind(self, space, block, usage)
   }
 
-  length = length_of(size)
-  count = length.ceil_div(granules_per_page)
+  count = length_of(size).ceil_div(granules_per_page)
   first = try @books[space].unused.take_run(count)
   block = Block { address: first * page_size, size }
-  spec taken = self
   prove every page in first..first + count { not (old self).state(space, page).is_in_use() }
   prove every page in first..first + count {
     identical(@state(space, page), PageState { is_within_capacity: true })
@@ -254,24 +252,7 @@ fn Machine.place_on_unused_pages(edit self, space: SpaceId, size: Size, usage: U
   }
 
   prove changes_pages(old self, self, space, first, first + count)
-  for index in 0..count {
-    invariant changes_pages(taken, self, space, first, first + index)
-    invariant leaves_others_alone(old @memory, @memory, space)
-      and copies_nothing(old self, self, space)
-    invariant every page in first..first + index {
-      @state(space, page).is_new_page_of(block, page, usage)
-    }
-
-    here = min(length - index * granules_per_page, granules_per_page)
-    blocks = if index == 0 {
-      Layout.first_page(usage, here, length - here)
-    } else {
-      Layout.later_page(usage, here)
-    }
-
-    @add_page(space, first + index, blocks, granules_per_page - here)
-  }
-
+  @add_pages(space, block, first, usage)
   prove @state(space, first).is_new_page_of(block, first, usage) and @has_block(space, block)
   prove every page in first..first + count {
     lacks_piece_of((old self).state(space, page), @state(space, page), block, page)
@@ -284,6 +265,22 @@ fn Machine.place_on_unused_pages(edit self, space: SpaceId, size: Size, usage: U
   }
 
   block
+}
+
+// Gives a block its pages from this one on, which have just been taken from the unused ones.
+fn Machine.add_pages(edit self, space: SpaceId, block: Block, from: Page, usage: Usage) {
+  first = block.address / page_size
+  length = length_of(block.size)
+  for page in from..first + length.ceil_div(granules_per_page) {
+    here = min(length - (page - first) * granules_per_page, granules_per_page)
+    blocks = if page == first {
+      Layout.first_page(usage, here, length - here)
+    } else {
+      Layout.later_page(usage, here)
+    }
+
+    @add_page(space, page, blocks, granules_per_page - here)
+  }
 }
 
 inline fn Machine.add_page(edit self, space: SpaceId, page: Page, blocks: Layout, hole: Length) {

@@ -78,6 +78,13 @@ pub fn Layout.add_block(edit self, start: Granule, length: Length, usage: Usage)
   }
 }
 
+// Lengthens the piece that ends here, into the hole after it.
+pub fn Layout.extend(edit self, end: Length, new_end: Length) {
+  added = Granules.span(end, new_end)
+  @used = @used.plus(added)
+  @busy = marked(@busy, added, @usage_of(end - 1))
+}
+
 pub fn Layout.remove(edit self, freed: Granules) {
   claim identical(self, (old self).without(freed))
 

@@ -41,15 +41,30 @@ pub fn UnusedPages.take_run(edit self, count: Size) -> Page? {
     run_is_in_one_gap(old self, page, count)
   }
 
-  if @first_gap(count) is some(start) {
-    end = @remove_gap(start)
-    if start + count < end { @add_gap(start + count, end) }
-    return start
+  start = @first_gap(count) else {
+    if count > @capacity - @top { return none }
+    @top
   }
 
-  if count > @capacity - @top { return none }
-  @top += count
-  @top - count
+  @take_from(start, count)
+  start
+}
+
+// Counts the unused pages that come straight after one that's in use.
+pub fn UnusedPages.run_after(self, page: Page) -> Size {
+  next = page + 1
+  end = if next == @top { @capacity } else { @end_by_start.get(next) else next }
+  end - next
+}
+
+// Marks the first pages of a gap as used, or else the first ones from the top.
+pub fn UnusedPages.take_from(edit self, start: Page, count: Size) {
+  if start == @top {
+    @top += count
+  } else {
+    end = @remove_gap(start)
+    if start + count < end { @add_gap(start + count, end) }
+  }
 }
 
 pub fn UnusedPages.give_back(edit self, page: Page) {

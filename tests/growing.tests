@@ -1,6 +1,69 @@
 import forkheap { Block, Cause, PageCopy, Resize, page_size }
 import ./sevens { Loaded, allocate_sevens, loaded, sevens }
 
+test "a block grows where it is, and what it gave up comes back as zeros" {
+  var Loaded { heap, parent, block } = loaded(100)
+  larger = heap.resize(parent, heap.resize(parent, block, 50), 300)
+  expect larger == Block { address: 0, size: 300 }
+  expect heap.read(parent, larger) == sevens(50, zeros: 250)
+  expect heap.read(parent, block) fails :no_such_block
+  expect heap.pages_in_use() == 1
+}
+
+test "the old size is the one in the Block that's passed, and nothing after it is kept" {
+  var Loaded { heap, parent, .. } = loaded(112)
+  if each(false, true) { _ = heap.fork(parent) }
+  size = each(97..=112)
+  larger = heap.resize(parent, Block { address: 0, size }, 113)
+  expect heap.read(parent, Block { ..larger, size: 128 }) == sevens(size, zeros: 128 - size)
+}
+
+test "growing doesn't uncover a freed block's bytes, even past the new size" {
+  var Loaded { heap, parent, block } = loaded(100)
+  heap.free(parent, allocate_sevens(edit heap, parent, 1000))
+  larger = heap.resize(parent, block, 200)
+  expect heap.read(parent, Block { ..larger, size: 208 }) == sevens(100, zeros: 108)
+}
+
+test "a large inherited block copies only the page that its added bytes land on" {
+  var Loaded { heap, parent, block } = loaded(10_000)
+  child = heap.fork(parent)
+  larger = heap.resize(child, block, 13_000, label: "add a theme")
+  expect larger == Block { address: 0, size: 13_000 }
+  expect heap.read(child, larger) == sevens(10_000, zeros: 3000)
+  report = heap.report(child)
+  expect report.private_pages == [2, 3] and report.shared_page_count == 2
+  expect report.copies.map(made => "{made}")
+    == ["read-mostly page 2 was copied by a resize to 13,000 bytes at 0x0 (add a theme)"]
+  expect heap.pages_in_use() == 5
+  expect heap.read(parent, block) == sevens(10_000)
+  expect heap.read(parent, larger) fails :no_such_block
+}
+
+test "an inherited block that fills its pages grows without a copy" {
+  pages = each(1, 2)
+  var Loaded { heap, parent, block } = loaded(pages * page_size)
+  child = heap.fork(parent)
+  larger = heap.resize(child, block, block.size + 1)
+  expect larger.address == 0 and heap.read(child, larger) == sevens(block.size, zeros: 1)
+  expect "{heap.report(child)}" == "1 private page, {pages} shared, 0 bytes of notes"
+}
+
+test "in a full heap a block stays if it has room, and else moves on a shared page" {
+  var Loaded { heap, parent, block: first } = loaded(100, pages: 1)
+  second = allocate_sevens(edit heap, parent, 100)
+  stays = heap.fork(parent)
+  moves = heap.fork(parent)
+  expect heap.resize(stays, second, 200) == Block { address: 0x70, size: 200 }
+  expect heap.report(stays).copies.map(made => "{made}")
+    == ["read-mostly page 0 was copied by a resize to 200 bytes at 0x70"]
+  expect heap.resize(moves, first, 200) == Block { address: 0xe0, size: 200 }
+  expect heap.report(moves).copies.map(made => "{made}")
+    == ["read-mostly page 0 was copied by a resize to 200 bytes at 0xe0"]
+  expect heap.resize(parent, first, 4000) fails :out_of_room
+  expect heap.read(parent, first) == sevens(100)
+}
+
 test "a block that's hemmed in moves, and leaves a hole" {
   var Loaded { heap, parent, block } = loaded(100)
   _ = allocate_sevens(edit heap, parent, 100)

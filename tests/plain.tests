@@ -120,10 +120,14 @@ pub fn PlainHeap.resize(
   label: Str,
 ) -> Block? {
   usage = @workers[who].blocks[index].usage
-  address = if size <= block.size { block.address } else { try @place_for(who, size, usage) }
+  address = try @place_for_resize(who, block, size, usage)
   resized = Block { address, size }
   cause = Cause.resize(Resize { from: block, to: resized, label })
-  if address != block.address { @take_pages(who, address, size, cause) }
+  if address != block.address {
+    @take_pages(who, address, size, cause)
+  } else if size > block.size {
+    @take_pages(who, address + block.size, size - block.size, cause)
+  }
 
   var bytes = @workers[who].blocks.remove(index).bytes
   bytes.truncate(min(block.size, size))
@@ -132,6 +136,31 @@ pub fn PlainHeap.resize(
   kept = if address == block.address { min(padded(size), padded(block.size)) } else { 0 }
   @give_up(who, block.address + kept, padded(block.size) - kept)
   resized
+}
+
+fn PlainHeap.place_for_resize(self, who: Size, block: Block, size: Size, usage: Usage) -> Size? {
+  if size <= block.size { return block.address }
+  has_room = @has_room_at(who, block, size)
+  adds_on_shared_page = @has_shared_page(who, block.address + block.size, size - block.size)
+  if has_room and (not adds_on_shared_page or size > 4096) { return block.address }
+
+  elsewhere = @place_for(who, size, usage)
+  if elsewhere is some(address) and not @has_shared_page(who, address, size) { return address }
+  if has_room { block.address } else { elsewhere }
+}
+
+fn PlainHeap.has_room_at(self, who: Size, block: Block, size: Size) -> Bool {
+  end = block.address + padded(size)
+  pages = pages_under(block.address, padded(size))
+  further_pages = pages[pages_under(block.address, padded(block.size)).size..]
+  not @workers[who].blocks.any(other => block.address < other.block.address < end)
+    and end <= @capacity * 4096
+    and (pages.size == 1 or (size > 4096 and block.address % 4096 == 0))
+    and further_pages.all(page => not @workers[who].pages.has(page))
+}
+
+fn PlainHeap.has_shared_page(self, who: Size, address: Size, size: Size) -> Bool {
+  pages_under(address, size).any(page => @workers[who].pages.has(page) and @is_shared(who, page))
 }
 
 fn PlainHeap.give_up(edit self, who: Size, address: Size, size: Size) {
