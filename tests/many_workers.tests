@@ -1,5 +1,6 @@
 import forkheap { Block, Heap, Worker, page_size }
 import random
+import ./sevens { Loaded, loaded, sevens }
 
 // Each block begins with a number that nothing else has.
 data Stamped { block: Block, stamp: u64 }
@@ -51,4 +52,15 @@ test "dozens of workers take turns on hundreds of pages, and each keeps its own 
   }
 
   expect heap.pages_in_use() == 0
+}
+
+test "48 workers that resize their parent's index add at most a page each" {
+  (size, pages) = each((1_000_100, 245 + 48), (500_000, 245))
+  var Loaded { heap, parent, block } = loaded(1_000_000, pages: 1000)
+  workers = List.filled_by(48, _ => heap.fork(parent))
+  resized = workers.map(worker => heap.resize(worker, block, size))
+  expect heap.pages_in_use() == pages and heap.read(parent, block) == sevens(1_000_000)
+
+  expected = sevens(min(size, block.size), zeros: max(size - block.size, 0))
+  for who, worker in workers { expect heap.read(worker, resized[who]) == expected }
 }
