@@ -19,7 +19,7 @@ type Books {
 }
 
 // Returns a frame's layout, as this worker's frees and resizes have left it.
-fn Books.own_blocks(self, page: Page, all: Layout) -> Layout {
+inline fn Books.own_blocks(self, page: Page, all: Layout) -> Layout {
   var blocks = all
   if @notes.get(page) is some(freed) { blocks.remove(freed) }
   if @overflows.get(page) is some(overflow) { blocks.set_overflow(overflow) }

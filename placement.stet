@@ -60,7 +60,12 @@ fn Machine.place(edit self, space: SpaceId, size: Size, usage: Usage) -> Block? 
   @fill_shared_hole(space, hole, size, usage, :allocation(block_in(hole, size)))
 }
 
-fn Machine.place_without_copy(edit self, space: SpaceId, size: Size, usage: Usage) -> Block? {
+inline fn Machine.place_without_copy(
+  edit self,
+  space: SpaceId,
+  size: Size,
+  usage: Usage,
+) -> Block? {
   proved require @has_sound_pages() and space < @books.size
   claim (result is not none)
     == ((old self).has_unused_pages(space, size) or (old self).has_hole(space, size, false))
@@ -160,7 +165,7 @@ fn Machine.private_hole(edit self, space: SpaceId, length: Size, usage: PageUsag
 
 // Returns a hole that fits on a shared page for this usage. It picks the page with the longest
 // hole, so that the copy is likely to serve later blocks too.
-fn Machine.shared_hole(edit self, space: SpaceId, length: Size, usage: PageUsage) -> Hole? {
+inline fn Machine.shared_hole(edit self, space: SpaceId, length: Size, usage: PageUsage) -> Hole? {
   proved require @has_sound_pages() and length > 0
   claim only_corrects_bounds(old self, self, space) and has_same_pages(old self, self)
   claim (old self).is_search_result(space, length, usage, true, result)
@@ -268,7 +273,7 @@ fn Machine.place_on_unused_pages(edit self, space: SpaceId, size: Size, usage: U
 }
 
 // Gives a block its pages from this one on, which have just been taken from the unused ones.
-fn Machine.add_pages(edit self, space: SpaceId, block: Block, from: Page, usage: Usage) {
+inline fn Machine.add_pages(edit self, space: SpaceId, block: Block, from: Page, usage: Usage) {
   first = block.address / page_size
   length = length_of(block.size)
   for page in from..first + length.ceil_div(granules_per_page) {
