@@ -97,9 +97,9 @@ fn Machine.check_block(self, space: SpaceId, block: Block) fails Problem {
   if block.address % granule_size != 0 { fail :no_such_block }
   page = block.address / page_size
   start = block.address % page_size / granule_size
-  proof note_hides_pieces(@state(space, page))
   frame = @memory.frame_at(space, page) else fail :no_such_block
   blocks = @books[space].own_blocks(page, @layouts[frame])
+  prove identical(blocks, @state(space, page).blocks()) and @state(space, page).is_consistent()
   if blocks.block_length(start) != length_of(block.size) { fail :no_such_block }
 }
 

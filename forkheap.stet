@@ -7,8 +7,8 @@
 pub module
 
 part machine, access, placement, freeing, resizing, sharing, report
-part specs/terms, specs/soundness, specs/blocks, specs/room
-part proofs/block_lemmas, proofs/room_lemmas
+part specs/terms, specs/soundness, specs/blocks, specs/room, specs/resizes
+part proofs/block_lemmas, proofs/room_lemmas, proofs/resize_lemmas
 
 import ./internals/frames { FrameId, SpaceId }
 import ./internals/granules { Granule, Granules, Length, granule_size, granules_per_page }
@@ -257,9 +257,99 @@ pub fn Heap.free(edit self, worker: Worker, block: Block) fails Problem {
   @machine.free(@machine.space_of(worker), block)
 }
 
-// Changes a block's size in this worker alone, and returns the Block to use from then on.
+// Changes a block's size in this worker alone, and returns the Block to use from then on. Bytes
+// that are added are zeros. A block that grows may move, and may copy one shared page, and the
+// worker's report then names the resize by its label.
 pub fn Heap.resize(edit self, worker: Worker, block: Block, size: Size, label: Str = "") -> Block
     fails Problem {
+  claim leaves_others_alone(old @machine.memory, @machine.memory, worker.space)
+  claim affects_only(old self, self, worker)
+  claim if succeeds and (old self).sees(worker, block) is some(was) {
+    @sees(worker, result)
+      == was[..min(size, block.size)] + repeated_byte(0, max(size - block.size, 0))
+  }
+
+  claim every usage: Usage {
+    if succeeds and (old self).has_block_for(worker, block, usage) {
+      @has_block_for(worker, result, usage)
+    }
+  }
+
+  // The worker's other blocks are as they were, and it has none besides those and the result.
+  claim every other: Block {
+    if succeeds and (old self).has_block(worker, other) and other.address != block.address {
+      @sees(worker, other) == (old self).sees(worker, other) and other.address != result.address
+    }
+  }
+
+  claim every other: Block {
+    if succeeds and @has_block(worker, other) and other.address != result.address {
+      (old self).has_block(worker, other) and other.address != block.address
+    }
+  }
+
+  // Shrinking is never refused, and doesn't move the block, or copy or change a page.
+  claim if (old self).has_block(worker, block) and size <= block.size {
+    succeeds
+      and result.address == block.address
+      and @pages_in_use() <= (old self).pages_in_use()
+      and only_lets_go(old @machine, @machine, worker.space)
+  }
+
+  // A block with room where it is only moves if it's small, and its page is shared.
+  claim if (old self).has_room_to_grow(worker, block, size) {
+    succeeds
+      and (result.address == block.address
+        or (size <= page_size and not (old self).is_private(worker, block.first_page())))
+  } by {
+    books_show_room_to_grow(old @machine, worker.space, block, size)
+    count_shows_private(old self, worker, block.first_page())
+  }
+
+  // It copies at most one page, and none if it would fit in a hole on a private page.
+  claim if succeeds {
+    cause = Cause.resize(Resize { from: block, to: result, label })
+    copies_at_most_one(old @machine, @machine, worker.space, cause)
+  }
+
+  claim every spot: Block {
+    if spot.size == size and (old self).is_private_hole(worker, spot) {
+      @copies(worker) == (old self).copies(worker)
+    }
+  } by {
+    layout_shows_hole(old @machine, worker.space, spot)
+    count_shows_private(old self, worker, spot.first_page())
+  }
+
+  // Nor is it refused if a new block of that size would fit in a hole, or on unused pages.
+  claim every spot: Block {
+    if (old self).has_block(worker, block)
+        and spot.size == size
+        and (old self).is_hole(worker, spot) {
+      succeeds
+    }
+  } by {
+    layout_shows_hole(old @machine, worker.space, spot)
+  }
+
+  claim every spot: Block {
+    if (old self).has_block(worker, block)
+        and spot.size == size
+        and (old self).is_unused(worker, spot) {
+      succeeds
+    }
+  } by {
+    books_show_unused_pages(old @machine, worker.space, spot)
+  }
+
+  claim if (old self).has_block(worker, block) {
+    succeeds or (fails :out_of_room and only_corrects_bounds(old @machine, @machine, worker.space))
+  } else {
+    fails problem
+      and problem == (old self).problem_with(worker, block)
+      and identical(self, old self)
+  }
+
   @machine.resize(@machine.space_of(worker), block, size, label)
 }
 

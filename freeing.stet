@@ -45,13 +45,18 @@ fn Machine.free(edit self, space: SpaceId, block: Block) fails Problem {
 
     prove (old self).has_piece(space, block, piece.page)
     prove piece.from() == block.from(piece.page) and piece.to() == block.to(piece.page)
-    proof layout.pieces_are_apart(
+    spec was = @state(space, piece.page)
+    spec is_first = piece.page == block.first_page()
+    prove was.is_consistent()
+    proof layout.end_can_be_freed(was.blocks(), piece.from(), piece.to(), is_first, piece.from())
+    @free_piece(space, piece)
+    proof freeing_removes_piece(
+      was.blocks(),
       @state(space, piece.page).blocks(),
       piece.from(),
       piece.to(),
-      piece.page == block.first_page(),
+      is_first,
     )
-    @free_piece(space, piece)
   })
 
   proof others_keep_blocks(old self, self, space)
@@ -64,18 +69,14 @@ fn Machine.free(edit self, space: SpaceId, block: Block) fails Problem {
 // Frees the part of a block that's on one page, or the end of that part.
 fn Machine.free_piece(edit self, space: SpaceId, piece: Piece) {
   spec was = (old self).state(space, piece.page)
-  spec is_first = was.blocks().has_piece(piece.from(), piece.to(), true)
 
-  proved require @has_sound_pages() and was.blocks().has_piece(piece.from(), piece.to(), is_first)
+  proved require @has_sound_pages()
+    and was.is_in_use()
+    and was.blocks().can_free(piece.from(), piece.to())
   claim changes_pages(old self, self, space, piece.page, piece.page + 1)
   claim @state(space, piece.page).is_sound() and only_lets_go(old self, self, space)
-  claim lacks_piece(
-    @state(space, piece.page).blocks(),
-    was.blocks(),
-    piece.from(),
-    piece.to(),
-    is_first,
-  )
+  claim @memory.frames_in_use() <= (old @memory).frames_in_use()
+  claim layout.frees(was.blocks(), @state(space, piece.page).blocks(), piece.from(), piece.to())
 
   start = piece.offset / granule_size
   end = start + piece.size / granule_size
@@ -83,15 +84,13 @@ fn Machine.free_piece(edit self, space: SpaceId, piece: Piece) {
 
   freed = Granules.span(start, end)
   proof owner_is_alone(@memory, space, piece.page)
-  prove was.is_private() and was.note is none and was.is_consistent()
-  proof layout.stays_whole(was.blocks(), freed, start, end, is_first)
-  proof layout.other_pieces_remain(was.blocks(), freed)
-  proof layout.pieces_are_apart(was.blocks(), start, end, is_first)
+  prove was.is_private() and was.note is none and was.overflow is none and was.is_consistent()
 
   edit blocks = @layouts[@memory.frame_in_use(space, piece.page)]
   old_usage = blocks.usage()
   blocks.remove(freed)
-  prove layout.frees_piece(was.blocks(), blocks, start, end, is_first)
+  prove layout.frees(was.blocks(), blocks, start, end)
+  proof layout.freeing_leaves_hole(was.blocks(), blocks, start, end)
   prove changes_only(old self, self, space, piece.page)
   prove identical(@state(space, piece.page), PageState { ..was, layout: blocks })
   if blocks.used.is_empty() { return @give_back(space, piece.page) }
@@ -110,30 +109,29 @@ fn Machine.free_piece(edit self, space: SpaceId, piece: Piece) {
 
 fn Machine.note_free(edit self, space: SpaceId, page: Page, start: Granule, end: Length) {
   spec was = (old self).state(space, page)
-  spec is_first = was.blocks().has_piece(start, end, true)
 
-  proved require @has_sound_pages() and was.blocks().has_piece(start, end, is_first)
+  proved require @has_sound_pages() and was.is_in_use() and was.blocks().can_free(start, end)
   proved require was.is_shared
   claim changes_pages(old self, self, space, page, page + 1)
   claim @state(space, page).is_sound() and only_lets_go(old self, self, space)
-  claim lacks_piece(@state(space, page).blocks(), was.blocks(), start, end, is_first)
+  claim layout.frees(was.blocks(), @state(space, page).blocks(), start, end)
 
   blocks = @layouts[@memory.frame_in_use(space, page)]
   prove identical(was.layout, blocks) and was.is_consistent()
-  proof note_hides_pieces(was)
-  proof layout.pieces_are_apart(blocks, start, end, is_first)
 
   old_usage = @books[space].own_blocks(page, blocks).usage()
   edit note = @books[space].notes.get_or_insert(page, Granules.empty())
-  proof layout.stays_whole(blocks, note, start, end, is_first)
   note = note.plus(Granules.span(start, end))
-  proof layout.other_pieces_remain(blocks, note)
-  prove layout.frees_piece(was.blocks(), blocks.without(note), start, end, is_first)
+  proof note_frees_span(was, note, start, end)
   prove changes_only(old self, self, space, page)
   prove identical(@state(space, page), PageState { ..was, note })
+  spec noted = @state(space, page).blocks()
+  proof layout.freeing_leaves_hole(was.blocks(), noted, start, end)
 
   var left = copy blocks
   left.remove(note)
+  proof if was.overflow is some(overflow) { layout.overflow_leaves_pieces(left, overflow) }
+  prove identical(left.used, noted.used) and left.usage() == noted.usage()
   if left.used.is_empty() { return @give_back(space, page) }
   usage = left.usage()
   @books[space].shared_holes.move(page, old_usage, usage)

@@ -80,6 +80,9 @@ inline fn Machine.place_without_copy(
   claim if result is some(block) { is_well_placed(old self, self, space, block, usage) }
   claim if result is some(block) { @is_for(space, block, usage) }
   claim if result is some(block) { reuses_hole(old self, space, block, usage) }
+  claim if result is some(block) {
+    @owns_pages(space, block) and copies_nothing(old self, self, space)
+  }
 
   length = length_of(size)
   if @private_hole(space, length, same(usage)) is some(hole) {
@@ -120,6 +123,7 @@ fn Machine.fill_shared_hole(
   proved require @has_sound_pages() and was.is_shared and was.has_hole(hole.start, length_of(size))
   claim result == block_in(hole, size) and adds_pieces(old self, self, space, result)
   claim @is_for(space, result, usage) and reports_copy(old self, self, space, hole.page, cause)
+  claim @owns_pages(space, result)
 
   @copy_page(space, hole.page, cause)
   prove every each: SpaceId, page: Page {
@@ -199,12 +203,13 @@ fn Machine.fill_hole(edit self, space: SpaceId, hole: Hole, size: Size, usage: U
     and was.has_hole(hole.start, length_of(size))
   claim result == block_in(hole, size) and adds_pieces(old self, self, space, result)
   claim copies_nothing(old self, self, space) and @is_for(space, result, usage)
+  claim @owns_pages(space, result)
   claim if was.blocks().is_only_for(usage) { is_among_its_kind(self, space, result, usage) }
 
   length = length_of(size)
   block = block_in(hole, size)
   proof owner_is_alone(@memory, space, hole.page)
-  prove was.note is none and was.is_consistent()
+  prove was.note is none and was.overflow is none and was.is_consistent()
   proof layout.overflow_fills_page(was.blocks())
   prove was.blocks().overflow == 0
   edit blocks = @layouts[@memory.frame_in_use(space, hole.page)]
@@ -241,6 +246,7 @@ fn Machine.place_on_unused_pages(edit self, space: SpaceId, size: Size, usage: U
   claim if result is some(block) {
     block.size == size
       and @is_for(space, block, usage)
+      and @owns_pages(space, block)
       and adds_pieces(old self, self, space, block)
       and copies_nothing(old self, self, space)
       and is_among_its_kind(self, space, block, usage)
@@ -274,9 +280,30 @@ fn Machine.place_on_unused_pages(edit self, space: SpaceId, size: Size, usage: U
 
 // Gives a block its pages from this one on, which have just been taken from the unused ones.
 inline fn Machine.add_pages(edit self, space: SpaceId, block: Block, from: Page, usage: Usage) {
+  proved require @is_well_formed() and block.address % page_size == 0 and block.is_on(from)
+  proved require every page: Page {
+    if page >= from and block.is_on(page) {
+      identical(@state(space, page), PageState { is_within_capacity: true })
+    }
+  }
+
+  claim changes_pages(old self, self, space, from, block.last_page() + 1)
+  claim leaves_others_alone(old @memory, @memory, space) and copies_nothing(old self, self, space)
+  claim every page in from..block.last_page() + 1 {
+    @state(space, page).is_new_page_of(block, page, usage)
+  }
+
+  claim every at: Int { @byte_at(space, at) == (old self).byte_at(space, at) }
+
   first = block.address / page_size
   length = length_of(block.size)
   for page in from..first + length.ceil_div(granules_per_page) {
+    invariant changes_pages(old self, self, space, from, page)
+    invariant leaves_others_alone(old @memory, @memory, space)
+      and copies_nothing(old self, self, space)
+    invariant every each in from..page { @state(space, each).is_new_page_of(block, each, usage) }
+    invariant every at: Int { @byte_at(space, at) == (old self).byte_at(space, at) }
+
     here = min(length - (page - first) * granules_per_page, granules_per_page)
     blocks = if page == first {
       Layout.first_page(usage, here, length - here)
@@ -295,6 +322,7 @@ inline fn Machine.add_page(edit self, space: SpaceId, page: Page, blocks: Layout
   claim changes_only(old self, self, space, page) and copies_nothing(old self, self, space)
   claim leaves_others_alone(old @memory, @memory, space)
   claim @state(space, page).is_sound() and identical(@state(space, page).blocks(), blocks)
+  claim @state(space, page).is_private()
   claim every at: Int { @byte_at(space, at) == (old self).byte_at(space, at) }
 
   frame = @memory.map(space, page)

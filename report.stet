@@ -142,6 +142,8 @@ Cause is Shown {
 fn byte_count(size: Size) -> Text { size.with_noun("byte", "bytes") }
 
 fn label_suffix(label: Str) -> Text {
+  claim is_one_line(result)
+
   if label.is_empty() { "" } else { " ({on_one_line(label)})" }
 }
 

@@ -4,6 +4,43 @@ part of forkheap
 
 fn Machine.resize(edit self, space: SpaceId, block: Block, size: Size, label: Str) -> Block
     fails Problem {
+  proved require @is_sound()
+  claim @is_sound() and keeps_others(old self, self, space) and keeps_workers(old self, self, space)
+  claim if (old self).has_block(space, block) {
+    succeeds or fails :out_of_room
+  } else {
+    fails :no_such_block and identical(self, old self)
+  }
+
+  claim if (old self).has_block(space, block) and (old self).has_room(space, size) { succeeds }
+  claim if fails {
+    only_corrects_bounds(old self, self, space) and has_same_blocks(old self, space, self, space)
+  }
+
+  claim if succeeds {
+    result.size == size and replaces_block(old self, self, space, block, result)
+  }
+
+  claim if succeeds {
+    copies_at_most_one(old self, self, space, :resize(Resize { from: block, to: result, label }))
+  }
+
+  claim if (old self).has_hole(space, size, false) { @copies(space) == (old self).copies(space) }
+  claim if (old self).has_block(space, block) and size <= block.size {
+    succeeds
+      and result.address == block.address
+      and only_lets_go(old self, self, space)
+      and @memory.frames_in_use() <= (old @memory).frames_in_use()
+  }
+
+  claim if (old self).has_block(space, block)
+      and size > block.size
+      and (old self).can_grow(space, block, Block { ..block, size }) {
+    succeeds
+      and (result.address == block.address
+        or (size <= page_size and (old self).state(space, block.first_page()).is_shared))
+  }
+
   @check_block(space, block)
   in_place = Block { ..block, size }
   if size <= block.size {
@@ -20,23 +57,39 @@ fn Machine.resize(edit self, space: SpaceId, block: Block, size: Size, label: St
   }
 
   if @place_without_copy(space, size, usage) is some(moved) {
+    proof pieces_make_block(old self, self, space, moved)
+    spec placed = self
     @move(space, block, moved)
+    proof move_replaces_block(old self, placed, self, space, block, moved)
     return moved
   }
 
+  spec searched = self
+  proof search_leaves_blocks(old self, self, space)
   if has_room {
     @grow(space, block, in_place, usage, label)
+    proof search_is_no_change(old self, searched, self, space, block, in_place)
     return in_place
   }
 
-  hole = @any_shared_hole(space, size, usage) else fail :out_of_room
+  found = @any_shared_hole(space, size, usage)
+  spec ready = self
+  proof search_leaves_blocks(old self, self, space)
+  hole = found else fail :out_of_room
   cause = Cause.resize(Resize { from: block, to: block_in(hole, size), label })
   moved = @fill_shared_hole(space, hole, size, usage, cause)
+  proof pieces_make_block(ready, self, space, moved)
+  spec placed = self
   @move(space, block, moved)
+  proof move_replaces_block(ready, placed, self, space, block, moved)
+  proof search_is_no_change(old self, ready, self, space, block, moved)
   moved
 }
 
 fn Machine.usage_of(self, space: SpaceId, block: Block) -> Usage {
+  proved require @is_sound() and @has_block(space, block)
+  claim result == @first_usage(space, block)
+
   frame = @memory.frame_in_use(space, block.address / page_size)
   @layouts[frame].usage_of(block.address % page_size / granule_size)
 }
@@ -44,65 +97,416 @@ fn Machine.usage_of(self, space: SpaceId, block: Block) -> Usage {
 // Copies a block's bytes to a larger one that has just been placed, and frees it. Only a block that
 // starts a page can cross pages, so each piece lands on one page.
 fn Machine.move(edit self, space: SpaceId, block: Block, moved: Block) fails Problem {
+  proved require @is_sound() and @has_block(space, block) and @has_block(space, moved)
+  proved require block.is_apart_from(moved)
+    and block.size <= moved.size
+    and @owns_pages(space, moved)
+  claim succeeds and moves_bytes(old self, self, space, block, moved)
+
   each_piece(block.address, block.size, (done, piece) => {
+    invariant 0 <= done <= block.size
+    invariant changes_pages(old self, self, space, 0, 0)
+      and leaves_others_alone(old @memory, @memory, space)
+    invariant @copies(space) == (old self).copies(space)
+    invariant every at: Int {
+      @byte_at(space, at) == (old self).byte_at(
+        space,
+        if moved.address <= at < moved.address + done {
+          at - moved.address + block.address
+        } else {
+          at
+        },
+      )
+    }
+
     bytes = copy @memory.load(space, piece.page)[piece.offset..piece.offset + piece.size]
+    prove every at in 0..piece.size { bytes[at] == @byte_at(space, block.address + done + at) }
     address = moved.address + done
+    prove moved.is_on(address / page_size)
     @store(space, address / page_size, address % page_size, bytes)
   })
+
+  proof others_keep_blocks(old self, self, space)
+  proof blocks_follow_pages(old self, space, self, space)
+  prove every other: Block {
+    if (old self).has_block(space, other) and other.address != moved.address {
+      keeps_bytes(old self, self, space, other)
+    }
+  } by {
+    blocks_are_apart(old self, space, moved, other)
+  }
 
   @free(space, block)
 }
 
 fn Machine.has_room_to_grow(self, space: SpaceId, block: Block, size: Size) -> Bool {
+  proved require @is_sound() and @has_block(space, block) and size > block.size
+  claim result == @can_grow(space, block, Block { ..block, size })
+
+  proof block_has_shape(self, space, block)
   offset = block.address % page_size
   if offset > 0 and offset + size > page_size { return false }
 
   larger = Block { ..block, size }
   page = last_page_of(block)
+  prove @state(space, page).is_consistent()
   used = @books[space].own_blocks(page, @layouts[@memory.frame_in_use(space, page)]).used
+  prove identical(used, @state(space, page).blocks().used)
+  prove every each: Page {
+    @state(space, each).is_listed_unused == @books[space].unused.has(each)
+  }
+
   used.next_present(end_on(block, page)) >= end_on(larger, page)
     and @books[space].unused.run_after(page) >= last_page_of(larger) - page
 }
 
-// Of the block's own pages, this writes only to the last, and only if added bytes land there.
 fn Machine.grow(edit self, space: SpaceId, block: Block, larger: Block, usage: Usage, label: Str) {
-  page = last_page_of(block)
-  offset = block.address + block.size - page * page_size
-  if offset < page_size {
-    if @is_shared(space, page) {
-      @copy_page(space, page, :resize(Resize { from: block, to: larger, label }))
-    }
+  proved require @is_sound() and @has_block(space, block) and usage == @first_usage(space, block)
+  proved require larger.address == block.address
+    and larger.size > block.size
+    and @can_grow(space, block, larger)
+  claim replaces_block(old self, self, space, block, larger)
+  claim copies_at_most_one(old self, self, space, :resize(Resize {
+    from: block,
+    to: larger,
+    label,
+  }))
 
-    end = end_on(larger, page)
-    @layouts[@memory.frame_in_use(space, page)].extend(end_on(block, page), end)
-    @store(space, page, offset, zeros[offset..end * granule_size])
+  claim (old self).state(space, block.last_page()).is_shared
+    or @copies(space) == (old self).copies(space)
+
+  proof block_has_shape(self, space, block)
+  page = last_page_of(block)
+  prove every each in page + 1..larger.last_page() + 1 { not @state(space, each).is_in_use() } by {
+    prove @state(space, each).is_sound() and @state(space, each).is_listed_unused
   }
 
-  if last_page_of(larger) > page {
-    @books[space].unused.take_from(page + 1, last_page_of(larger) - page)
-    @add_pages(space, larger, page + 1, usage)
+  @grow_on_last_page(space, block, larger, label)
+  spec extended = self
+  @grow_onto_unused_pages(space, larger, page, usage)
+  spec added = self
+  prove added.has_piece(space, larger, block.first_page()) by {
+    page_has_resized_piece(
+      (old self).state(space, page).blocks(),
+      extended.state(space, page).blocks(),
+      block,
+      larger,
+      page,
+    )
+    prove (old self).has_piece(space, block, block.first_page())
   }
 
   @update_overflow(space, block, larger)
+  prove every each: Page {
+    resizes_piece(
+      (old self).state(space, each).blocks(),
+      @state(space, each).blocks(),
+      block,
+      larger,
+      each,
+    )
+  } by {
+    was = (old self).state(space, each).blocks()
+    now = @state(space, each).blocks()
+    if each == page {
+      overflow_is_no_change(was, extended.state(space, each).blocks(), now, block, larger, each)
+    } else if each > page and larger.is_on(each) {
+      new_page_resizes_piece(@state(space, each), block, larger, each, usage)
+    } else {
+      same_end_is_no_change(was, now, block, larger, each)
+    }
+  }
+
+  prove every each: Page {
+    if each > page and larger.is_on(each) { @state(space, each).blocks().usage_at(0) == usage }
+  } by {
+    new_page_resizes_piece(@state(space, each), block, larger, each, usage)
+  }
+
+  prove changes_pages(old self, self, space, block.first_page(), larger.last_page() + 1)
+  prove @has_sound_pages()
+  proof others_keep_blocks(old self, self, space)
+  proof pieces_resize_block(old self, self, space, block, larger)
+  prove every at: Int { @byte_at(space, at) == extended.byte_at(space, at) }
+  prove every at in (page + 1) * page_size..larger.end() { (old self).byte_at(space, at) == 0 } by {
+    prove page < at / page_size <= larger.last_page()
+    unused_page_has_no_bytes(old self, space, at)
+  }
+
+  proof resize_keeps_bytes(old self, self, space, block, larger)
+}
+
+// Copies the block's last page if it's shared, unless no added byte lands there.
+fn Machine.grow_on_last_page(edit self, space: SpaceId, block: Block, larger: Block, label: Str) {
+  spec last = block.last_page()
+  spec was = (old self).state(space, last)
+
+  proved require @has_sound_pages() and was.is_in_use() and @has_piece(space, block, last)
+  proved require block.address % granule_size == 0
+    and larger.address == block.address
+    and larger.size > block.size
+  proved require was.blocks().used.is_hole(block.to(last), larger.to(last))
+  claim changes_pages(old self, self, space, last, last + 1)
+    and leaves_others_alone(old @memory, @memory, space)
+  claim @state(space, last).is_sound() and @state(space, last).is_in_use()
+  claim @state(space, last).blocks().overflow == was.blocks().overflow
+  claim resizes_piece(was.blocks(), @state(space, last).blocks(), block, larger, last)
+  claim has_zeroed(
+    old self,
+    self,
+    space,
+    block.address + block.size,
+    min(larger.end(), (last + 1) * page_size),
+  )
+  claim @copies(space) == (old self).copies(space)
+    or (was.is_shared and reports_copy(old self, self, space, last, :resize(Resize {
+      from: block,
+      to: larger,
+      label,
+    })))
+
+  page = last_page_of(block)
+  offset = block.address + block.size - page * page_size
+  if offset == page_size {
+    proof same_end_is_no_change(was.blocks(), was.blocks(), block, larger, page)
+    return
+  }
+
+  if @is_shared(space, page) {
+    @copy_page(space, page, :resize(Resize { from: block, to: larger, label }))
+  }
+
+  prove every at: Int { @byte_at(space, at) == (old self).byte_at(space, at) }
+  @extend_piece(space, page, block, larger)
+  @store(space, page, offset, zeros[offset..end_on(larger, page) * granule_size])
+}
+
+// The page's bound in the hole index can stay, since its holes only get shorter.
+fn Machine.extend_piece(edit self, space: SpaceId, page: Page, block: Block, larger: Block) {
+  spec was = (old self).state(space, page)
+
+  proved require @has_sound_pages() and was.is_private() and @has_piece(space, block, page)
+  proved require block.address % granule_size == 0 and larger.address == block.address
+  proved require was.blocks().used.is_hole(block.to(page), larger.to(page))
+  claim changes_only(old self, self, space, page) and identical(@memory, old @memory)
+  claim @state(space, page).is_sound() and @state(space, page).is_private()
+  claim @state(space, page).blocks().overflow == was.blocks().overflow
+  claim resizes_piece(was.blocks(), @state(space, page).blocks(), block, larger, page)
+
+  spec is_first = page == block.first_page()
+  end = end_on(block, page)
+  new_end = end_on(larger, page)
+  prove end == block.to(page) and new_end == larger.to(page)
+  proof owner_is_alone(@memory, space, page)
+  prove was.note is none and was.overflow is none and was.is_consistent()
+  edit blocks = @layouts[@memory.frame_in_use(space, page)]
+  prove identical(blocks, was.blocks()) and blocks.has_piece(block.from(page), end, is_first)
+  proof layout.piece_is_in_use(blocks, block.from(page), end, is_first)
+  blocks.extend(end, new_end)
+  prove blocks.is_sound() and blocks.usage() == was.blocks().usage()
+  prove layout.moves_end(was.blocks(), blocks, block.from(page), end, new_end, is_first)
+  prove resizes_piece(was.blocks(), blocks, block, larger, page)
+  prove every from: Granule, to: Length {
+    if blocks.used.is_hole(from, to) { was.blocks().used.is_hole(from, to) }
+  }
+
+  prove identical(@state(space, page), PageState { ..was, layout: blocks })
+}
+
+// Gives a block any pages that it reaches after the one that was its last.
+fn Machine.grow_onto_unused_pages(
+  edit self,
+  space: SpaceId,
+  larger: Block,
+  last: Page,
+  usage: Usage,
+) {
+  proved require @has_sound_pages()
+    and @state(space, last).is_in_use()
+    and larger.is_on(last)
+    and larger.has_shape()
+  proved require every page in last + 1..larger.last_page() + 1 {
+    @state(space, page).is_listed_unused
+  }
+
+  claim changes_pages(old self, self, space, last + 1, larger.last_page() + 1)
+  claim leaves_others_alone(old @memory, @memory, space)
+    and @copies(space) == (old self).copies(space)
+  claim every page in last + 1..larger.last_page() + 1 {
+    @state(space, page).is_new_page_of(larger, page, usage)
+  }
+
+  claim every at: Int { @byte_at(space, at) == (old self).byte_at(space, at) }
+
+  count = last_page_of(larger) - last
+  if count == 0 { return }
+  prove @state(space, last).is_consistent() and not @books[space].unused.has(last)
+  prove every page in last + 1..last + 1 + count {
+    @books[space].unused.has(page) and identical(@state(space, page), PageState {
+      is_within_capacity: true,
+      is_listed_unused: true,
+    })
+  } by {
+    prove @state(space, page).is_sound() and @state(space, page).is_listed_unused
+  }
+
+  prove @state(space, last + count).is_within_capacity
+  prove @books[space].unused.has_run(last + 1, count)
+  @books[space].unused.take_from(last + 1, count)
+  prove every page in last + 1..last + 1 + count {
+    identical(@state(space, page), PageState { is_within_capacity: true })
+  } by {
+    prove identical((old self).state(space, page), PageState {
+      is_within_capacity: true,
+      is_listed_unused: true,
+    })
+  }
+
+  prove changes_pages(old self, self, space, last + 1, last + 1 + count)
+  @add_pages(space, larger, last + 1, usage)
 }
 
 fn Machine.shrink(edit self, space: SpaceId, block: Block, smaller: Block) {
+  proved require @is_sound() and @has_block(space, block)
+  proved require smaller.address == block.address and smaller.size <= block.size
+  claim replaces_block(old self, self, space, block, smaller)
+    and only_lets_go(old self, self, space)
+  claim @memory.frames_in_use() <= (old @memory).frames_in_use()
+  claim Memory.copy_page never called and Memory.store never called
+
+  proof block_has_shape(self, space, block)
+  prove @has_piece(space, block, block.first_page())
   @update_overflow(space, block, smaller)
-  each_piece(end_of(smaller), end_of(block) - end_of(smaller), (_, piece) => {
+  spec whole = self
+  @free_end(space, block, smaller)
+  prove every page: Page {
+    resizes_piece(
+      (old self).state(space, page).blocks(),
+      @state(space, page).blocks(),
+      block,
+      smaller,
+      page,
+    )
+  } by {
+    overflow_was_no_change(
+      (old self).state(space, page).blocks(),
+      whole.state(space, page).blocks(),
+      @state(space, page).blocks(),
+      block,
+      smaller,
+      page,
+    )
+  }
+
+  proof others_keep_blocks(old self, self, space)
+  proof pieces_resize_block(old self, self, space, block, smaller)
+  proof bytes_stay_in_use(old self, self, space)
+  prove keeps_bytes(old self, self, space, smaller)
+}
+
+// Frees the granules that a block has and the smaller one doesn't.
+fn Machine.free_end(edit self, space: SpaceId, block: Block, smaller: Block) {
+  spec first = block.first_page()
+  spec cut = smaller.end()
+
+  proved require @has_sound_pages() and block.address % granule_size == 0
+  proved require smaller.address == block.address and smaller.size <= block.size
+  proved require every page: Page {
+    if block.is_on(page) { @has_piece(space, block, page) }
+  }
+
+  proved require @state(space, first).blocks().overflow == smaller.overflow() and block.has_shape()
+  claim @has_sound_pages() and changes_pages(old self, self, space, first, block.last_page() + 1)
+  claim only_lets_go(old self, self, space)
+    and @memory.frames_in_use() <= (old @memory).frames_in_use()
+  claim resizes_pieces(old self, self, space, block, smaller)
+
+  each_piece(end_of(smaller), end_of(block) - end_of(smaller), (done, piece) => {
+    invariant 0 <= done <= block.end() - cut
+    invariant done == 0 or cut + done == block.end() or (cut + done) % page_size == 0
+    invariant @has_sound_pages() and only_lets_go(old self, self, space)
+    invariant @memory.frames_in_use() <= (old @memory).frames_in_use()
+    invariant changes_pages(old self, self, space, cut / page_size, page_after(cut, done))
+    invariant @state(space, first).blocks().overflow == smaller.overflow()
+    invariant every page: Page {
+      if cut / page_size <= page < page_after(cut, done) {
+        resizes_piece(
+          (old self).state(space, page).blocks(),
+          @state(space, page).blocks(),
+          block,
+          smaller,
+          page,
+        )
+      }
+    }
+
+    spec was = @state(space, piece.page)
+    prove identical(was, (old self).state(space, piece.page)) and block.is_on(piece.page)
+    prove (old self).has_piece(space, block, piece.page) and was.is_in_use() and was.is_consistent()
+    prove piece.from() == max(smaller.to(piece.page), 0) and piece.to() == block.to(piece.page)
+    proof end_piece_can_be_freed(was.blocks(), block, smaller, piece.page)
     @free_piece(space, piece)
+    proof freeing_resizes_piece(
+      was.blocks(),
+      @state(space, piece.page).blocks(),
+      block,
+      smaller,
+      piece.page,
+    )
   })
+
+  prove every page: Page {
+    if page < cut / page_size or page >= page_after(cut, block.end() - cut) {
+      resizes_piece(
+        (old self).state(space, page).blocks(),
+        @state(space, page).blocks(),
+        block,
+        smaller,
+        page,
+      )
+    }
+  } by {
+    same_end_is_no_change(
+      (old self).state(space, page).blocks(),
+      @state(space, page).blocks(),
+      block,
+      smaller,
+      page,
+    )
+  }
 }
 
 // Records a large block's new length at its first page, which stays shared if it is.
 fn Machine.update_overflow(edit self, space: SpaceId, block: Block, resized: Block) {
+  spec first = block.first_page()
+  spec was = (old self).state(space, first)
+
+  proved require @has_sound_pages()
+    and was.is_in_use()
+    and was.blocks().overflow == block.overflow()
+  proved require resized.overflow() == block.overflow()
+    or was.blocks().has_piece(0, granules_per_page, true)
+  claim changes_overflow(old self, self, space, first)
+  claim @state(space, first).blocks().overflow == resized.overflow()
+
   overflow = overflow_of(resized)
   if overflow == overflow_of(block) { return }
   page = block.address / page_size
+  prove was.is_consistent()
+  proof layout.overflow_leaves_pieces(was.blocks(), overflow)
   if @is_shared(space, page) {
     @books[space].overflows[page] = overflow
+    prove identical(@state(space, page), PageState { ..was, overflow })
   } else {
+    proof owner_is_alone(@memory, space, page)
     @layouts[@memory.frame_in_use(space, page)].set_overflow(overflow)
+    prove identical(@state(space, page), PageState {
+      ..was,
+      layout: was.blocks().with_overflow(overflow),
+    })
   }
+
+  prove identical(@state(space, page).blocks(), was.blocks().with_overflow(overflow))
 }
 
 // Counts a block's granules that lie past its first page.

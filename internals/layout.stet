@@ -80,9 +80,38 @@ pub fn Layout.add_block(edit self, start: Granule, length: Length, usage: Usage)
 
 // Lengthens the piece that ends here, into the hole after it.
 pub fn Layout.extend(edit self, end: Length, new_end: Length) {
+  claim @overflow == old @overflow
+  claim every at: Granule { @used.holds(at) or not (old @used).holds(at) }
+  claim if (old @used).holds(end - 1) and (old @used).is_hole(end, new_end) {
+    @usage() == (old self).usage()
+  }
+
+  claim every from: Granule, is_first: Bool {
+    if (old self).is_sound()
+        and (old self).has_piece(from, end, is_first)
+        and (old @used).is_hole(end, new_end) {
+      @is_sound() and moves_end(old self, self, from, end, new_end, is_first)
+    }
+  } by {
+    longer_piece_leaves_others(old self, self, from, end, new_end, is_first)
+  }
+
   added = Granules.span(end, new_end)
   @used = @used.plus(added)
   @busy = marked(@busy, added, @usage_of(end - 1))
+  prove every at: Granule {
+    @used.holds(at) == ((old @used).holds(at) or end <= at < new_end)
+  }
+
+  prove every at: Granule {
+    @usage_at(at) == (old self).usage_at(if end <= at < new_end { end - 1 } else { at })
+  }
+
+  prove every usage: Usage {
+    if (old @used).holds(end - 1) and (old @used).is_hole(end, new_end) {
+      @is_only_for(usage) == (old self).is_only_for(usage)
+    }
+  }
 }
 
 pub fn Layout.remove(edit self, freed: Granules) {
@@ -92,7 +121,11 @@ pub fn Layout.remove(edit self, freed: Granules) {
   @starts = @starts.minus(freed)
 }
 
-pub fn Layout.set_overflow(edit self, overflow: Size) { @overflow = overflow }
+pub fn Layout.set_overflow(edit self, overflow: Size) {
+  claim identical(self, (old self).with_overflow(overflow))
+
+  @overflow = overflow
+}
 
 // Returns the length in granules of the block that starts here, if one does.
 pub fn Layout.block_length(self, start: Granule) -> Size? {
@@ -105,6 +138,8 @@ pub fn Layout.block_length(self, start: Granule) -> Size? {
 }
 
 pub fn Layout.usage_of(self, at: Granule) -> Usage {
+  claim result == @usage_at(at)
+
   if @busy.has(at) { :busy } else { :read_mostly }
 }
 
@@ -194,14 +229,6 @@ pub spec fn lacks_piece(fewer: Layout, more: Layout, from: Int, to: Int, is_firs
     }
 }
 
-// The set has all or none of each piece.
-pub spec fn Layout.is_whole(self, freed: Granules) -> Bool {
-  opaque
-  every at in 1..granules_per_page {
-    if @continues(at) { freed.holds(at) == freed.holds(at - 1) }
-  }
-}
-
 pub spec fn Layout.without(self, freed: Granules) -> Layout {
   opaque
 
@@ -209,6 +236,70 @@ pub spec fn Layout.without(self, freed: Granules) -> Layout {
   claim identical(result.used, @used.minus(freed))
 
   Layout { ..self, used: @used.minus(freed), starts: @starts.minus(freed) }
+}
+
+pub spec fn Layout.with_overflow(self, overflow: Size) -> Layout {
+  opaque
+
+  claim result.overflow == overflow and identical(result.used, @used)
+
+  Layout { ..self, overflow }
+}
+
+// The layouts differ at most in their overflow.
+pub spec fn has_same_pieces(before: Layout, after: Layout) -> Bool {
+  identical(after.used, before.used)
+    and after.usage() == before.usage()
+    and (every at: Granule { after.usage_at(at) == before.usage_at(at) })
+    and every from: Granule, to: Length, is_first: Bool {
+      after.has_piece(from, to, is_first) == before.has_piece(from, to, is_first)
+    }
+}
+
+// One piece has a new end, and the others are as they were. An end that isn't past the piece's
+// start means that there's no such piece.
+pub spec fn moves_end(
+  before: Layout,
+  after: Layout,
+  from: Int,
+  to: Int,
+  new_to: Int,
+  is_first: Bool,
+) -> Bool {
+  (every start: Granule, end: Length, first: Bool {
+    is_moved = start == from and first == is_first
+    after.has_piece(start, end, first)
+      == ((is_moved and end == new_to and from < new_to)
+        or (before.has_piece(start, end, first) and not (is_moved and end == to)))
+  })
+    and every at: Granule {
+      if before.used.holds(at) and after.used.holds(at) {
+        after.usage_at(at) == before.usage_at(at)
+      }
+    }
+}
+
+// These granules are a piece, or the end of one that doesn't overflow.
+pub spec fn Layout.can_free(self, from: Int, to: Int) -> Bool {
+  opaque
+
+  claim if result { 0 <= from < to <= granules_per_page and @used.holds(from) }
+
+  0 <= from < to <= granules_per_page
+    and @used.holds(from)
+    and not @continues(to)
+    and (from == 0 or @overflow == 0)
+}
+
+// The second layout is the first without these granules.
+pub spec fn frees(before: Layout, after: Layout, from: Int, to: Int) -> Bool {
+  opaque
+  (after.overflow == before.overflow or identical(after, Layout.blank())) and every at: Granule {
+    is_kept = not from <= at < to
+    after.used.holds(at) == (before.used.holds(at) and is_kept)
+      and after.starts.holds(at) == (before.starts.holds(at) and is_kept)
+      and (after.usage_at(at) == before.usage_at(at) or not after.used.holds(at))
+  }
 }
 
 pub proof fn pieces_are_apart(blocks: Layout, from: Int, to: Int, is_first: Bool) {
@@ -241,43 +332,78 @@ pub proof fn overflow_fills_page(blocks: Layout) {
       and every at: Granule { blocks.used.holds(at) })
 }
 
-pub proof fn stays_whole(
-  blocks: Layout,
-  freed: Granules,
-  from: Granule,
-  to: Length,
+proof fn longer_piece_leaves_others(
+  before: Layout,
+  after: Layout,
+  from: Int,
+  to: Int,
+  new_to: Int,
   is_first: Bool,
 ) {
+  require before.is_sound(), before.has_piece(from, to, is_first), before.used.is_hole(to, new_to)
+  require after.overflow == before.overflow, identical(after.starts, before.starts)
+  require every at: Granule {
+    after.used.holds(at) == (before.used.holds(at) or to <= at < new_to)
+  }
+
+  require every at: Granule {
+    to <= at < new_to or after.usage_at(at) == before.usage_at(at)
+  }
+
+  claim after.is_sound() and moves_end(before, after, from, to, new_to, is_first)
+
+  prove after.has_piece(from, new_to, is_first)
+
+  pieces_are_apart(before, from, to, is_first)
+  pieces_are_apart(after, from, new_to, is_first)
+}
+
+pub proof fn piece_is_in_use(blocks: Layout, from: Int, to: Int, is_first: Bool) {
   require blocks.has_piece(from, to, is_first)
-  claim blocks.is_whole(Granules.span(from, to))
-  claim if blocks.is_whole(freed) or freed.is_hole(0, granules_per_page) {
-    blocks.is_whole(freed.plus(Granules.span(from, to)))
+  claim every at in from..to { blocks.used.holds(at) }
+}
+
+pub proof fn overflow_leaves_pieces(blocks: Layout, overflow: Size) {
+  claim has_same_pieces(blocks, blocks.with_overflow(overflow))
+  claim if blocks.is_sound() and blocks.has_piece(0, granules_per_page, true) {
+    blocks.with_overflow(overflow).is_sound()
   }
 }
 
-pub proof fn other_pieces_remain(blocks: Layout, freed: Granules) {
-  require blocks.is_sound(), blocks.is_whole(freed)
-  claim every from: Granule, to: Length, is_first: Bool {
-    blocks.without(freed).has_piece(from, to, is_first)
-      == (blocks.has_piece(from, to, is_first) and not freed.holds(from))
-  } by {
-    all_or_none(blocks, freed, from, to, is_first)
-  }
-
-  claim blocks.without(freed).is_sound()
+pub proof fn end_can_be_freed(blocks: Layout, from: Int, to: Int, is_first: Bool, cut: Int) {
+  require blocks.is_sound(), blocks.has_piece(from, to, is_first), from <= cut < to
+  require cut == from or blocks.overflow == 0
+  claim blocks.can_free(cut, to)
 }
 
-proof fn all_or_none(blocks: Layout, freed: Granules, from: Int, to: Int, is_first: Bool) {
-  require blocks.is_whole(freed)
-  claim if blocks.has_piece(from, to, is_first) {
-    every at in from..to { freed.holds(at) == freed.holds(from) }
-  }
-}
-
-// The second layout is the first without this piece, which has left a hole.
-pub spec fn frees_piece(before: Layout, after: Layout, from: Int, to: Int, is_first: Bool) -> Bool {
-  after.is_sound() and lacks_piece(after, before, from, to, is_first) and every at: Granule {
+pub proof fn freeing_leaves_hole(before: Layout, after: Layout, from: Int, to: Int) {
+  require before.is_sound(), before.can_free(from, to), frees(before, after, from, to)
+  claim after.is_sound()
+  claim every at: Granule {
     after.used.holds(at) == (before.used.holds(at) and not from <= at < to)
+  }
+
+  claim if after.used.is_hole(0, granules_per_page) { frees(before, Layout.blank(), from, to) }
+}
+
+pub proof fn freeing_moves_end(
+  before: Layout,
+  after: Layout,
+  from: Int,
+  to: Int,
+  is_first: Bool,
+  cut: Int,
+) {
+  require before.is_sound(), before.has_piece(from, to, is_first), from <= cut < to
+  require frees(before, after, cut, to)
+  claim moves_end(before, after, from, to, cut, is_first)
+  claim after.overflow == before.overflow or identical(after, Layout.blank())
+  claim every at: Granule { before.used.holds(at) or not after.used.holds(at) }
+
+  pieces_are_apart(before, from, to, is_first)
+  if from < cut {
+    prove after.has_piece(from, cut, is_first)
+    pieces_are_apart(after, from, cut, is_first)
   }
 }
 

@@ -52,6 +52,10 @@ pub fn UnusedPages.take_run(edit self, count: Size) -> Page? {
 
 // Counts the unused pages that come straight after one that's in use.
 pub fn UnusedPages.run_after(self, page: Page) -> Size {
+  claim if @is_sound() and page < @capacity and not @has(page) {
+    @has_run(page + 1, result) and not @has(page + 1 + result)
+  }
+
   next = page + 1
   end = if next == @top { @capacity } else { @end_by_start.get(next) else next }
   end - next
@@ -59,6 +63,17 @@ pub fn UnusedPages.run_after(self, page: Page) -> Size {
 
 // Marks the first pages of a gap as used, or else the first ones from the top.
 pub fn UnusedPages.take_from(edit self, start: Page, count: Size) {
+  claim @capacity == old @capacity
+  claim if (old self).is_sound()
+      and count > 0
+      and (old self).has_run(start, count)
+      and not (old self).has(start - 1) {
+    @is_sound() and every page: Page {
+      @has(page) == ((old self).has(page) and not start <= page < start + count)
+    }
+  }
+
+  proof run_fits_gap(self, start, count)
   if start == @top {
     @top += count
   } else {
@@ -160,5 +175,22 @@ proof fn run_is_in_one_gap(pages: UnusedPages, first: Page, count: Size) {
 
   prove every start: Page {
     pages.gap_at(start) == 0 or not pages.has(start + pages.gap_at(start))
+  }
+}
+
+proof fn run_fits_gap(pages: UnusedPages, first: Page, count: Size) {
+  claim if pages.is_sound()
+      and count > 0
+      and pages.has_run(first, count)
+      and not pages.has(first - 1) {
+    first == pages.top or pages.gap_at(first) >= count
+  }
+
+  if pages.is_sound() and count > 0 and pages.has_run(first, count) and not pages.has(first - 1) {
+    prove pages.has(first) and first <= pages.top
+    if first < pages.top {
+      prove pages.gap_at(first) > 0
+      prove not pages.has(first + pages.gap_at(first))
+    }
   }
 }

@@ -27,18 +27,23 @@ proof fn others_keep_blocks(before: Machine, after: Machine, space: SpaceId) {
   }
 }
 
-proof fn note_hides_pieces(state: PageState) {
-  require state.is_sound()
-  claim every from: Granule, to: Length, is_first: Bool {
-    state.blocks().has_piece(from, to, is_first)
-      == (state.layout is some(all)
-        and all.has_piece(from, to, is_first)
-        and not (state.note is some(freed) and freed.holds(from)))
+proof fn note_frees_span(state: PageState, note: Granules, from: Granule, to: Length) {
+  require state.is_in_use()
+  require every at: Granule {
+    note.holds(at) == (from <= at < to or (state.note is some(freed) and freed.holds(at)))
   }
 
-  if state.layout is some(all) and state.note is some(freed) {
-    layout.other_pieces_remain(all, freed)
-  }
+  claim layout.frees(state.blocks(), PageState { ..state, note }.blocks(), from, to)
+}
+
+proof fn freeing_removes_piece(before: Layout, after: Layout, from: Int, to: Int, is_first: Bool) {
+  require before.is_sound(),
+    before.has_piece(from, to, is_first),
+    layout.frees(before, after, from, to)
+  claim lacks_piece(after, before, from, to, is_first)
+
+  layout.freeing_moves_end(before, after, from, to, is_first, from)
+  layout.pieces_are_apart(before, from, to, is_first)
 }
 
 // Two Blocks are the same one if they only differ in how much of the last granule they use.

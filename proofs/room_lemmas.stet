@@ -20,7 +20,10 @@ proof fn index_lists_holes(machine: Machine, space: SpaceId, length: Size) {
 proof fn listed_page_is_in_use(state: PageState, usage: PageUsage) {
   require state.is_sound()
   claim if state.private_bounds.of(usage) > 0 {
-    state.is_private() and state.blocks().usage() == usage and state.note is none
+    state.is_private()
+      and state.blocks().usage() == usage
+      and state.note is none
+      and state.overflow is none
   }
 
   claim if state.shared_bounds.of(usage) > 0 {

@@ -63,6 +63,8 @@ pub spec fn Block.is_apart_from(self, other: Block) -> Bool {
 
 spec fn Block.first_page(self) -> Page { @address / page_size }
 
+spec fn Block.last_page(self) -> Page { (@end() - 1) / page_size }
+
 spec fn Block.is_on(self, page: Page) -> Bool {
   @first_page() <= page and page * page_size < @end()
 }

@@ -60,6 +60,12 @@ spec fn copies_nothing(before: Machine, after: Machine, space: SpaceId) -> Bool 
   }
 }
 
+spec fn Machine.owns_pages(self, space: SpaceId, block: Block) -> Bool {
+  every page: Page {
+    if block.is_on(page) { @state(space, page).is_private() }
+  }
+}
+
 // Everything on the block's pages has this usage.
 spec fn is_among_its_kind(machine: Machine, space: SpaceId, block: Block, usage: Usage) -> Bool {
   every page: Page {
@@ -98,6 +104,7 @@ spec fn PageState.offers(
 spec fn PageState.is_new_page_of(self, block: Block, page: Page, usage: Usage) -> Bool {
   is_first = page == block.first_page()
   @is_sound()
+    and @is_private()
     and @blocks().is_only_for(usage)
     and @blocks().has_only(block.to(page), is_first)
     and (not is_first or @blocks().overflow == block.length() - block.to(page))

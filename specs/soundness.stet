@@ -33,6 +33,8 @@ spec data PageState {
   layout: Layout? = none,  // This is the layout of its frame, if it has one.
   is_shared: Bool = false,
   note: Granules? = none,
+  // This is the worker's own, if it has resized the block that starts here.
+  overflow: Size? = none,
   is_within_capacity: Bool = false,
   is_listed_unused: Bool = false,
   private_bounds: Bounds = Bounds {},
@@ -47,6 +49,7 @@ spec fn Machine.state(self, space: SpaceId, page: Page) -> PageState {
     layout: if frame != frames.no_frame and frame < @layouts.size { @layouts[frame] } else { none },
     is_shared: @memory.shares(space, page),
     note: if books.notes.has(page) { books.notes[page] } else { none },
+    overflow: if books.overflows.has(page) { books.overflows[page] } else { none },
     is_within_capacity: page < books.unused.capacity,
     is_listed_unused: books.unused.has(page),
     private_bounds: bounds_in(books.private_holes, page),
@@ -61,11 +64,12 @@ spec fn PageState.is_private(self) -> Bool { @is_in_use() and not @is_shared }
 // The blocks that the worker has on the page, which leaves out those in its note.
 spec fn PageState.blocks(self) -> Layout {
   all = @layout else return Layout.blank()
-  if @note is some(freed) { all.without(freed) } else { all }
+  left = if @note is some(freed) { all.without(freed) } else { all }
+  if @overflow is some(overflow) { left.with_overflow(overflow) } else { left }
 }
 
 // A page in use has a block on it, and just one index lists it, with a bound that covers its holes.
-// Only a shared page has a note.
+// Only a shared page has a note, or an overflow of the worker's own.
 spec fn PageState.is_sound(self) -> Bool {
   opaque
   if @is_in_use() {
@@ -77,10 +81,11 @@ spec fn PageState.is_sound(self) -> Bool {
       and if @is_shared {
         @private_bounds.are_zero()
       } else {
-        @shared_bounds.are_zero() and @note is none
+        @shared_bounds.are_zero() and @note is none and @overflow is none
       }
   } else {
     @note is none
+      and @overflow is none
       and @private_bounds.are_zero()
       and @shared_bounds.are_zero()
       and @is_listed_unused == @is_within_capacity
@@ -92,7 +97,6 @@ spec fn PageState.is_consistent(self) -> Bool {
   @layout is some(all)
     and all.is_sound()
     and @blocks().is_sound()
-    and (if @note is some(freed) { all.is_whole(freed) } else { true })
     and @is_within_capacity
     and not @is_listed_unused
 }

@@ -93,6 +93,12 @@ pub spec fn Heap.is_unused(self, worker: Worker, spot: Block) -> Bool {
   @runs(worker) and @machine.is_unused(worker.space, spot)
 }
 
+pub spec fn Heap.has_room_to_grow(self, worker: Worker, block: Block, size: Size) -> Bool {
+  @has_block(worker, block)
+    and size > block.size
+    and @machine.has_room_in_place(worker.space, block, size)
+}
+
 spec fn is_control(byte: u8) -> Bool { byte <= 31 or byte == 127 }
 
 spec fn is_one_line(text: [u8]) -> Bool {

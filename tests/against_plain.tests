@@ -122,6 +122,8 @@ fn Pair.resize(edit self, who: Size, index: Size, new_size: NewSize, cut: Pick) 
   before = @heap.report(worker)
   pages_before = @heap.pages_in_use()
   private_holes = before.private_pages.flat_map(page => @plain.holes(who, page))
+  usage = @plain.workers[who].blocks[index].usage
+  had_unused_page = before.private_pages.size + before.shared_page_count < @plain.capacity
   resized = @plain.resize(who, index, block, size, "step {@steps}") else {
     expect @heap.resize(worker, block, size) fails :out_of_room
     return
@@ -135,6 +137,10 @@ fn Pair.resize(edit self, who: Size, index: Size, new_size: NewSize, cut: Pick) 
   expect copies <= if private_holes.any(hole => hole.size >= size) { 0 } else { 1 }
   if size <= block.size {
     expect resized.address == block.address and copies == 0 and @heap.pages_in_use() <= pages_before
+  }
+
+  if resized.address != block.address and had_unused_page {
+    expect @plain.usages_on(who, resized.address / 4096).all(each => each == usage)
   }
 }
 

@@ -1,0 +1,177 @@
+// Says what a resize does to a worker's blocks.
+
+part of forkheap
+
+// The worker has the resized block in place of the old one, and its other blocks are as they were.
+spec fn replaces_block(
+  before: Machine,
+  after: Machine,
+  space: SpaceId,
+  block: Block,
+  resized: Block,
+) -> Bool {
+  after.is_sound()
+    and keeps_workers(before, after, space)
+    and keeps_others(before, after, space)
+    and swaps_block(before, after, space, block, resized)
+    and (every other: Block {
+      if before.has_block(space, other) and other.address != block.address {
+        keeps_bytes(before, after, space, other)
+      }
+    })
+    and every at in 0..resized.size {
+      after.byte_at(space, resized.address + at)
+        == if at < block.size { before.byte_at(space, block.address + at) } else { 0 }
+    }
+}
+
+// The same, for the blocks and their usages, and not their bytes.
+spec fn swaps_block(
+  before: Machine,
+  after: Machine,
+  space: SpaceId,
+  block: Block,
+  resized: Block,
+) -> Bool {
+  after.has_block(space, resized)
+    and (every other: Block {
+      (before.has_block(space, other) and other.address != block.address)
+        == (after.has_block(space, other) and other.address != resized.address)
+    })
+    and (every other: Block, usage: Usage {
+      if before.has_block(space, other)
+          and after.has_block(space, other)
+          and before.is_for(space, other, usage) {
+        after.is_for(space, other, usage)
+      }
+    })
+    and every usage: Usage {
+      if before.is_for(space, block, usage) { after.is_for(space, resized, usage) }
+    }
+}
+
+// The same, in terms of pages, for a block that stays where it is.
+spec fn resizes_pieces(
+  before: Machine,
+  after: Machine,
+  space: SpaceId,
+  block: Block,
+  resized: Block,
+) -> Bool {
+  resized.address == block.address
+    and after.state(space, block.first_page()).blocks().overflow == resized.overflow()
+    and every page: Page {
+      resizes_piece(
+        before.state(space, page).blocks(),
+        after.state(space, page).blocks(),
+        block,
+        resized,
+        page,
+      )
+    }
+}
+
+spec fn resizes_piece(
+  before: Layout,
+  after: Layout,
+  block: Block,
+  resized: Block,
+  page: Page,
+) -> Bool {
+  opaque
+  is_first = page == block.first_page()
+  layout.moves_end(before, after, block.from(page), block.to(page), resized.to(page), is_first)
+    and (is_first
+      or after.overflow == before.overflow
+      or identical(before, Layout.blank())
+      or identical(after, Layout.blank()))
+}
+
+spec fn Block.overflow(self) -> Int { max(@length() - granules_per_page, 0) }
+
+spec fn Machine.first_usage(self, space: SpaceId, block: Block) -> Usage {
+  @state(space, block.first_page()).blocks().usage_at(block.from(block.first_page()))
+}
+
+// A block's bytes have gone to the start of another, and it has been freed.
+spec fn moves_bytes(
+  before: Machine,
+  after: Machine,
+  space: SpaceId,
+  block: Block,
+  moved: Block,
+) -> Bool {
+  after.is_sound()
+    and keeps_workers(before, after, space)
+    and keeps_others(before, after, space)
+    and after.copies(space) == before.copies(space)
+    and keeps_usages(after, before, space)
+    and (every other: Block {
+      after.has_block(space, other)
+        == (before.has_block(space, other) and other.address != block.address)
+    })
+    and (every other: Block {
+      if after.has_block(space, other) and other.address != moved.address {
+        keeps_bytes(before, after, space, other)
+      }
+    })
+    and every at in 0..moved.size {
+      after.byte_at(space, moved.address + at) == before.byte_at(
+        space,
+        if at < block.size { block.address + at } else { moved.address + at },
+      )
+    }
+}
+
+// Nothing but a page's overflow has changed.
+spec fn changes_overflow(before: Machine, after: Machine, space: SpaceId, page: Page) -> Bool {
+  changes_only(before, after, space, page)
+    and identical(after.memory, before.memory)
+    and after.state(space, page).is_sound()
+    and after.state(space, page).is_in_use()
+    and layout.has_same_pieces(
+      before.state(space, page).blocks(),
+      after.state(space, page).blocks(),
+    )
+}
+
+// At this size, the block would be clear of the worker's other blocks, and within its capacity. It
+// would lie on one page or start one, and any further page that it reached would be unused.
+spec fn Machine.has_room_in_place(self, space: SpaceId, block: Block, size: Size) -> Bool {
+  larger = Block { ..block, size }
+  larger.has_shape()
+    and larger.end() <= @capacity(space) * page_size
+    and (every other: Block {
+      if @has_block(space, other) and other.address != block.address { other.is_apart_from(larger) }
+    })
+    and every other: Block, page: Page {
+      if @has_block(space, other) and other.is_on(page) and larger.is_on(page) { block.is_on(page) }
+    }
+}
+
+// The layout of the block's last page, and the list of unused pages, have room for the larger one.
+spec fn Machine.can_grow(self, space: SpaceId, block: Block, larger: Block) -> Bool {
+  last = block.last_page()
+  larger.has_shape()
+    and @state(space, last).blocks().used.is_hole(block.to(last), larger.to(last))
+    and every page: Page {
+      if last < page <= larger.last_page() { @state(space, page).is_listed_unused }
+    }
+}
+
+// A block lies on one page, or starts at the start of one.
+spec fn Block.has_shape(self) -> Bool { @address % page_size == 0 or @last_page() == @first_page() }
+
+// The worker's bytes are as they were, except that these are zero.
+spec fn has_zeroed(before: Machine, after: Machine, space: SpaceId, from: Int, to: Int) -> Bool {
+  every at: Int {
+    after.byte_at(space, at) == if from <= at < to { 0 } else { before.byte_at(space, at) }
+  }
+}
+
+// The worker's list has gained no copy, or just one, which has this cause.
+spec fn copies_at_most_one(before: Machine, after: Machine, space: SpaceId, cause: Cause) -> Bool {
+  after.copies(space) == before.copies(space) or any page: Page {
+    before.state(space, page).is_shared and reports_copy(before, after, space, page, cause)
+  }
+}
