@@ -299,10 +299,9 @@ inline fn Machine.add_pages(edit self, space: SpaceId, block: Block, from: Page,
   length = length_of(block.size)
   for page in from..first + length.ceil_div(granules_per_page) {
     invariant changes_pages(old self, self, space, from, page)
-    invariant leaves_others_alone(old @memory, @memory, space)
-      and copies_nothing(old self, self, space)
+
+    // Each page so far is private, and has just the block's piece on it.
     invariant every each in from..page { @state(space, each).is_new_page_of(block, each, usage) }
-    invariant every at: Int { @byte_at(space, at) == (old self).byte_at(space, at) }
 
     here = min(length - (page - first) * granules_per_page, granules_per_page)
     blocks = if page == first {

@@ -122,7 +122,6 @@ fn Machine.move(edit self, space: SpaceId, block: Block, moved: Block) fails Pro
     bytes = copy @memory.load(space, piece.page)[piece.offset..piece.offset + piece.size]
     prove every at in 0..piece.size { bytes[at] == @byte_at(space, block.address + done + at) }
     address = moved.address + done
-    prove moved.is_on(address / page_size)
     @store(space, address / page_size, address % page_size, bytes)
   })
 
@@ -151,7 +150,6 @@ fn Machine.has_room_to_grow(self, space: SpaceId, block: Block, size: Size) -> B
   page = last_page_of(block)
   prove @state(space, page).is_consistent()
   used = @books[space].own_blocks(page, @layouts[@memory.frame_in_use(space, page)]).used
-  prove identical(used, @state(space, page).blocks().used)
   prove every each: Page {
     @state(space, each).is_listed_unused == @books[space].unused.has(each)
   }
@@ -219,17 +217,12 @@ fn Machine.grow(edit self, space: SpaceId, block: Block, larger: Block, usage: U
 
   prove every each: Page {
     if each > page and larger.is_on(each) { @state(space, each).blocks().usage_at(0) == usage }
-  } by {
-    new_page_resizes_piece(@state(space, each), block, larger, each, usage)
   }
 
   prove changes_pages(old self, self, space, block.first_page(), larger.last_page() + 1)
-  prove @has_sound_pages()
   proof others_keep_blocks(old self, self, space)
   proof pieces_resize_block(old self, self, space, block, larger)
-  prove every at: Int { @byte_at(space, at) == extended.byte_at(space, at) }
   prove every at in (page + 1) * page_size..larger.end() { (old self).byte_at(space, at) == 0 } by {
-    prove page < at / page_size <= larger.last_page()
     unused_page_has_no_bytes(old self, space, at)
   }
 
@@ -267,10 +260,7 @@ fn Machine.grow_on_last_page(edit self, space: SpaceId, block: Block, larger: Bl
 
   page = last_page_of(block)
   offset = block.address + block.size - page * page_size
-  if offset == page_size {
-    proof same_end_is_no_change(was.blocks(), was.blocks(), block, larger, page)
-    return
-  }
+  if offset == page_size { return }
 
   if @is_shared(space, page) {
     @copy_page(space, page, :resize(Resize { from: block, to: larger, label }))
@@ -305,7 +295,6 @@ fn Machine.extend_piece(edit self, space: SpaceId, page: Page, block: Block, lar
   blocks.extend(end, new_end)
   prove blocks.is_sound() and blocks.usage() == was.blocks().usage()
   prove layout.moves_end(was.blocks(), blocks, block.from(page), end, new_end, is_first)
-  prove resizes_piece(was.blocks(), blocks, block, larger, page)
   prove every from: Granule, to: Length {
     if blocks.used.is_hole(from, to) { was.blocks().used.is_hole(from, to) }
   }
@@ -401,7 +390,6 @@ fn Machine.shrink(edit self, space: SpaceId, block: Block, smaller: Block) {
   proof others_keep_blocks(old self, self, space)
   proof pieces_resize_block(old self, self, space, block, smaller)
   proof bytes_stay_in_use(old self, self, space)
-  prove keeps_bytes(old self, self, space, smaller)
 }
 
 // Frees the granules that a block has and the smaller one doesn't.
@@ -425,7 +413,6 @@ fn Machine.free_end(edit self, space: SpaceId, block: Block, smaller: Block) {
     invariant 0 <= done <= block.end() - cut
     invariant done == 0 or cut + done == block.end() or (cut + done) % page_size == 0
     invariant @has_sound_pages() and only_lets_go(old self, self, space)
-    invariant @memory.frames_in_use() <= (old @memory).frames_in_use()
     invariant changes_pages(old self, self, space, cut / page_size, page_after(cut, done))
     invariant @state(space, first).blocks().overflow == smaller.overflow()
     invariant every page: Page {
@@ -443,7 +430,6 @@ fn Machine.free_end(edit self, space: SpaceId, block: Block, smaller: Block) {
     spec was = @state(space, piece.page)
     prove identical(was, (old self).state(space, piece.page)) and block.is_on(piece.page)
     prove (old self).has_piece(space, block, piece.page) and was.is_in_use() and was.is_consistent()
-    prove piece.from() == max(smaller.to(piece.page), 0) and piece.to() == block.to(piece.page)
     proof end_piece_can_be_freed(was.blocks(), block, smaller, piece.page)
     @free_piece(space, piece)
     proof freeing_resizes_piece(

@@ -352,9 +352,6 @@ proof fn longer_piece_leaves_others(
 
   claim after.is_sound() and moves_end(before, after, from, to, new_to, is_first)
 
-  prove after.has_piece(from, new_to, is_first)
-
-  pieces_are_apart(before, from, to, is_first)
   pieces_are_apart(after, from, new_to, is_first)
 }
 
@@ -400,11 +397,7 @@ pub proof fn freeing_moves_end(
   claim after.overflow == before.overflow or identical(after, Layout.blank())
   claim every at: Granule { before.used.holds(at) or not after.used.holds(at) }
 
-  pieces_are_apart(before, from, to, is_first)
-  if from < cut {
-    prove after.has_piece(from, cut, is_first)
-    pieces_are_apart(after, from, cut, is_first)
-  }
+  if from < cut { prove after.has_piece(from, cut, is_first) }
 }
 
 // These two return the ends of the piece that a granule is in.

@@ -187,10 +187,6 @@ proof fn run_fits_gap(pages: UnusedPages, first: Page, count: Size) {
   }
 
   if pages.is_sound() and count > 0 and pages.has_run(first, count) and not pages.has(first - 1) {
-    prove pages.has(first) and first <= pages.top
-    if first < pages.top {
-      prove pages.gap_at(first) > 0
-      prove not pages.has(first + pages.gap_at(first))
-    }
+    if first < pages.top { prove not pages.has(first + pages.gap_at(first)) }
   }
 }

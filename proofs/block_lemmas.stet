@@ -43,7 +43,6 @@ proof fn freeing_removes_piece(before: Layout, after: Layout, from: Int, to: Int
   claim lacks_piece(after, before, from, to, is_first)
 
   layout.freeing_moves_end(before, after, from, to, is_first, from)
-  layout.pieces_are_apart(before, from, to, is_first)
 }
 
 // Two Blocks are the same one if they only differ in how much of the last granule they use.

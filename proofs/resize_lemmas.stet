@@ -17,8 +17,6 @@ proof fn block_has_shape(machine: Machine, space: SpaceId, block: Block) {
   prove machine.has_complete_blocks(space)
   prove machine.has_piece(space, block, page) and machine.state(space, page).is_consistent()
   layout.pieces_are_apart(blocks, block.from(page), block.to(page), true)
-  prove blocks.has_block(block.from(page), block.length())
-  prove block.from(page) + block.length() - blocks.overflow == block.to(page)
   layout.overflow_fills_page(blocks)
 }
 
@@ -54,7 +52,6 @@ proof fn page_has_resized_piece(
   require resized.address == block.address, block.address % granule_size == 0, resized.is_on(page)
   claim after.has_piece(resized.from(page), resized.to(page), page == resized.first_page())
 
-  prove 0 <= block.from(page) < resized.to(page) <= granules_per_page
   prove layout.moves_end(
     before,
     after,
@@ -84,24 +81,8 @@ proof fn page_keeps_other_blocks(
     after.has_block(start, length) == before.has_block(start, length)
   }
 
-  prove layout.moves_end(
-    before,
-    after,
-    block.from(page),
-    block.to(page),
-    resized.to(page),
-    page == block.first_page(),
-  )
   prove every end: Length {
     after.has_piece(start, end, true) == before.has_piece(start, end, true)
-  }
-
-  if before.has_piece(0, granules_per_page, true) {
-    layout.pieces_are_apart(before, 0, granules_per_page, true)
-  }
-
-  if after.has_piece(0, granules_per_page, true) {
-    layout.pieces_are_apart(after, 0, granules_per_page, true)
   }
 
   prove after.overflow == before.overflow
@@ -142,9 +123,6 @@ proof fn other_blocks_stay(
 
   first = block.first_page()
   prove after.has_piece(space, resized, first) and before.has_piece(space, block, first)
-  prove resized.overflow() == 0
-    or (resized.from(first) == 0 and resized.to(first) == granules_per_page)
-  prove block.overflow() == 0 or (block.from(first) == 0 and block.to(first) == granules_per_page)
   prove every other: Block {
     if other.address != block.address and other.address % granule_size == 0 {
       after.has_block(space, other) == before.has_block(space, other)
@@ -154,8 +132,6 @@ proof fn other_blocks_stay(
     was = before.state(space, page).blocks()
     now = after.state(space, page).blocks()
     page_keeps_other_blocks(was, now, block, resized, page, other.from(page))
-    prove now.has_block(other.from(page), other.length())
-      == was.has_block(other.from(page), other.length())
   }
 }
 
@@ -178,7 +154,6 @@ proof fn other_pieces_stay(
 
   block_has_shape(before, space, block)
   block_has_shape(before, space, other)
-  blocks_are_apart(before, space, block, other)
   prove before.has_piece(space, other, page)
   prove other.from(page) != block.from(page) or other.to(page) != block.to(page)
   prove resizes_piece(
@@ -188,7 +163,6 @@ proof fn other_pieces_stay(
     resized,
     page,
   )
-  prove after.has_piece(space, other, page)
 }
 
 proof fn one_block_per_address(machine: Machine, space: SpaceId, block: Block) {
@@ -224,7 +198,6 @@ proof fn resized_blocks_are_sound(
   block_has_shape(before, space, block)
   other_blocks_stay(before, after, space, block, resized)
   one_block_per_address(before, space, block)
-  one_block_per_address(after, space, resized)
   prove every other: Block, page: Page {
     if after.has_block(space, other) and other.is_on(page) { after.has_piece(space, other, page) }
   } by {
@@ -248,12 +221,10 @@ proof fn resized_blocks_are_sound(
       prove after.has_block(space, resized)
     } else {
       prove was.has_piece(from, to, is_first)
-      layout.pieces_are_apart(was, from, to, is_first)
       prove not (block.is_on(page) and from == block.from(page)) by {
         if block.is_on(page) { prove before.has_piece(space, block, page) }
       }
 
-      prove before.has_no_stray_piece(space)
       prove every owner: Block {
         if before.has_block(space, owner) and owner.is_on(page) and owner.from(page) == from {
           after.has_block(space, owner)
@@ -284,8 +255,6 @@ proof fn pieces_resize_block(
   block_has_shape(before, space, block)
   other_blocks_stay(before, after, space, block, resized)
   resized_blocks_are_sound(before, after, space, block, resized)
-  one_block_per_address(before, space, block)
-  one_block_per_address(after, space, resized)
   prove every page: Page {
     if resized.is_on(page) and block.is_on(page) {
       after.state(space, page).blocks().usage_at(block.from(page))
@@ -304,8 +273,6 @@ proof fn pieces_resize_block(
 
   prove every usage: Usage {
     if before.is_for(space, block, usage) { after.is_for(space, resized, usage) }
-  } by {
-    prove before.first_usage(space, block) == usage
   }
 
   prove every other: Block, page: Page {
@@ -314,9 +281,7 @@ proof fn pieces_resize_block(
         == before.state(space, page).blocks().usage_at(other.from(page))
     }
   } by {
-    if other.address == block.address {
-      prove resized.is_on(page) and block.is_on(page)
-    } else {
+    if other.address != block.address {
       other_pieces_stay(before, after, space, block, resized, other, page)
     }
   }
@@ -405,17 +370,6 @@ proof fn end_piece_can_be_freed(blocks: Layout, block: Block, smaller: Block, pa
   require smaller.to(page) < block.to(page),
     page != block.first_page() or blocks.overflow == smaller.overflow()
   claim blocks.can_free(max(smaller.to(page), 0), block.to(page))
-
-  layout.overflow_fills_page(blocks)
-  layout.pieces_are_apart(blocks, block.from(page), block.to(page), page == block.first_page())
-  prove blocks.overflow == 0
-  layout.end_can_be_freed(
-    blocks,
-    block.from(page),
-    block.to(page),
-    page == block.first_page(),
-    max(smaller.to(page), 0),
-  )
 }
 
 proof fn freeing_resizes_piece(
@@ -441,8 +395,6 @@ proof fn freeing_resizes_piece(
     page == block.first_page(),
     max(smaller.to(page), 0),
   )
-  prove resizes_piece(before, after, block, smaller, page)
-  if page == block.first_page() { page_has_resized_piece(before, after, block, smaller, page) }
 }
 
 proof fn move_replaces_block(
@@ -459,11 +411,6 @@ proof fn move_replaces_block(
   claim replaces_block(before, after, space, block, moved)
 
   prove moved.address != block.address and keeps_bytes(before, placed, space, block)
-  prove every usage: Usage {
-    if before.is_for(space, block, usage) { before.first_usage(space, block) == usage }
-  } by {
-    prove block.is_on(block.first_page())
-  }
 
   prove swaps_block(before, after, space, block, moved)
   prove keeps_others(before, after, space)
@@ -513,7 +460,6 @@ proof fn books_show_room_to_grow(machine: Machine, space: SpaceId, block: Block,
   larger = Block { ..block, size }
   last = block.last_page()
   block_has_shape(machine, space, block)
-  one_block_per_address(machine, space, block)
   prove every at in block.to(last)..larger.to(last) {
     not machine.state(space, last).blocks().used.holds(at)
   } by {
@@ -526,6 +472,5 @@ proof fn books_show_room_to_grow(machine: Machine, space: SpaceId, block: Block,
     if machine.state(space, page).is_in_use() { page_has_block(machine, space, page) }
     prove not machine.state(space, page).is_in_use()
       and machine.state(space, page).is_within_capacity
-    prove machine.state(space, page).is_sound()
   }
 }
