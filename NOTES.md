@@ -26,7 +26,7 @@
 - Once a worker has freed everything on a page, it lets go of it, even if it's shared, and the page is unused again.
 - A page is private when no other worker holds it. So a fork makes all of the parent's pages shared, and the last holder of a page gets it without a copy.
 - A write copies a shared page even if its bytes are the ones that were there. An empty write copies nothing.
-- A resize that adds bytes on a shared page disturbs it, even if they fit in the block's rounded-up size, or were zeros already.
+- A resize's added bytes count as landing on a shared page even if they fit in the block's rounded-up size, or were zeros already.
 - Growing also zeroes the rest of the block's rounded-up size. Shrinking writes nothing, so a Block that still matches can read what was cut off, up to that size.
 - A block that moves is placed as a new one, so rule 5 covers it. The room that it's about to leave doesn't count as a hole, for rule 13 or for `:out_of_room`.
 - A block that stays may grow on a mixed page, even if the worker has an unused one.

@@ -3,6 +3,7 @@ An allocator that keeps its own writes off pages shared with a parent process, s
 
 - Read-mostly and busy blocks go on separate pages, unless the worker has no unused page.
 - Freeing an inherited block only sets bits in a private note, of 40 bytes for each page.
+- Resizing an inherited block where it is copies at most one of its pages, and the rest stay shared.
 - Once a page is private, its holes are reused, including those in the note.
 
 ## Using it
@@ -36,9 +37,10 @@ fn main() {
 | `fork(worker)`, `exit(worker)` | Clones a worker, or ends one. |
 | `allocate(worker, size, usage)` | Returns a `Block` of zeros. The usage is `:read_mostly` or `:busy`. |
 | `free(worker, block)` | Frees a block in that worker alone. |
+| `resize(worker, block, size, label)` | Changes a block's size in that worker alone, and returns the `Block` to use from then on. Added bytes are zeros. The label is optional, and is for the report. |
 | `write(worker, block, offset, bytes, label)` | Writes into a block. The label is optional, and is for the report. |
 | `read(worker, block)`, `read_into(worker, block, offset, edit buffer)` | Returns all of a block's bytes, or fills a buffer with some of them. |
-| `report(worker)` | Lists the worker's private pages, and the write that caused each copy. |
+| `report(worker)` | Lists the worker's private pages, and the write, allocation or resize that caused each copy. |
 | `take_copies(worker)` | Returns the copies that its report would list, oldest first, and empties that list. The list has no limit, so call this now and then for a long-lived worker. |
 | `pages_in_use()` | Counts the real pages of all the workers together. |
 
@@ -52,7 +54,25 @@ A new block goes in the first of these places that fits:
 3. A hole on another private page, trying first those that are already `:mixed`, with blocks of both usages.
 4. A hole on a shared page, which is copied.
 
+## Resizing
+A block keeps its usage, and its bytes up to the smaller size. Its old size is the one in the `Block` that you pass, which is accepted afterward only if it still matches.
+
+A block that shrinks, or keeps its size, stays at its address. That writes nothing, and the room that it gives up is freed.
+
+A block that grows has room where it is if it would overlap no other block, stay within the worker's addresses, lie on one page or start at the start of one, and reach no further page that's in use. The first of these that applies decides where it goes:
+1. It stays if it has room, and either no added byte lands on a shared page or the new size is larger than a page. A shared page that added bytes land on is copied.
+2. It moves to where a new block would go, if that copies no page.
+3. It stays if it has room, and its page is copied.
+4. It moves to where a new block would go, on a shared page, which is copied.
+
+A copy's cause is then `:resize(Resize { from, to, label })`, with the `Block` that was passed and the one that was returned:
+```text
+read-mostly page 2 was copied by a resize to 13,000 bytes at 0x0 (add a theme)
+```
+
 ## What to watch for
+- A resize that moves a block needs room for both the old block and the new one, and fails with `:out_of_room` without it.
+- Moving an inherited block makes all of its bytes private, though the report lists no copy for the pages that it moves to. Even one small block after a large one, on its last page, can force that move.
 - A Block and a Worker are only numbers. A second free can free a later block at the same address, and a Worker is only meant for its own heap.
 - A parent that allocates and keeps a small block after each fork takes a new page each time, so 1,000 blocks of 32 bytes take 1,000 pages. Allocating them before the forks avoids that.
 - A block can be refused though enough bytes are free across the boundary between two pages.
@@ -61,7 +81,9 @@ A new block goes in the first of these places that fits:
 ## The demo and the benchmark
 `stet build demo/main.stet -o tmp/demo && tmp/demo` runs a blogging platform with 5.4 MB of themes and 48 workers. Together they take 5.6 MB of pages. When the demo imitates an ordinary allocator, they take 56.3 MB.
 
-`stet build bench/main.stet -o tmp/bench && tmp/bench` times 64 workers on 1 GiB of small blocks, and needs 1.6 GB. On a small cloud machine, a free and an allocation together take about 200 ns, and a fork takes 2 ms. Beside its pages and notes, a new worker costs about 10 bytes for each page up to the last one that it holds, for its page table and indexes. With their hash tables, a note takes up to 80 bytes, and a gap between its pages up to 112.
+`stet build bench/main.stet -o tmp/bench && tmp/bench` times 64 workers on 1 GiB of small blocks, and needs 1.6 GB. On a small cloud machine, a free and an allocation together take about 200 ns, and a fork takes 2 ms. Beside its pages and notes, a new worker costs about 10 bytes for each page up to the last one that it holds, for its page table and indexes. With their hash tables, a note takes up to 80 bytes, and a gap between its pages up to 112. A large block that's been resized takes one more entry in a hash table, while its first page is shared.
+
+A resize that stays takes time by the bytes that it adds or gives up. bench/growing_index.stet grows a block to 10 MB in 100,000 steps, and then once in each of 48 workers, in about 15 ms.
 
 ## What's proved
 These hold after any series of calls, for any number of workers and pages. They're numbered like the rules in NOTES.md. The claims are in forkheap.stet and report.stet, and specs/ defines their words.
@@ -71,11 +93,14 @@ These hold after any series of calls, for any number of workers and pages. They'
 3. If a block would fit among the worker's blocks on any page that it alone holds, `allocate` succeeds and copies nothing. The same goes for a long enough run of unused pages. If it would only fit on a shared page, it still succeeds. If it would fit on a private page where everything has its usage, it goes on a page that was already private.
 4. A worker's blocks never overlap. A new one reads as zeros, and a write changes just the bytes that it's given. An allocation, a write or a free leaves the worker's other blocks as they were. A freed block is refused, until a later one matches it.
 5. If a new block would fit on unused pages, it isn't put on a page where the worker has a block that was allocated for the other usage.
-6. A report lists each page that the worker alone holds, once and in order, and no other, and counts those that it shares. A write adds one copy to its list for each shared page that it lands on, and each names that write. An allocation that copies a page adds one too. Apart from `take_copies`, nothing else changes the list, and a clone's starts empty.
-7. A refused call changes nothing, except that a refused `allocate` may correct the worker's indexes of holes, which still cover every hole. No other call is refused unless its worker isn't running, it has no such block, or the bytes go past the block's end, and it gives the first of those problems that applies. `allocate` only refuses a running worker with `:out_of_room`.
+6. A report lists each page that the worker alone holds, once and in order, and no other, and counts those that it shares. A write adds one copy to its list for each shared page that it lands on, and each names that write. An allocation or a resize that copies a page adds one too. Apart from `take_copies`, nothing else changes the list, and a clone's starts empty.
+7. A refused call changes nothing, except that a refused `allocate` or `resize` may correct the worker's indexes of holes, which still cover every hole. No other call is refused unless its worker isn't running, it has no such block, or the bytes go past the block's end, and it gives the first of those problems that applies. `allocate` only refuses a running worker with `:out_of_room`. That's also the only way that `resize` refuses a block that the worker has, and it doesn't if the block has room where it is, or a new one of that size would fit.
 8. `take_copies` returns just the copies that `report` would list, in that order, and leaves none. No other call drops or reorders a running worker's copies. So what's been taken, followed by what's listed, is each copy that the worker has made, once and in order.
 9. Apart from that worker's list, the heap is exactly the same after `take_copies` as before.
 10. A printed report has one line for its totals and one for each copy, and no control character but the line feeds between them. A printed copy or cause has no control character at all.
+11. A resized block keeps its usage and its bytes up to the smaller size, and the rest read as zeros. The worker's other blocks are as they were, and it has none besides those and the resized one.
+12. Shrinking is never refused for room. It doesn't move the block, copy or change a page, or raise the number in use.
+13. A resize copies at most one page, and the copy names that resize. It copies none if the new size would fit in a hole on a page that the worker alone holds. A block with room to grow where it is stays there, if the new size is larger than a page or its page is private.
 
 Between calls, a worker only has notes for pages that it still shares, and only holds pages that it has a block on.
 
@@ -84,7 +109,9 @@ The proofs are about calls that return or are refused. That no call panics or lo
 
 ## What's only tested
 Random runs are compared, after every step, with a slow and plain version of the heap (tests/plain.tests). Most have up to 12 pages. Others start from a full heap of 300, or have blocks and gaps of about 255 pages. Beside the rules above, that covers:
-- Which of the places that fit is chosen, where rules 3 and 5 leave a choice.
+- Which of the places that fit is chosen, where rules 3, 5 and 13 leave a choice.
+- That a block that moves goes where a new one would, and so keeps rule 5.
+- That a block that fills its last page grows without a copy.
 - Each report's `note_bytes`.
 
-The memory that a new clone's books take is measured after random frees in its parent. That the heap lets go of a taken list's memory is measured too, over a million copies. The printed report's wording is tested by examples, and what each character of a label prints as by random labels. test/importer.sh uses the package from another one.
+The memory that a new clone's books take is measured after random frees in its parent. That the heap lets go of a taken list's memory is measured too, over a million copies. The printed report's wording is tested by examples, and what each character of a label prints as by random labels. test/growing_index.sh times resizes of large blocks in a built program. test/importer.sh uses the package from another one.
