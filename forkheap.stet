@@ -13,7 +13,7 @@ part proofs/block_lemmas, proofs/room_lemmas, proofs/resize_lemmas
 import ./internals/frames { FrameId, SpaceId }
 import ./internals/granules { Granule, Granules, Length, granule_size, granules_per_page }
 import ./internals/hole_index { HoleIndex }
-import ./internals/layout { Layout }
+import ./internals/layout { Layout, PageKind }
 import ./internals/memory { Memory, Page, leaves_others_alone, owner_is_alone, same_bytes }
 import ./internals/unused_pages { UnusedPages }
 

@@ -87,22 +87,22 @@ fn Machine.free_piece(edit self, space: SpaceId, piece: Piece) {
   prove was.is_private() and was.note is none and was.overflow is none and was.is_consistent()
 
   edit blocks = @layouts[@memory.frame_in_use(space, piece.page)]
-  old_usage = blocks.usage()
+  old_kind = blocks.kind()
   blocks.remove(freed)
   prove layout.frees(was.blocks(), blocks, start, end)
   proof layout.freeing_leaves_hole(was.blocks(), blocks, start, end)
   prove changes_only(old self, self, space, piece.page)
   prove identical(@state(space, piece.page), PageState { ..was, layout: blocks })
   if blocks.used.is_empty() { return @give_back(space, piece.page) }
-  usage = blocks.usage()
-  @books[space].private_holes.move(piece.page, old_usage, usage)
-  @books[space].private_holes.add_hole(usage, piece.page, blocks.used.hole_around(start))
+  kind = blocks.kind()
+  @books[space].private_holes.move(piece.page, old_kind, kind)
+  @books[space].private_holes.add_hole(kind, piece.page, blocks.used.hole_around(start))
   proof granules.one_hole_grows(
     was.blocks().used,
     blocks.used,
     start,
     end,
-    was.private_bounds.of(old_usage),
+    was.private_bounds.of(old_kind),
   )
   prove changes_only(old self, self, space, piece.page)
 }
@@ -119,7 +119,7 @@ fn Machine.note_free(edit self, space: SpaceId, page: Page, start: Granule, end:
   blocks = @layouts[@memory.frame_in_use(space, page)]
   prove identical(was.layout, blocks) and was.is_consistent()
 
-  old_usage = @books[space].own_blocks(page, blocks).usage()
+  old_kind = @books[space].own_blocks(page, blocks).kind()
   edit note = @books[space].notes.get_or_insert(page, Granules.empty())
   note = note.plus(Granules.span(start, end))
   proof note_frees_span(was, note, start, end)
@@ -131,17 +131,17 @@ fn Machine.note_free(edit self, space: SpaceId, page: Page, start: Granule, end:
   var left = copy blocks
   left.remove(note)
   proof if was.overflow is some(overflow) { layout.overflow_leaves_pieces(left, overflow) }
-  prove identical(left.used, noted.used) and left.usage() == noted.usage()
+  prove identical(left.used, noted.used) and left.kind() == noted.kind()
   if left.used.is_empty() { return @give_back(space, page) }
-  usage = left.usage()
-  @books[space].shared_holes.move(page, old_usage, usage)
-  @books[space].shared_holes.add_hole(usage, page, left.used.hole_around(start))
+  kind = left.kind()
+  @books[space].shared_holes.move(page, old_kind, kind)
+  @books[space].shared_holes.add_hole(kind, page, left.used.hole_around(start))
   proof granules.one_hole_grows(
     was.blocks().used,
     left.used,
     start,
     end,
-    was.shared_bounds.of(old_usage),
+    was.shared_bounds.of(old_kind),
   )
   prove changes_only(old self, self, space, page)
 }

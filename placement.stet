@@ -134,21 +134,21 @@ fn Machine.fill_shared_hole(
   @fill_hole(space, hole, size, usage)
 }
 
-table same(usage: Usage) -> PageUsage {
+table same(usage: Usage) -> PageKind {
   :read_mostly => :read_mostly
   :busy        => :busy
 }
 
-table opposite(usage: Usage) -> PageUsage {
+table opposite(usage: Usage) -> PageKind {
   :read_mostly => :busy
   :busy        => :read_mostly
 }
 
-// Returns the lowest hole that fits, on a private page for this usage.
-fn Machine.private_hole(edit self, space: SpaceId, length: Size, usage: PageUsage) -> Hole? {
+// Returns the lowest hole that fits, on a private page of this kind.
+fn Machine.private_hole(edit self, space: SpaceId, length: Size, kind: PageKind) -> Hole? {
   proved require @has_sound_pages() and length > 0
   claim only_corrects_bounds(old self, self, space) and has_same_pages(old self, self)
-  claim (old self).is_search_result(space, length, usage, false, result)
+  claim (old self).is_search_result(space, length, kind, false, result)
 
   proof index_lists_holes(self, space, length)
   if length >= granules_per_page { return none }
@@ -158,21 +158,21 @@ fn Machine.private_hole(edit self, space: SpaceId, length: Size, usage: PageUsag
 
     spec before = self
     proof index_lists_holes(self, space, length)
-    page = try holes.first_candidate(usage, length)
-    proof listed_page_is_in_use(@state(space, page), usage)
+    page = try holes.first_candidate(kind, length)
+    proof listed_page_is_in_use(@state(space, page), kind)
     used = @layouts[@memory.frame_in_use(space, page)].used
     if used.first_hole(length) is some(start) { return Hole { page, start } }
-    holes.set(usage, page, used.longest_hole())
+    holes.set(kind, page, used.longest_hole())
     prove changes_only(before, self, space, page) and @state(space, page).is_sound()
   }
 }
 
-// Returns a hole that fits on a shared page for this usage. It picks the page with the longest
+// Returns a hole that fits on a shared page of this kind. It picks the page with the longest
 // hole, so that the copy is likely to serve later blocks too.
-inline fn Machine.shared_hole(edit self, space: SpaceId, length: Size, usage: PageUsage) -> Hole? {
+inline fn Machine.shared_hole(edit self, space: SpaceId, length: Size, kind: PageKind) -> Hole? {
   proved require @has_sound_pages() and length > 0
   claim only_corrects_bounds(old self, self, space) and has_same_pages(old self, self)
-  claim (old self).is_search_result(space, length, usage, true, result)
+  claim (old self).is_search_result(space, length, kind, true, result)
 
   proof index_lists_holes(self, space, length)
   if length >= granules_per_page { return none }
@@ -182,15 +182,15 @@ inline fn Machine.shared_hole(edit self, space: SpaceId, length: Size, usage: Pa
 
     spec before = self
     proof index_lists_holes(self, space, length)
-    (page, bound) = try books.shared_holes.best_candidate(usage, length)
-    proof listed_page_is_in_use(@state(space, page), usage)
+    (page, bound) = try books.shared_holes.best_candidate(kind, length)
+    proof listed_page_is_in_use(@state(space, page), kind)
     used = books.own_blocks(page, @layouts[@memory.frame_in_use(space, page)]).used
     longest = used.longest_hole()
     if longest == bound {
       return Hole { page, start: used.first_hole(length) else panic("the longest hole fits") }
     }
 
-    books.shared_holes.set(usage, page, longest)
+    books.shared_holes.set(kind, page, longest)
     prove changes_only(before, self, space, page) and @state(space, page).is_sound()
   }
 }
@@ -213,9 +213,9 @@ fn Machine.fill_hole(edit self, space: SpaceId, hole: Hole, size: Size, usage: U
   proof layout.overflow_fills_page(was.blocks())
   prove was.blocks().overflow == 0
   edit blocks = @layouts[@memory.frame_in_use(space, hole.page)]
-  old_usage = blocks.usage()
+  old_kind = blocks.kind()
   blocks.add_block(hole.start, length, usage)
-  @books[space].private_holes.move(hole.page, old_usage, blocks.usage())
+  @books[space].private_holes.move(hole.page, old_kind, blocks.kind())
   prove every from: Granule, to: Length {
     if @state(space, hole.page).blocks().used.is_hole(from, to) {
       was.blocks().used.is_hole(from, to)
@@ -327,7 +327,7 @@ inline fn Machine.add_page(edit self, space: SpaceId, page: Page, blocks: Layout
   frame = @memory.map(space, page)
   proof owner_is_alone(@memory, space, page)
   @set_layout(frame, blocks)
-  @books[space].private_holes.set(blocks.usage(), page, hole)
+  @books[space].private_holes.set(blocks.kind(), page, hole)
 }
 
 // Frames are numbered in the order of their first use, so a new one is next in the list.

@@ -68,5 +68,5 @@ fn Machine.adopt(edit self, space: SpaceId, page: Page) {
   if books.notes.swap_remove(page) is some(freed) { blocks.remove(freed) }
   if books.overflows.swap_remove(page) is some(overflow) { blocks.set_overflow(overflow) }
   books.shared_holes.remove(page)
-  books.private_holes.set(blocks.usage(), page, blocks.used.longest_hole())
+  books.private_holes.set(blocks.kind(), page, blocks.used.longest_hole())
 }

@@ -8,6 +8,9 @@ pub type Usage = read_mostly | busy
 // A page is mixed while it has blocks of both usages.
 pub type PageUsage = read_mostly | busy | mixed
 
+// The search for a hole tries one kind of page at a time.
+pub type PageKind = read_mostly | busy | mixed
+
 // A block runs from its start up to the next start or hole. A large block fills its first page,
 // and overflow counts its granules on the pages after that one, where it has no start.
 pub type Layout {
@@ -83,7 +86,7 @@ pub fn Layout.extend(edit self, end: Length, new_end: Length) {
   claim @overflow == old @overflow
   claim every at: Granule { @used.holds(at) or not (old @used).holds(at) }
   claim if (old @used).holds(end - 1) and (old @used).is_hole(end, new_end) {
-    @usage() == (old self).usage()
+    @kind() == (old self).kind()
   }
 
   claim every from: Granule, is_first: Bool {
@@ -150,6 +153,14 @@ pub fn Layout.usage(self) -> PageUsage {
   read_mostly = @used.minus(@busy)
   if read_mostly.is_empty() { return :busy }
   if @used.minus(read_mostly).is_empty() { :read_mostly } else { :mixed }
+}
+
+pub fn Layout.kind(self) -> PageKind {
+  match @usage() {
+    :read_mostly => :read_mostly
+    :busy => :busy
+    :mixed => :mixed
+  }
 }
 
 pub spec fn Layout.usage_at(self, at: Int) -> Usage {
@@ -249,7 +260,7 @@ pub spec fn Layout.with_overflow(self, overflow: Size) -> Layout {
 // The layouts differ at most in their overflow.
 pub spec fn has_same_pieces(before: Layout, after: Layout) -> Bool {
   identical(after.used, before.used)
-    and after.usage() == before.usage()
+    and after.kind() == before.kind()
     and (every at: Granule { after.usage_at(at) == before.usage_at(at) })
     and every from: Granule, to: Length, is_first: Bool {
       after.has_piece(from, to, is_first) == before.has_piece(from, to, is_first)

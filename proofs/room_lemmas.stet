@@ -10,24 +10,24 @@ proof fn index_lists_holes(machine: Machine, space: SpaceId, length: Size) {
       machine.books.get(space) is some(books)
         and length
           <= (if state.is_shared { books.shared_holes } else { books.private_holes }).bound(
-            state.blocks().usage(),
+            state.blocks().kind(),
             page,
           )
     }
   }
 }
 
-proof fn listed_page_is_in_use(state: PageState, usage: PageUsage) {
+proof fn listed_page_is_in_use(state: PageState, kind: PageKind) {
   require state.is_sound()
-  claim if state.private_bounds.of(usage) > 0 {
+  claim if state.private_bounds.of(kind) > 0 {
     state.is_private()
-      and state.blocks().usage() == usage
+      and state.blocks().kind() == kind
       and state.note is none
       and state.overflow is none
   }
 
-  claim if state.shared_bounds.of(usage) > 0 {
-    state.is_in_use() and state.is_shared and state.blocks().usage() == usage
+  claim if state.shared_bounds.of(kind) > 0 {
+    state.is_in_use() and state.is_shared and state.blocks().kind() == kind
   }
 }
 

@@ -78,15 +78,15 @@ spec fn Machine.is_search_result(
   self,
   space: SpaceId,
   length: Size,
-  usage: PageUsage,
+  kind: PageKind,
   is_shared: Bool,
   found: Hole?,
 ) -> Bool {
   if found is some(hole) {
-    @state(space, hole.page).offers(hole.start, length, usage, is_shared)
+    @state(space, hole.page).offers(hole.start, length, kind, is_shared)
   } else {
     every page: Page, start: Granule {
-      not @state(space, page).offers(start, length, usage, is_shared)
+      not @state(space, page).offers(start, length, kind, is_shared)
     }
   }
 }
@@ -95,10 +95,10 @@ spec fn PageState.offers(
   self,
   start: Granule,
   length: Size,
-  usage: PageUsage,
+  kind: PageKind,
   is_shared: Bool,
 ) -> Bool {
-  @is_shared == is_shared and @blocks().usage() == usage and @has_hole(start, length)
+  @is_shared == is_shared and @blocks().kind() == kind and @has_hole(start, length)
 }
 
 spec fn PageState.is_new_page_of(self, block: Block, page: Page, usage: Usage) -> Bool {

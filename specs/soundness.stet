@@ -76,8 +76,8 @@ spec fn PageState.is_sound(self) -> Bool {
     bounds = if @is_shared { @shared_bounds } else { @private_bounds }
     @is_consistent()
       and not @blocks().used.is_hole(0, granules_per_page)
-      and @blocks().used.has_no_hole_over(bounds.of(@blocks().usage()))
-      and (every usage: PageUsage { usage == @blocks().usage() or bounds.of(usage) == 0 })
+      and @blocks().used.has_no_hole_over(bounds.of(@blocks().kind()))
+      and (every kind: PageKind { kind == @blocks().kind() or bounds.of(kind) == 0 })
       and if @is_shared {
         @private_bounds.are_zero()
       } else {
@@ -134,8 +134,8 @@ spec fn bounds_in(holes: HoleIndex, page: Page) -> Bounds {
   }
 }
 
-spec fn Bounds.of(self, usage: PageUsage) -> Int {
-  match usage {
+spec fn Bounds.of(self, kind: PageKind) -> Int {
+  match kind {
     :read_mostly => @read_mostly
     :busy => @busy
     :mixed => @mixed
