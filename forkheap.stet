@@ -164,7 +164,8 @@ pub fn Heap.pages_in_use(self) -> Size {
 }
 
 // Returns a new block of zeros, whose address is a multiple of 16. This copies a shared page only
-// if the worker has no unused page, and no hole that fits on a private one.
+// if the worker has no unused page, and no hole that fits on a private one. While it has an unused
+// page, the last page of each block that's larger than a page is kept for that block to grow into.
 pub fn Heap.allocate(edit self, worker: Worker, size: Size, usage: Usage) -> Block fails Problem {
   claim leaves_others_alone(old @machine.memory, @machine.memory, worker.space)
   claim affects_only(old self, self, worker)

@@ -34,7 +34,8 @@ fn Machine.allocate(edit self, space: SpaceId, size: Size, usage: Usage) -> Bloc
 }
 
 // Tries the places in order of the harm that they do. Copying a shared page comes last, because it
-// costs as much memory as an unused page does, and gives less room.
+// costs as much memory as an unused page does, and gives less room. A kept page is the last of the
+// private ones to be tried, and the last of the shared ones.
 fn Machine.place(edit self, space: SpaceId, size: Size, usage: Usage) -> Block? {
   proved require @has_sound_pages() and space < @books.size
   claim (result is not none) == (old self).has_room(space, size)
@@ -53,6 +54,7 @@ fn Machine.place(edit self, space: SpaceId, size: Size, usage: Usage) -> Block? 
     Machine.private_hole(_, space, length_of(size), :read_mostly) returned none
       and Machine.private_hole(_, space, length_of(size), :busy) returned none
       and Machine.private_hole(_, space, length_of(size), :mixed) returned none
+      and Machine.private_hole(_, space, length_of(size), :kept) returned none
   }
 
   if @place_without_copy(space, size, usage) is some(block) { return block }
@@ -90,9 +92,10 @@ inline fn Machine.place_without_copy(
   }
 
   if @place_on_unused_pages(space, size, usage) is some(block) { return block }
-  hole =
-    try (@private_hole(space, length, :mixed) else @private_hole(space, length, opposite(usage)))
-  @fill_hole(space, hole, size, usage)
+  hole = @private_hole(space, length, :mixed)
+    else @private_hole(space, length, opposite(usage))
+    else @private_hole(space, length, :kept)
+  @fill_hole(space, try hole, size, usage)
 }
 
 fn Machine.any_shared_hole(edit self, space: SpaceId, size: Size, usage: Usage) -> Hole? {
@@ -108,6 +111,7 @@ fn Machine.any_shared_hole(edit self, space: SpaceId, size: Size, usage: Usage) 
   @shared_hole(space, length, same(usage))
     else @shared_hole(space, length, :mixed)
     else @shared_hole(space, length, opposite(usage))
+    else @shared_hole(space, length, :kept)
 }
 
 fn Machine.fill_shared_hole(
@@ -238,7 +242,6 @@ fn block_in(hole: Hole, size: Size) -> Block {
   Block { address: hole.page * page_size + hole.start * granule_size, size }
 }
 
-// What the block leaves of its last page is a hole like any other.
 fn Machine.place_on_unused_pages(edit self, space: SpaceId, size: Size, usage: Usage) -> Block? {
   proved require @has_sound_pages() and space < @books.size
   claim (result is not none) == (old self).has_unused_pages(space, size)

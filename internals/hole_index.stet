@@ -9,12 +9,12 @@ import ./layout { PageKind }
 import ./memory { Page }
 
 // A page with no blocks is given back, so a hole is shorter than a page, and its length fits a u8.
-pub type HoleIndex { trees: [FitTree; 3] }
+pub type HoleIndex { trees: [FitTree; 4] }
 
 pub fn HoleIndex.new() -> HoleIndex {
   claim every kind: PageKind, page: Page { result.bound(kind, page) == 0 }
 
-  HoleIndex { trees: [FitTree.new(), FitTree.new(), FitTree.new()] }
+  HoleIndex { trees: [FitTree.new(), FitTree.new(), FitTree.new(), FitTree.new()] }
 }
 
 pub fn HoleIndex.set(edit self, kind: PageKind, page: Page, longest: Length) {

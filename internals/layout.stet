@@ -8,8 +8,9 @@ pub type Usage = read_mostly | busy
 // A page is mixed while it has blocks of both usages.
 pub type PageUsage = read_mostly | busy | mixed
 
-// The search for a hole tries one kind of page at a time.
-pub type PageKind = read_mostly | busy | mixed
+// The search for a hole tries one kind of page at a time. A page's kind is its usage, unless it's
+// kept for a large block to grow into.
+pub type PageKind = read_mostly | busy | mixed | kept
 
 // A block runs from its start up to the next start or hole. A large block fills its first page,
 // and overflow counts its granules on the pages after that one, where it has no start.
@@ -155,7 +156,10 @@ pub fn Layout.usage(self) -> PageUsage {
   if @used.minus(read_mostly).is_empty() { :read_mostly } else { :mixed }
 }
 
+// A page is kept if it begins with the rest of a block from the page before. That takes in a large
+// block's middle pages as well as its last, but they have no holes.
 pub fn Layout.kind(self) -> PageKind {
+  if @used.has(0) and not @starts.has(0) { return :kept }
   match @usage() {
     :read_mostly => :read_mostly
     :busy => :busy

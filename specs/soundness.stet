@@ -119,18 +119,20 @@ spec fn PageState.forked(self) -> PageState {
       read_mostly: max(@shared_bounds.read_mostly, @private_bounds.read_mostly),
       busy: max(@shared_bounds.busy, @private_bounds.busy),
       mixed: max(@shared_bounds.mixed, @private_bounds.mixed),
+      kept: max(@shared_bounds.kept, @private_bounds.kept),
     },
   }
 }
 
 // What a hole index has for one page.
-spec data Bounds { read_mostly: Int = 0, busy: Int = 0, mixed: Int = 0 }
+spec data Bounds { read_mostly: Int = 0, busy: Int = 0, mixed: Int = 0, kept: Int = 0 }
 
 spec fn bounds_in(holes: HoleIndex, page: Page) -> Bounds {
   Bounds {
     read_mostly: holes.bound(:read_mostly, page),
     busy: holes.bound(:busy, page),
     mixed: holes.bound(:mixed, page),
+    kept: holes.bound(:kept, page),
   }
 }
 
@@ -139,10 +141,13 @@ spec fn Bounds.of(self, kind: PageKind) -> Int {
     :read_mostly => @read_mostly
     :busy => @busy
     :mixed => @mixed
+    :kept => @kept
   }
 }
 
-spec fn Bounds.are_zero(self) -> Bool { @read_mostly == 0 and @busy == 0 and @mixed == 0 }
+spec fn Bounds.are_zero(self) -> Bool {
+  @read_mostly == 0 and @busy == 0 and @mixed == 0 and @kept == 0
+}
 
 // The page has the same blocks, though it may have become shared or private.
 spec fn keeps_blocks(before: PageState, after: PageState) -> Bool {

@@ -71,6 +71,7 @@ fn Pair.allocate(edit self, who: Size, size: Size, usage: Usage) {
   private_holes = before.private_pages.flat_map(page => @plain.holes(who, page))
   taken = @plain.workers[who].blocks.map(each => each.block)
   had_unused_page = before.private_pages.size + before.shared_page_count < @plain.capacity
+  kept_pages = @plain.kept_pages(who)
   block = @plain.allocate(who, size, usage) else {
     expect @heap.allocate(worker, size, usage) fails :out_of_room
     return
@@ -79,7 +80,7 @@ fn Pair.allocate(edit self, who: Size, size: Size, usage: Usage) {
   expect @heap.allocate(worker, size, usage) == block
   @seen.push(block)
 
-  // These three hold whatever order the plain version tries its places in.
+  // These hold whatever order the plain version tries its places in.
   expect taken.all(
     other => other.address + other.size <= block.address or block.address + size <= other.address
   )
@@ -89,6 +90,7 @@ fn Pair.allocate(edit self, who: Size, size: Size, usage: Usage) {
 
   if had_unused_page {
     expect @plain.usages_on(who, block.address / 4096).all(each => each == usage)
+    expect not kept_pages.has(block.address / 4096)
   }
 }
 
@@ -124,6 +126,7 @@ fn Pair.resize(edit self, who: Size, index: Size, new_size: NewSize, cut: Pick) 
   private_holes = before.private_pages.flat_map(page => @plain.holes(who, page))
   usage = @plain.workers[who].blocks[index].usage
   had_unused_page = before.private_pages.size + before.shared_page_count < @plain.capacity
+  kept_pages = @plain.kept_pages(who)
   resized = @plain.resize(who, index, block, size, "step {@steps}") else {
     expect @heap.resize(worker, block, size) fails :out_of_room
     return
@@ -141,6 +144,7 @@ fn Pair.resize(edit self, who: Size, index: Size, new_size: NewSize, cut: Pick) 
 
   if resized.address != block.address and had_unused_page {
     expect @plain.usages_on(who, resized.address / 4096).all(each => each == usage)
+    expect not kept_pages.has(resized.address / 4096)
   }
 }
 
@@ -192,7 +196,14 @@ test "they agree on a full heap with holes under every row of the fit trees" (se
   set_time_limit(120s)
   var pair = Pair.new(300), rng = random.new(seed)
   for _ in 0..100 {
-    pair.allocate(0, 3 * 4096 - rng.below(4096), any_usage(edit rng))
+    // Kept pages have trees of their own, so some of the holes have to be on other pages.
+    sizes: List<Size> = if rng.chance(0.5) {
+      [3 * 4096 - rng.below(4096)]
+    } else {
+      [2 * 4096, 4096 - rng.below(2048)]
+    }
+
+    for size in sizes { pair.allocate(0, size, any_usage(edit rng)) }
   }
 
   expect pair.heap.pages_in_use() == 300

@@ -86,7 +86,11 @@ test "a small inherited block moves to an unused page, and copies none" {
 
 test "a large inherited block that moves becomes private, and needs room for both" {
   var Loaded { heap, parent, block } = loaded(10_000, pages: 7)
+
+  // A block only lands right behind a large one while the heap is full.
+  filler = heap.allocate(parent, 4 * page_size, :busy)
   _ = allocate_sevens(edit heap, parent, 100)
+  heap.free(parent, filler)
   child = heap.fork(parent)
   expect heap.resize(child, block, 4 * page_size + 1) fails :out_of_room
   moved = heap.resize(child, block, 13_000)

@@ -35,8 +35,8 @@ test "read-mostly and busy blocks get separate pages" {
   }
 }
 
-test "a large block crosses pages, and others can use the rest of its last one" {
-  var (heap, worker) = start()
+test "a large block crosses pages, and in a full heap others can use the rest of its last one" {
+  var (heap, worker) = start(3)
   large = heap.allocate(worker, 2 * page_size + 10, :busy)
   small = heap.allocate(worker, 16, :busy)
   expect small.address == 2 * page_size + 16 and heap.pages_in_use() == 3
@@ -66,7 +66,7 @@ test "a block that doesn't fit is refused" {
 }
 
 test "a block that was freed or made up is refused" {
-  var (heap, worker) = start()
+  var (heap, worker) = start(2)  // This puts the freed block right behind the large one.
   _ = heap.allocate(worker, page_size + 32, :busy)
   freed = heap.allocate(worker, 16, :busy)
   heap.free(worker, freed)

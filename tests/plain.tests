@@ -52,6 +52,13 @@ pub fn PlainHeap.usages_on(self, who: Size, page: Size) -> List<Usage> {
   })
 }
 
+// Lists the last page of each block that's larger than a page.
+pub fn PlainHeap.kept_pages(self, who: Size) -> List<Size> {
+  @workers[who].blocks.filter_map(each => {
+    if each.block.size > 4096 { (each.block.address + each.block.size - 1) / 4096 } else { none }
+  })
+}
+
 pub fn PlainHeap.holes(self, who: Size, page: Size) -> List<PlainHole> {
   var holes = List<PlainHole>(), at = page * 4096
   end = at + 4096
@@ -83,13 +90,15 @@ pub fn PlainHeap.allocate(edit self, who: Size, size: Size, usage: Usage) -> Blo
 fn PlainHeap.place_for(self, who: Size, size: Size, usage: Usage) -> Size? {
   same: PageUsage = if usage == :busy { :busy } else { :read_mostly }
   other: PageUsage = if usage == :busy { :read_mostly } else { :busy }
-  @private_fit(who, size, same)
+  @private_fit(who, size, @pages_for(who, same))
     else @unused_fit(who, size)
-    else @private_fit(who, size, :mixed)
-    else @private_fit(who, size, other)
-    else @shared_fit(who, size, same)
-    else @shared_fit(who, size, :mixed)
-    else @shared_fit(who, size, other)
+    else @private_fit(who, size, @pages_for(who, :mixed))
+    else @private_fit(who, size, @pages_for(who, other))
+    else @private_fit(who, size, @kept_pages(who))  // Rule 3 puts this before any shared page.
+    else @shared_fit(who, size, @pages_for(who, same))
+    else @shared_fit(who, size, @pages_for(who, :mixed))
+    else @shared_fit(who, size, @pages_for(who, other))
+    else @shared_fit(who, size, @kept_pages(who))
 }
 
 // Makes the pages under these addresses private.
@@ -197,12 +206,16 @@ fn PlainHeap.page_usage(self, who: Size, page: Size) -> PageUsage {
   }
 }
 
+// Lists the pages that have this usage and aren't kept.
 fn PlainHeap.pages_for(self, who: Size, usage: PageUsage) -> List<Size> {
-  @workers[who].pages.keys().filter(page => @page_usage(who, page) == usage).sorted()
+  kept = @kept_pages(who)
+  @workers[who].pages.keys()
+    .filter(page => not kept.has(page) and @page_usage(who, page) == usage)
+    .sorted()
 }
 
-fn PlainHeap.private_fit(self, who: Size, size: Size, usage: PageUsage) -> Size? {
-  pages = @pages_for(who, usage).filter(page => not @is_shared(who, page))
+fn PlainHeap.private_fit(self, who: Size, size: Size, among: [Size]) -> Size? {
+  pages = among.filter(page => not @is_shared(who, page))
   pages.flat_map(page => @holes(who, page)).first_where(hole => hole.size >= padded(size))?.address
 }
 
@@ -215,8 +228,8 @@ fn PlainHeap.unused_fit(self, who: Size, size: Size) -> Size? {
   none
 }
 
-fn PlainHeap.shared_fit(self, who: Size, size: Size, usage: PageUsage) -> Size? {
-  pages = @pages_for(who, usage).filter(page => @is_shared(who, page))
+fn PlainHeap.shared_fit(self, who: Size, size: Size, among: [Size]) -> Size? {
+  pages = among.filter(page => @is_shared(who, page))
   holes = pages.flat_map(page => @holes(who, page))
   longest = try holes.min_by(hole => (-hole.size, hole.address))
   @holes(who, longest.address / 4096).first_where(hole => hole.size >= padded(size))?.address
