@@ -149,7 +149,7 @@ table opposite(usage: Usage) -> PageKind {
 }
 
 // Returns the lowest hole that fits, on a private page of this kind.
-fn Machine.private_hole(edit self, space: SpaceId, length: Size, kind: PageKind) -> Hole? {
+inline fn Machine.private_hole(edit self, space: SpaceId, length: Size, kind: PageKind) -> Hole? {
   proved require @has_sound_pages() and length > 0
   claim only_corrects_bounds(old self, self, space) and has_same_pages(old self, self)
   claim (old self).is_search_result(space, length, kind, false, result)
