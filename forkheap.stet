@@ -186,9 +186,13 @@ pub fn Heap.allocate(edit self, worker: Worker, size: Size, usage: Usage) -> Blo
     layout_shows_hole(old @machine, worker.space, spot)
   }
 
-  // It takes no new page if it would fit in a hole on a private page for its own usage.
+  // It takes no new page if it would fit in a hole on a private page for its own usage, unless that
+  // page is kept.
   claim every spot: Block {
-    if succeeds and spot.size == size and (old self).is_private_hole_for(worker, spot, usage) {
+    if succeeds
+        and spot.size == size
+        and (old self).is_private_hole_for(worker, spot, usage)
+        and not (old self).is_on_kept_page(worker, spot) {
       (old self).is_private(worker, result.first_page())
     }
   } by {

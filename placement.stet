@@ -108,10 +108,16 @@ fn Machine.any_shared_hole(edit self, space: SpaceId, size: Size, usage: Usage) 
   }
 
   length = length_of(size)
-  @shared_hole(space, length, same(usage))
+  found = @shared_hole(space, length, same(usage))
     else @shared_hole(space, length, :mixed)
     else @shared_hole(space, length, opposite(usage))
     else @shared_hole(space, length, :kept)
+  prove if found is some(hole) {
+    (old self).state(space, hole.page).is_shared
+      and (old self).state(space, hole.page).has_hole(hole.start, length)
+  }
+
+  found
 }
 
 fn Machine.fill_shared_hole(
@@ -215,6 +221,8 @@ fn Machine.fill_hole(edit self, space: SpaceId, hole: Hole, size: Size, usage: U
   proof owner_is_alone(@memory, space, hole.page)
   prove was.note is none and was.overflow is none and was.is_consistent()
   proof layout.overflow_fills_page(was.blocks())
+  prove was.is_sound() and not was.blocks().used.is_hole(0, granules_per_page)
+  prove not was.blocks().used.holds(hole.start)
   prove was.blocks().overflow == 0
   edit blocks = @layouts[@memory.frame_in_use(space, hole.page)]
   old_kind = blocks.kind()

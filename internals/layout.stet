@@ -159,6 +159,12 @@ pub fn Layout.usage(self) -> PageUsage {
 // A page is kept if it begins with the rest of a block from the page before. That takes in a large
 // block's middle pages as well as its last, but they have no holes.
 pub fn Layout.kind(self) -> PageKind {
+  claim (result == :kept) == @continues(0)
+  claim if result != :kept {
+    (result == :busy) == @is_only_for(:busy)
+      and (result == :mixed) == not (@is_only_for(:busy) or @is_only_for(:read_mostly))
+  }
+
   if @used.has(0) and not @starts.has(0) { return :kept }
   match @usage() {
     :read_mostly => :read_mostly

@@ -127,6 +127,25 @@ proof fn neighbors_are_alike(heap: Heap, worker: Worker, block: Block, usage: Us
   prove heap.machine.has_complete_blocks(worker.space)
 }
 
+// A page that begins with the rest of a block is that block's last, if it has a hole.
+proof fn kind_shows_kept_page(heap: Heap, worker: Worker, spot: Block) {
+  require heap.is_hole(worker, spot), heap.machine.state(worker.space, spot.first_page()).is_kept()
+  claim heap.is_on_kept_page(worker, spot)
+
+  machine = heap.machine
+  page = spot.first_page()
+  granule_is_in_block(machine, worker.space, page, 0)
+  prove every block: Block {
+    if machine.has_block(worker.space, block) and block.is_on(page) and block.from(page) == 0 {
+      block.size > page_size and block.last_page() == page
+    }
+  } by {
+    block_has_shape(machine, worker.space, block)
+    prove machine.has_piece(worker.space, block, page)
+    prove block.first_page() < page
+  }
+}
+
 proof fn search_finds_own_hole(
   heap: Heap,
   worker: Worker,
@@ -135,12 +154,21 @@ proof fn search_finds_own_hole(
   usage: Usage,
 ) {
   require heap.is_private_hole_for(worker, spot, usage), block.size == spot.size
+  require not heap.is_on_kept_page(worker, spot)
   require reuses_hole(heap.machine, worker.space, block, usage)
   claim heap.is_private(worker, block.first_page())
 
   page = spot.first_page()
   layout_shows_hole(heap.machine, worker.space, spot)
   count_shows_private(heap, worker, page)
+  if heap.machine.state(worker.space, page).is_kept() { kind_shows_kept_page(heap, worker, spot) }
+  blocks = heap.machine.state(worker.space, page).blocks()
+  prove spot.is_on(page) and blocks.is_only_for(usage)
+  prove not blocks.used.is_hole(0, granules_per_page) by {
+    prove heap.machine.state(worker.space, page).is_sound()
+  }
+
+  prove blocks.kind() == same(usage)
   prove heap.machine.state(worker.space, page)
     .offers(spot.from(page), length_of(spot.size), same(usage), false)
 }

@@ -35,7 +35,7 @@ spec fn is_well_placed(
   }
 }
 
-// If a private page for this usage had room for the block, it's on a page that was private.
+// If a private page of the block's own kind had room for it, it's on a page that was private.
 spec fn reuses_hole(before: Machine, space: SpaceId, block: Block, usage: Usage) -> Bool {
   opaque
   before.state(space, block.first_page()).is_private()

@@ -61,6 +61,8 @@ spec fn PageState.is_in_use(self) -> Bool { @layout is not none }
 
 spec fn PageState.is_private(self) -> Bool { @is_in_use() and not @is_shared }
 
+spec fn PageState.is_kept(self) -> Bool { @is_in_use() and @blocks().kind() == :kept }
+
 // The blocks that the worker has on the page, which leaves out those in its note.
 spec fn PageState.blocks(self) -> Layout {
   all = @layout else return Layout.blank()

@@ -93,6 +93,18 @@ pub spec fn Heap.is_unused(self, worker: Worker, spot: Block) -> Bool {
   @runs(worker) and @machine.is_unused(worker.space, spot)
 }
 
+pub spec fn Heap.has_unused_page(self, worker: Worker) -> Bool {
+  any spot: Block { @is_unused(worker, spot) }
+}
+
+// The spot is on the last page of one of the worker's blocks that's larger than a page.
+pub spec fn Heap.is_on_kept_page(self, worker: Worker, spot: Block) -> Bool {
+  opaque
+  any large: Block {
+    @has_block(worker, large) and large.size > page_size and spot.is_on(large.last_page())
+  }
+}
+
 pub spec fn Heap.has_room_to_grow(self, worker: Worker, block: Block, size: Size) -> Bool {
   @has_block(worker, block)
     and size > block.size
