@@ -179,7 +179,8 @@ pub fn Heap.allocate(edit self, worker: Worker, size: Size, usage: Usage) -> Blo
     if succeeds and (old self).has_block(worker, other) { result.is_apart_from(other) }
   }
 
-  // It isn't refused if the block would fit in a hole, on any of the worker's pages.
+  // It isn't refused if the block would fit in a hole, on any of the worker's pages, even a kept
+  // one.
   claim every spot: Block {
     if spot.size == size and (old self).is_hole(worker, spot) { succeeds }
   } by {
@@ -227,6 +228,13 @@ pub fn Heap.allocate(edit self, worker: Worker, size: Size, usage: Usage) -> Blo
   } by {
     books_show_unused_pages(old @machine, worker.space, spot)
     neighbors_are_alike(self, worker, result, usage)
+  }
+
+  // A kept page is the last resort, so it's left alone while the worker has an unused page.
+  claim if succeeds and (old self).is_on_kept_page(worker, result) {
+    not (old self).has_unused_page(worker) and (old self).is_last_resort(worker, result)
+  } by {
+    kept_page_came_last(old self, worker, result)
   }
 
   claim if succeeds {
@@ -309,6 +317,15 @@ pub fn Heap.resize(edit self, worker: Worker, block: Block, size: Size, label: S
   } by {
     books_show_room_to_grow(old @machine, worker.space, block, size)
     count_shows_private(old self, worker, block.first_page())
+  }
+
+  // If it moves, a kept page is the last resort, as for a new block.
+  claim if succeeds
+      and result.address != block.address
+      and (old self).is_on_kept_page(worker, result) {
+    not (old self).has_unused_page(worker) and (old self).is_last_resort(worker, result)
+  } by {
+    kept_page_came_last(old self, worker, result)
   }
 
   // It copies at most one page, and none if it would fit in a hole on a private page.

@@ -23,6 +23,8 @@ fn Machine.allocate(edit self, space: SpaceId, size: Size, usage: Usage) -> Bloc
     @is_for(space, result, usage) and reuses_hole(old self, space, result, usage)
   }
 
+  claim if succeeds { spares_kept_pages(old self, space, result) }
+
   block = @place(space, size, usage) else {
     proof others_keep_blocks(old self, self, space)
     proof blocks_follow_pages(old self, space, self, space)
@@ -50,6 +52,7 @@ fn Machine.place(edit self, space: SpaceId, size: Size, usage: Usage) -> Block? 
   claim if result is some(block) { is_well_placed(old self, self, space, block, usage) }
   claim if result is some(block) { @is_for(space, block, usage) }
   claim if result is some(block) { reuses_hole(old self, space, block, usage) }
+  claim if result is some(block) { spares_kept_pages(old self, space, block) }
   claim before Machine.copy_page(_, _, _, _) {
     Machine.private_hole(_, space, length_of(size), :read_mostly) returned none
       and Machine.private_hole(_, space, length_of(size), :busy) returned none
@@ -58,7 +61,11 @@ fn Machine.place(edit self, space: SpaceId, size: Size, usage: Usage) -> Block? 
   }
 
   if @place_without_copy(space, size, usage) is some(block) { return block }
-  hole = try @any_shared_hole(space, size, usage)
+  spec searched = self
+  found = @any_shared_hole(space, size, usage)
+  proof search_leaves_holes(old self, searched, space, size, true, found)
+  hole = try found
+  proof hole_spares_kept_pages(old self, space, hole, size)
   @fill_shared_hole(space, hole, size, usage, :allocation(block_in(hole, size)))
 }
 
@@ -82,20 +89,37 @@ inline fn Machine.place_without_copy(
   claim if result is some(block) { is_well_placed(old self, self, space, block, usage) }
   claim if result is some(block) { @is_for(space, block, usage) }
   claim if result is some(block) { reuses_hole(old self, space, block, usage) }
+  claim if result is some(block) { spares_kept_pages(old self, space, block) }
   claim if result is some(block) {
     @owns_pages(space, block) and copies_nothing(old self, self, space)
   }
 
   length = length_of(size)
   if @private_hole(space, length, same(usage)) is some(hole) {
+    proof hole_spares_kept_pages(old self, space, hole, size)
     return @fill_hole(space, hole, size, usage)
   }
 
   if @place_on_unused_pages(space, size, usage) is some(block) { return block }
-  hole = @private_hole(space, length, :mixed)
+  spec searched = self
+  found = @other_private_hole(space, size, usage)
+  proof search_leaves_holes(old self, searched, space, size, false, found)
+  hole = try found
+  proof hole_spares_kept_pages(old self, space, hole, size)
+  @fill_hole(space, hole, size, usage)
+}
+
+// Tries the rest of the private pages, once those for the block's own usage have had no room.
+inline fn Machine.other_private_hole(edit self, space: SpaceId, size: Size, usage: Usage) -> Hole? {
+  proved require @has_sound_pages()
+    and @is_search_result(space, length_of(size), same(usage), false, none)
+  claim only_corrects_bounds(old self, self, space) and has_same_pages(old self, self)
+  claim (old self).is_best_hole(space, size, false, result)
+
+  length = length_of(size)
+  @private_hole(space, length, :mixed)
     else @private_hole(space, length, opposite(usage))
     else @private_hole(space, length, :kept)
-  @fill_hole(space, try hole, size, usage)
 }
 
 fn Machine.any_shared_hole(edit self, space: SpaceId, size: Size, usage: Usage) -> Hole? {
@@ -106,6 +130,8 @@ fn Machine.any_shared_hole(edit self, space: SpaceId, size: Size, usage: Usage) 
     @state(space, hole.page).is_shared
       and @state(space, hole.page).has_hole(hole.start, length_of(size))
   }
+
+  claim (old self).is_best_hole(space, size, true, result)
 
   length = length_of(size)
   found = @shared_hole(space, length, same(usage))
@@ -261,6 +287,7 @@ fn Machine.place_on_unused_pages(edit self, space: SpaceId, size: Size, usage: U
       and adds_pieces(old self, self, space, block)
       and copies_nothing(old self, self, space)
       and is_among_its_kind(self, space, block, usage)
+      and spares_kept_pages(old self, space, block)
   }
 
   count = length_of(size).ceil_div(granules_per_page)

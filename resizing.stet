@@ -25,6 +25,10 @@ fn Machine.resize(edit self, space: SpaceId, block: Block, size: Size, label: St
     copies_at_most_one(old self, self, space, :resize(Resize { from: block, to: result, label }))
   }
 
+  claim if succeeds and result.address != block.address {
+    spares_kept_pages(old self, space, result)
+  }
+
   claim if (old self).has_hole(space, size, false) { @copies(space) == (old self).copies(space) }
   claim if (old self).has_block(space, block) and size <= block.size {
     succeeds
@@ -75,7 +79,9 @@ fn Machine.resize(edit self, space: SpaceId, block: Block, size: Size, label: St
   found = @any_shared_hole(space, size, usage)
   spec ready = self
   proof search_leaves_blocks(old self, self, space)
+  proof search_leaves_holes(old self, searched, space, size, true, found)
   hole = found else fail :out_of_room
+  proof hole_spares_kept_pages(old self, space, hole, size)
   cause = Cause.resize(Resize { from: block, to: block_in(hole, size), label })
   moved = @fill_shared_hole(space, hole, size, usage, cause)
   proof pieces_make_block(ready, self, space, moved)

@@ -146,6 +146,88 @@ proof fn kind_shows_kept_page(heap: Heap, worker: Worker, spot: Block) {
   }
 }
 
+proof fn search_leaves_holes(
+  before: Machine,
+  after: Machine,
+  space: SpaceId,
+  size: Size,
+  is_shared: Bool,
+  found: Hole?,
+) {
+  require has_same_pages(before, after), after.is_best_hole(space, size, is_shared, found)
+  claim before.is_best_hole(space, size, is_shared, found)
+}
+
+proof fn hole_spares_kept_pages(machine: Machine, space: SpaceId, hole: Hole, size: Size) {
+  spec state = machine.state(space, hole.page)
+
+  require machine.is_best_hole(space, size, state.is_shared, hole)
+  require not state.is_kept() or not machine.has_unused_pages(space, size)
+  require not state.is_shared or not machine.has_hole(space, size, false)
+
+  claim every block: Block {
+    if block.size == size and block.address == hole.page * page_size + hole.start * granule_size {
+      spares_kept_pages(machine, space, block)
+    }
+  } by {
+    prove hole.start + length_of(size) <= granules_per_page
+    prove block.length() == length_of(size) and block.first_page() == hole.page
+    prove block.end() <= (hole.page + 1) * page_size
+    prove every page: Page { page == hole.page or not block.is_on(page) }
+  }
+}
+
+proof fn last_page_is_kept(machine: Machine, space: SpaceId, large: Block) {
+  require machine.is_sound(), machine.has_block(space, large), large.size > page_size
+  claim machine.state(space, large.last_page()).is_kept()
+
+  block_has_shape(machine, space, large)
+  prove large.is_on(large.last_page()) and large.last_page() > large.first_page()
+  prove machine.has_piece(space, large, large.last_page())
+}
+
+proof fn kept_page_came_last(heap: Heap, worker: Worker, block: Block) {
+  require spares_kept_pages(heap.machine, worker.space, block), heap.is_on_kept_page(worker, block)
+  claim not heap.has_unused_page(worker) and heap.is_last_resort(worker, block)
+
+  machine = heap.machine
+  space = worker.space
+  page = block.first_page()
+  prove every large: Block {
+    if heap.has_block(worker, large) and large.size > page_size {
+      machine.state(space, large.last_page()).is_kept()
+    }
+  } by {
+    last_page_is_kept(machine, space, large)
+  }
+
+  prove heap.runs(worker)
+    and any each: Page { block.is_on(each) and machine.state(space, each).is_kept() }
+  prove machine.state(space, page).is_kept() and length_of(block.size) <= granules_per_page
+  prove not machine.has_unused_pages(space, block.size)
+  prove every spot: Block { not heap.is_unused(worker, spot) } by {
+    if heap.is_unused(worker, spot) {
+      books_show_unused_pages(machine, space, spot)
+      prove machine.has_unused_pages(space, block.size)
+    }
+  }
+
+  count_shows_private(heap, worker, page)
+  prove every spot: Block {
+    if spot.size == block.size
+        and heap.is_hole(worker, spot)
+        and not heap.is_on_kept_page(worker, spot) {
+      heap.is_private(worker, page) and not heap.is_private(worker, spot.first_page())
+    }
+  } by {
+    layout_shows_hole(machine, space, spot)
+    count_shows_private(heap, worker, spot.first_page())
+    if machine.state(space, spot.first_page()).is_kept() {
+      kind_shows_kept_page(heap, worker, spot)
+    }
+  }
+}
+
 proof fn search_finds_own_hole(
   heap: Heap,
   worker: Worker,

@@ -42,6 +42,28 @@ spec fn reuses_hole(before: Machine, space: SpaceId, block: Block, usage: Usage)
     or before.is_search_result(space, length_of(block.size), same(usage), false, none)
 }
 
+// If the block is on a page that was kept, every better place had been tried.
+spec fn spares_kept_pages(before: Machine, space: SpaceId, block: Block) -> Bool {
+  opaque
+  every page: Page {
+    if block.is_on(page) and before.state(space, page).is_kept() {
+      page == block.first_page()
+        and length_of(block.size) <= granules_per_page
+        and not before.has_unused_pages(space, block.size)
+        and before.has_only_kept_holes(space, block.size, false)
+        and (before.state(space, page).is_private()
+          or before.has_only_kept_holes(space, block.size, true))
+    }
+  }
+}
+
+spec fn Machine.has_only_kept_holes(self, space: SpaceId, size: Size, is_shared: Bool) -> Bool {
+  every page: Page, start: Granule {
+    state = @state(space, page)
+    if state.is_shared == is_shared and state.has_hole(start, length_of(size)) { state.is_kept() }
+  }
+}
+
 spec fn reports_copy(
   before: Machine,
   after: Machine,
@@ -89,6 +111,22 @@ spec fn Machine.is_search_result(
       not @state(space, page).offers(start, length, kind, is_shared)
     }
   }
+}
+
+// A search of all the private or all the shared pages returns a hole if there's one, and only
+// returns one on a kept page if there's no other.
+spec fn Machine.is_best_hole(
+  self,
+  space: SpaceId,
+  size: Size,
+  is_shared: Bool,
+  found: Hole?,
+) -> Bool {
+  hole = found else return not @has_hole(space, size, is_shared)
+  state = @state(space, hole.page)
+  state.is_shared == is_shared
+    and state.has_hole(hole.start, length_of(size))
+    and (not state.is_kept() or @has_only_kept_holes(space, size, is_shared))
 }
 
 spec fn PageState.offers(

@@ -105,6 +105,16 @@ pub spec fn Heap.is_on_kept_page(self, worker: Worker, spot: Block) -> Bool {
   }
 }
 
+// If the block would fit in a hole off the kept pages, that page is shared, and its own is private.
+pub spec fn Heap.is_last_resort(self, worker: Worker, block: Block) -> Bool {
+  opaque
+  every spot: Block {
+    if spot.size == block.size and @is_hole(worker, spot) and not @is_on_kept_page(worker, spot) {
+      @is_private(worker, block.first_page()) and not @is_private(worker, spot.first_page())
+    }
+  }
+}
+
 pub spec fn Heap.has_room_to_grow(self, worker: Worker, block: Block, size: Size) -> Bool {
   @has_block(worker, block)
     and size > block.size
