@@ -141,8 +141,6 @@ proof fn kind_shows_kept_page(heap: Heap, worker: Worker, spot: Block) {
     }
   } by {
     block_has_shape(machine, worker.space, block)
-    prove machine.has_piece(worker.space, block, page)
-    prove block.first_page() < page
   }
 }
 
@@ -171,9 +169,6 @@ proof fn hole_spares_kept_pages(machine: Machine, space: SpaceId, hole: Hole, si
     }
   } by {
     prove hole.start + length_of(size) <= granules_per_page
-    prove block.length() == length_of(size) and block.first_page() == hole.page
-    prove block.end() <= (hole.page + 1) * page_size
-    prove every page: Page { page == hole.page or not block.is_on(page) }
   }
 }
 
@@ -182,8 +177,6 @@ proof fn last_page_is_kept(machine: Machine, space: SpaceId, large: Block) {
   claim machine.state(space, large.last_page()).is_kept()
 
   block_has_shape(machine, space, large)
-  prove large.is_on(large.last_page()) and large.last_page() > large.first_page()
-  prove machine.has_piece(space, large, large.last_page())
 }
 
 proof fn kept_page_came_last(heap: Heap, worker: Worker, block: Block) {
@@ -245,12 +238,10 @@ proof fn search_finds_own_hole(
   count_shows_private(heap, worker, page)
   if heap.machine.state(worker.space, page).is_kept() { kind_shows_kept_page(heap, worker, spot) }
   blocks = heap.machine.state(worker.space, page).blocks()
-  prove spot.is_on(page) and blocks.is_only_for(usage)
   prove not blocks.used.is_hole(0, granules_per_page) by {
     prove heap.machine.state(worker.space, page).is_sound()
   }
 
-  prove blocks.kind() == same(usage)
   prove heap.machine.state(worker.space, page)
     .offers(spot.from(page), length_of(spot.size), same(usage), false)
 }
