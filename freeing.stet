@@ -120,6 +120,8 @@ fn Machine.note_free(edit self, space: SpaceId, page: Page, start: Granule, end:
   prove identical(was.layout, blocks) and was.is_consistent()
 
   old_kind = @books[space].own_blocks(page, blocks).kind()
+  prove old_kind == was.blocks().kind()
+  prove every other: PageKind { other == old_kind or was.shared_bounds.of(other) == 0 }
   edit note = @books[space].notes.get_or_insert(page, Granules.empty())
   note = note.plus(Granules.span(start, end))
   proof note_frees_span(was, note, start, end)
