@@ -5,6 +5,7 @@ An allocator that keeps its own writes off pages shared with a parent process, s
 - Freeing an inherited block only sets bits in a private note, of 40 bytes for each page.
 - Resizing an inherited block where it is copies at most one of its pages, and the rest stay shared.
 - Once a page is private, its holes are reused, including those in the note.
+- A block that's larger than a page is left the rest of its last page to grow into.
 
 ## Using it
 Add the package with `stet add PATH/TO/THIS/FOLDER local/forkheap`, and then:
@@ -48,11 +49,18 @@ A call fails with `:out_of_room`, `:no_such_worker`, `:no_such_block` or `:out_o
 
 When a report, a copy or a cause is printed, each control character of a label (codes 0 to 31, and 127) shows as one space, and every other character as it was given. The label in the report's data isn't changed.
 
+## Where a new block goes
+A page is *kept*, for a worker, while it's the last page of one of that worker's blocks that's larger than a page. That goes by the blocks that the worker has now, whether it allocated, inherited or resized them. It can cost up to one more page for each large block.
+
 A new block goes in the first of these places that fits:
-1. A hole on a private page whose blocks all have the same usage as it.
+1. A hole on a private page that isn't kept, and whose blocks all have the same usage as it.
 2. Unused pages.
-3. A hole on another private page, trying first those that are already `:mixed`, with blocks of both usages.
-4. A hole on a shared page, which is copied.
+3. A hole on another private page that isn't kept, trying first those that are already `:mixed`, with blocks of both usages.
+4. A hole on a private page that's kept, whatever its usage.
+5. A hole on a shared page that isn't kept. The page is copied.
+6. A hole on a shared page that's kept, whatever its usage. The page is copied.
+
+The fourth comes before the fifth because no page is ever copied to place a block while a private one has room for it.
 
 ## Resizing
 A block keeps its usage, and its bytes up to the smaller size. Its old size is the one in the `Block` that you pass, which is accepted afterward only if it still matches.
@@ -70,9 +78,13 @@ A copy's cause is then `:resize(Resize { from, to, label })`, with the `Block` t
 read-mostly page 2 was copied by a resize to 13,000 bytes at 0x0 (add a theme)
 ```
 
+A large block can still be forced to move in two ways:
+- It outgrows its last page, and a further page that it needs is in use, or past the worker's addresses. Only the last page is kept, and the one after it often goes to the very next block. So an index of 1,000,000 bytes can count on growing by 3,520, and one that fills its last page can't count on any room.
+- It grows into a block that was put on its last page while the worker had no unused page. That block stays there even once pages are unused again, and may grow there itself.
+
 ## What to watch for
 - A resize that moves a block needs room for both the old block and the new one, and fails with `:out_of_room` without it.
-- Moving an inherited block makes all of its bytes private, though the report lists no copy for the pages that it moves to. Even one small block after a large one, on its last page, can force that move.
+- Moving an inherited block makes all of its bytes private, though the report lists no copy for the pages that it moves to.
 - A Block and a Worker are only numbers. A second free can free a later block at the same address, and a Worker is only meant for its own heap.
 - A parent that allocates and keeps a small block after each fork takes a new page each time, so 1,000 blocks of 32 bytes take 1,000 pages. Allocating them before the forks avoids that.
 - A block can be refused though enough bytes are free across the boundary between two pages.
@@ -85,12 +97,14 @@ read-mostly page 2 was copied by a resize to 13,000 bytes at 0x0 (add a theme)
 
 A resize that stays takes time by the bytes that it adds or gives up. bench/growing_index.stet grows a block to 10 MB in 100,000 steps, and then once in each of 48 workers, in about 15 ms.
 
+Kept pages have their own index, so a search never steps over them. bench/kept_pages.stet allocates and frees a block a million times among 10,000 of them, in about 0.4 s.
+
 ## What's proved
 These hold after any series of calls, for any number of workers and pages. They're numbered like the rules in NOTES.md. The claims are in forkheap.stet and report.stet, and specs/ defines their words.
 
 1. Whatever one worker does, `read` and `read_into` give every other worker the same bytes as before, and refuse the same blocks. A clone reads just what its parent does. No shared page is ever written. A worker that has exited is refused from then on.
 2. `free` never copies a page, writes to one or raises the number in use. `fork` never copies one, or changes that number. `pages_in_use` counts each real page that a worker holds, once.
-3. If a block would fit among the worker's blocks on any page that it alone holds, `allocate` succeeds and copies nothing. The same goes for a long enough run of unused pages. If it would only fit on a shared page, it still succeeds. If it would fit on a private page where everything has its usage, it goes on a page that was already private.
+3. If a block would fit among the worker's blocks on any page that it alone holds, `allocate` succeeds and copies nothing. The same goes for a long enough run of unused pages. If it would only fit on a shared page, it still succeeds. If it would fit on a private page that isn't kept, and where everything has its usage, it goes on a page that was already private.
 4. A worker's blocks never overlap. A new one reads as zeros, and a write changes just the bytes that it's given. An allocation, a write or a free leaves the worker's other blocks as they were. A freed block is refused, until a later one matches it.
 5. If a new block would fit on unused pages, it isn't put on a page where the worker has a block that was allocated for the other usage.
 6. A report lists each page that the worker alone holds, once and in order, and no other, and counts those that it shares. A write adds one copy to its list for each shared page that it lands on, and each names that write. An allocation or a resize that copies a page adds one too. Apart from `take_copies`, nothing else changes the list, and a clone's starts empty.
@@ -101,6 +115,8 @@ These hold after any series of calls, for any number of workers and pages. They'
 11. A resized block keeps its usage and its bytes up to the smaller size, and the rest read as zeros. The worker's other blocks are as they were, and it has none besides those and the resized one.
 12. Shrinking is never refused for room. It doesn't move the block, copy or change a page, or raise the number in use.
 13. A resize copies at most one page, and the copy names that resize. It copies none if the new size would fit in a hole on a page that the worker alone holds. A block with room to grow where it is stays there, if the new size is larger than a page or its page is private.
+14. While a worker has an unused page, no new or moved block goes on a page that was already kept. Nor does one that would fit in a hole on any page that isn't kept, unless that page is shared and the kept one is private.
+15. An allocation or a resize isn't refused for room if a block of that size would fit in a hole on any of the worker's pages, kept or not.
 
 Between calls, a worker only has notes for pages that it still shares, and only holds pages that it has a block on.
 
@@ -109,9 +125,9 @@ The proofs are about calls that return or are refused. That no call panics or lo
 
 ## What's only tested
 Random runs are compared, after every step, with a slow and plain version of the heap (tests/plain.tests). Most have up to 12 pages. Others start from a full heap of 300, or have blocks and gaps of about 255 pages. Beside the rules above, that covers:
-- Which of the places that fit is chosen, where rules 3, 5 and 13 leave a choice.
+- Which of the places that fit is chosen, where rules 3, 5, 13 and 14 leave a choice.
 - That a block that moves goes where a new one would, and so keeps rule 5.
 - That a block that fills its last page grows without a copy.
 - Each report's `note_bytes`.
 
-The memory that a new clone's books take is measured after random frees in its parent. That the heap lets go of a taken list's memory is measured too, over a million copies. The printed report's wording is tested by examples, and what each character of a label prints as by random labels. test/growing_index.sh times resizes of large blocks in a built program. test/importer.sh uses the package from another one.
+The memory that a new clone's books take is measured after random frees in its parent. That the heap lets go of a taken list's memory is measured too, over a million copies. The printed report's wording is tested by examples, and what each character of a label prints as by random labels. test/growing_index.sh times resizes of large blocks in a built program, and test/kept_pages.sh times allocations among kept pages. test/importer.sh uses the package from another one.
