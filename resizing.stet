@@ -299,10 +299,14 @@ fn Machine.extend_piece(edit self, space: SpaceId, page: Page, block: Block, lar
   prove identical(blocks, was.blocks()) and blocks.has_piece(block.from(page), end, is_first)
   proof layout.piece_is_in_use(blocks, block.from(page), end, is_first)
   blocks.extend(end, new_end)
-  prove layout.moves_end(was.blocks(), blocks, block.from(page), end, new_end, is_first) by {
-    cases is_first
-  }
-
+  proof layout.longer_piece_leaves_others(
+    was.blocks(),
+    blocks,
+    block.from(page),
+    end,
+    new_end,
+    is_first,
+  )
   prove blocks.is_sound() and blocks.kind() == was.blocks().kind()
   prove every from: Granule, to: Length {
     if blocks.used.is_hole(from, to) { was.blocks().used.is_hole(from, to) }
