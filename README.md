@@ -102,26 +102,28 @@ Kept pages have their own index, so a search never steps over them. bench/kept_p
 ## What's proved
 These hold after any series of calls, for any number of workers and pages. They're numbered like the rules in NOTES.md. The claims are in forkheap.stet and report.stet, and specs/ defines their words.
 
-1. Whatever one worker does, `read` and `read_into` give every other worker the same bytes as before, and refuse the same blocks. A clone reads just what its parent does. No shared page is ever written. A worker that has exited is refused from then on.
+Here a *hole* is free room within one page that the worker uses, and a page is *private* if no other worker holds it. To *copy* a page is to make a shared one private by duplicating it. Moving a block to unused pages isn't a copy, though it takes as much memory as the block.
+
+1. Whatever one worker does, `read` and `read_into` give every other worker the same bytes as before, and refuse the same blocks. A new clone reads just what its parent does. No shared page is ever written. A worker that has exited is refused from then on.
 2. `free` never copies a page, writes to one or raises the number in use. `fork` never copies one, or changes that number. `pages_in_use` counts each real page that a worker holds, once.
-3. If a block would fit among the worker's blocks on any page that it alone holds, `allocate` succeeds and copies nothing. The same goes for a long enough run of unused pages. If it would only fit on a shared page, it still succeeds. If it would fit on a private page that isn't kept, and where everything has its usage, it goes on a page that was already private.
+3. If a new block would fit in a hole on a private page, or on a run of unused pages, `allocate` succeeds and copies nothing. It takes no unused page if it would fit on a private one that isn't kept, and whose blocks all have its usage.
 4. A worker's blocks never overlap. A new one reads as zeros, and a write changes just the bytes that it's given. An allocation, a write or a free leaves the worker's other blocks as they were. A freed block is refused, until a later one matches it.
 5. If a new block would fit on unused pages, it isn't put on a page where the worker has a block that was allocated for the other usage.
-6. A report lists each page that the worker alone holds, once and in order, and no other, and counts those that it shares. A write adds one copy to its list for each shared page that it lands on, and each names that write. An allocation or a resize that copies a page adds one too. Apart from `take_copies`, nothing else changes the list, and a clone's starts empty.
-7. A refused call changes nothing, except that a refused `allocate` or `resize` may correct the worker's indexes of holes, which still cover every hole. No other call is refused unless its worker isn't running, it has no such block, or the bytes go past the block's end, and it gives the first of those problems that applies. `allocate` only refuses a running worker with `:out_of_room`. That's also the only way that `resize` refuses a block that the worker has, and it doesn't if the block has room where it is, or a new one of that size would fit.
+6. A report lists each of the worker's private pages, once and in order, and no other, and counts its shared ones. A write adds one copy to the worker's list for each shared page that it lands on, and each names that write. An allocation or a resize that copies a page adds one too. Apart from `take_copies`, nothing else changes the list, and a clone's starts empty.
+7. A refused call changes no block, byte, page or report. A call is refused only for the first of these that applies: its worker isn't running, the worker has no such block, the bytes go past the block's end, or `allocate` or `resize` has no room. A resize has room if the block can grow where it is, or if a new block of that size would fit while the old one is still there.
 8. `take_copies` returns just the copies that `report` would list, in that order, and leaves none. No other call drops or reorders a running worker's copies. So what's been taken, followed by what's listed, is each copy that the worker has made, once and in order.
 9. Apart from that worker's list, the heap is exactly the same after `take_copies` as before.
-10. A printed report has one line for its totals and one for each copy, and no control character but the line feeds between them. A printed copy or cause has no control character at all.
+10. A printed report has one line for its totals and one for each copy, and no control character but the line feeds between them. A printed copy or cause has none at all. That only covers codes 0 to 31, and 127, so a label can still print Unicode's other line breaks, such as U+2028.
 11. A resized block keeps its usage and its bytes up to the smaller size, and the rest read as zeros. The worker's other blocks are as they were, and it has none besides those and the resized one.
 12. Shrinking is never refused for room. It doesn't move the block, copy or change a page, or raise the number in use.
-13. A resize copies at most one page, and the copy names that resize. It copies none if the new size would fit in a hole on a page that the worker alone holds. A block with room to grow where it is stays there, if the new size is larger than a page or its page is private.
-14. While a worker has an unused page, no new or moved block goes on a page that was already kept. Nor does one that would fit in a hole on any page that isn't kept, unless that page is shared and the kept one is private.
+13. A resize copies at most one page, and the copy names that resize. It copies none if the new size would fit in a hole on a private page. A block with room to grow where it is stays there, if the new size is larger than a page or its page is private.
+14. A new or moved block only goes on a page that was already kept if the worker has no unused page, and the block fits no hole on a page that isn't kept. The one exception is that a private kept page comes before any shared page.
 15. An allocation or a resize isn't refused for room if a block of that size would fit in a hole on any of the worker's pages, kept or not.
 
 Between calls, a worker only has notes for pages that it still shares, and only holds pages that it has a block on.
 
 ## What's checked as it runs
-The proofs are about calls that return or are refused. That no call panics or loops forever is only tested. Indexes and sums that aren't proved safe are checked as they run, and so are a few of the helpers' assumptions, such as that a clone's address space starts empty.
+The proofs are about calls that return or are refused. They don't rule out a call that panics or loops forever, which is only tested. One panic is known: `resize` to a size so large that the block would end past address 2^56 can stop the program, where it should fail with `:out_of_room` (REVIEWS.md). Indexes and sums that aren't proved safe are checked as they run, and so are a few of the helpers' assumptions, such as that a clone's address space starts empty.
 
 ## What's only tested
 Random runs are compared, after every step, with a slow and plain version of the heap (tests/plain.tests). Most have up to 12 pages. Others start from a full heap of 300, or have blocks and gaps of about 255 pages. Beside the rules above, that covers:
