@@ -33,3 +33,40 @@ README.md or NOTES.md allows each of these, so they aren't counted as bugs. I sa
 - Times with 10,000 and 100,000 kept pages, for allocating, being refused, growing, shrinking, forking and reporting. None grew faster than the pages that it touched. Also 200,000 workers at once, and blocks of 1 MiB among 100,000 gaps, which take 0.16 ms each.
 - The demo and the three benchmarks, which bear out README.md's figures.
 - I didn't try running the machine out of memory.
+
+## 2027-01-08, a second look: importers, large heaps and real memory
+One new bug, which stops a user from shipping. The heap gave no wrong answer. The code hasn't changed since the review above, so that one's bug is still open.
+
+### Bug: a program that imports the package and calls `fork` can't be released
+Make a project with `stet new app tool empty`, and run `stet add PATH/TO/THIS/FOLDER local/forkheap` in it. Put README.md's example in src/main.stet, or just this, and run `stet release`:
+```stet
+import local/forkheap { Heap }
+
+fn main() {
+  var heap = Heap.new(10)
+  _ = heap.fork(heap.first_worker())
+}
+```
+- **Right answer:** it releases out/main. SPEC.md asks for "a package that other programs import", forking is what it's for, and README.md gives these steps. The caller has no claims of its own.
+- **What it did:** with README.md's example, it searched for about two minutes, built nothing, and printed the line below. The short program ends with the same line.
+  ```text
+  release: FAILED: the claim at deps/local.forkheap/internals/memory.stet:81 isn't proved.
+  ```
+- **It's repeatable.** The example failed in three new projects without the cache's help: plainly, with `--fresh --thorough`, and with `--fresh` after I copied in this package's proofs/found/. The importer's `stet prove --thorough` stops at the same claim.
+- **What does work:** the importer's `stet run`, `stet build` and `stet prove deps`, and the release of an importer that uses the other calls but not `fork`. Inside this package, `stet release --no-tests` passes, and so does the demo's. So the claim is true, and it's only in an importer that its proof isn't found. test/importer.sh checks and runs an importer, but doesn't release one.
+
+### For the owner to decide
+None of these breaks a rule, so they aren't counted as bugs. I saw each one happen.
+1. **Freed pages keep their real memory until the whole heap is dropped.** I allocated 1 GiB, forked 200 workers, ended them all and freed the block. `pages_in_use` was 0, and the program still held all of its 1.6 GB. README.md and NOTES.md don't say so.
+2. **A report can show a small part of what a worker really costs.** Each of those workers allocated 16 bytes. The first reported 1 private page, and on average each took 2.4 MB of real memory. That's within README.md's 10 bytes for each page, and NOTES.md says that bookkeeping isn't counted.
+3. **Running one worker at a time is much slower than keeping a spare one.** The parent has 256 MiB of 200-byte blocks, and has freed every other one. A fork and an exit take 12 ms together, or 0.75 ms while another clone sits idle. With blocks of 16 bytes, it's 97 ms against 0.65 ms.
+4. **One small block at a high address keeps forks slow.** A parent allocates 1 GiB of scratch and then 100 bytes, and frees the scratch. It holds one page, but a fork and an exit take 2.3 ms, and a report takes 0.2 ms.
+
+### What I tried
+- A built importer against a new model in Go, over 2.8 million random calls. The heaps had 17 to 9,000 pages, began full, and had up to 48 workers. Some blocks and gaps were about 255 pages long. The addresses, refusals, bytes, page counts and printed copies all agreed, and so did `note_bytes` in 150,000 reports. Nothing panicked.
+- README.md's example in a new project, which prints what README.md shows.
+- A million generations, in which each worker forks the next and exits, and the next resizes a block. They took 0.8 s, and left 2 pages in use.
+- An index that grows between 400,000 small allocations (0.5 s), and refused allocations among 100,000 gaps (0.2 ms each).
+- Copying a whole `Heap` and changing both, which stayed apart.
+- Running out of memory, under a limit of 500 MB on the process. It stops with "The program ran out of memory", as README.md warns.
+- I didn't try a build for JavaScript or for another machine.
