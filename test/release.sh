@@ -13,6 +13,14 @@ release() {
   cat > src/main.stet
   stet add "$package" local/forkheap
   stet release --fresh
+
+  # An importer doesn't get this package's saved proofs, and its search for them varies with the
+  # calls that it makes. So a program with no claims of its own mustn't have to prove any. If one
+  # that makes every call needn't, nor need one that makes fewer.
+  if ! grep -q "has no proved claims" out/main.report; then
+    echo "Releasing $1 had to prove some of the package's claims. See NOTES.md, rule 16." >&2
+    exit 1
+  fi
 }
 
 # Prints README.md's first block of code in this language.
