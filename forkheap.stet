@@ -10,11 +10,14 @@ part machine, access, placement, freeing, resizing, sharing, report
 part specs/terms, specs/soundness, specs/blocks, specs/room, specs/resizes
 part proofs/block_lemmas, proofs/room_lemmas, proofs/resize_lemmas
 
-import ./internals/frames { FrameId, SpaceId }
+// These three can't go in internals/. Each has functions with a `proved require`, which have to be
+// `internal` and not `pub`, or every importer's release would prove them again (NOTES.md, rule 16).
+import ./frames { FrameId, SpaceId }
+import ./layout { Layout, PageKind }
+import ./memory { Memory, Page, leaves_others_alone, owner_is_alone, same_bytes }
+
 import ./internals/granules { Granule, Granules, Length, granule_size, granules_per_page }
 import ./internals/hole_index { HoleIndex }
-import ./internals/layout { Layout, PageKind }
-import ./internals/memory { Memory, Page, leaves_others_alone, owner_is_alone, same_bytes }
 import ./internals/unused_pages { UnusedPages }
 
 // Every copy is made by the one function that reports it.

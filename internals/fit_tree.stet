@@ -1,7 +1,7 @@
 // Keeps a number for each page, and finds the first page whose number is large enough, in a few
 // steps however many pages there are. It takes just over a byte for each page.
 
-import ./memory { Page }
+import ../memory { Page }
 
 // A row is one vector, so searching it takes a few instructions.
 const row_size = 16

@@ -3,7 +3,7 @@
 // Where a set holds the granules that are in use, a hole is a run of those that it lacks. So holes
 // that touch are one hole, with no work to join them.
 
-import ./frames { page_size }
+import ../frames { page_size }
 
 pub const granule_size = 16
 pub const granules_per_page = page_size / granule_size

@@ -5,8 +5,8 @@
 
 import ./fit_tree { FitTree }
 import ./granules { Length }
-import ./layout { PageKind }
-import ./memory { Page }
+import ../layout { PageKind }
+import ../memory { Page }
 
 // A page with no blocks is given back, so a hole is shorter than a page, and its length fits a u8.
 pub type HoleIndex { trees: [FitTree; 4] }

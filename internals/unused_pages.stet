@@ -1,7 +1,7 @@
 // Tracks which pages of an address space are unused, and hands out the lowest run that fits.
 
 import ./fit_tree { FitTree }
-import ./memory { Page }
+import ../memory { Page }
 
 // The tree can't hold a larger number, so this one stands for every longer gap too.
 const long_gap = 255

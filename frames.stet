@@ -67,7 +67,7 @@ pub fn Frames.acquire(edit self, space: SpaceId) -> FrameId {
   u32(@all.size - 1)
 }
 
-pub fn Frames.share(edit self, id: FrameId, space: SpaceId) {
+internal fn Frames.share(edit self, id: FrameId, space: SpaceId) {
   proved require @holders(id) > 0 and not @is_held_by(id, space)
   claim sets_holder(old self, self, id, space, true)
   claim every each: FrameId { @holders(each) == (old self).holders(each) + Int(each == id) }
@@ -80,7 +80,7 @@ pub fn Frames.share(edit self, id: FrameId, space: SpaceId) {
 }
 
 // If this leaves one space alone with the frame, it returns that heir.
-pub fn Frames.release(edit self, id: FrameId, space: SpaceId) -> SpaceId? {
+internal fn Frames.release(edit self, id: FrameId, space: SpaceId) -> SpaceId? {
   proved require @is_held_by(id, space)
   claim sets_holder(old self, self, id, space, false)
   claim (result is not none) == (@holders(id) == 1)

@@ -110,7 +110,7 @@ pub fn Memory.fork(edit self, parent: SpaceId, child: SpaceId) {
 }
 
 // Puts a private frame of zeros behind an unused page.
-pub fn Memory.map(edit self, space: SpaceId, page: Page) -> FrameId {
+internal fn Memory.map(edit self, space: SpaceId, page: Page) -> FrameId {
   proved require @frame(space, page) == no_frame
   claim leaves_others_alone(old self, self, space)
   claim changes_one_page(old self, self, space, page, none)
@@ -148,7 +148,7 @@ fn trim(edit table: List<FrameId>) {
 }
 
 // Replaces a shared page with a private copy. Like unmap, it returns the original's heir.
-pub fn Memory.copy_page(edit self, space: SpaceId, page: Page) -> SpaceId? {
+internal fn Memory.copy_page(edit self, space: SpaceId, page: Page) -> SpaceId? {
   proved require @shares(space, page)
   claim every each: SpaceId { same_bytes(old self, self, each) }
   claim changes_one_page(old self, self, space, page, result) and @owns(space, page)
@@ -167,7 +167,7 @@ pub fn Memory.load(self, space: SpaceId, page: Page) -> [u8] {
 }
 
 // Changes bytes on one page, which the caller has to make private first.
-pub fn Memory.store(edit self, space: SpaceId, page: Page, offset: Size, bytes: [u8]) {
+internal fn Memory.store(edit self, space: SpaceId, page: Page, offset: Size, bytes: [u8]) {
   require offset + bytes.size <= page_size
   proved require @owns(space, page)
   claim leaves_others_alone(old self, self, space)

@@ -1,6 +1,6 @@
 // Says where the blocks on one frame are. It's kept beside the frame, and not in it.
 
-import ./granules { Granule, Granules, Length, granules_per_page }
+import ./internals/granules { Granule, Granules, Length, granules_per_page }
 
 // A read-mostly block is written once, or seldom. A busy one keeps changing.
 pub type Usage = read_mostly | busy
@@ -22,7 +22,7 @@ pub type Layout {
 }
 
 // Describes a page with just one block, which begins there and may go on past its end.
-pub fn Layout.first_page(usage: Usage, length: Length, overflow: Size) -> Layout {
+internal fn Layout.first_page(usage: Usage, length: Length, overflow: Size) -> Layout {
   proved require length > 0 and (overflow == 0 or length == granules_per_page)
   claim result.is_only_for(usage) and result.overflow == overflow and result.has_only(length, true)
 
@@ -36,7 +36,7 @@ pub fn Layout.first_page(usage: Usage, length: Length, overflow: Size) -> Layout
 }
 
 // Describes a page that has only a part of a block that began before it.
-pub fn Layout.later_page(usage: Usage, length: Length) -> Layout {
+internal fn Layout.later_page(usage: Usage, length: Length) -> Layout {
   proved require length > 0
   claim result.is_only_for(usage) and result.overflow == 0 and result.has_only(length, false)
 
