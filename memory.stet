@@ -107,6 +107,19 @@ pub fn Memory.fork(edit self, parent: SpaceId, child: SpaceId) {
   }
 
   @tables[child] = @tables[parent]
+
+  // Only the parent's frames have gained a holder, so another space that has one shared it already.
+  prove every space: SpaceId, page: Page {
+    if space != parent and space != child { @shares(space, page) == (old self).shares(space, page) }
+  } by {
+    id = (old self).frame(space, page)
+    prove @frame(space, page) == id
+    if id != no_frame and (old @tables)[parent].find(id) is some(at) {
+      prove entry(old @tables, parent, at) == id and at == page
+      prove (old @frames).is_held_by(id, parent) and (old @frames).is_held_by(id, space)
+      prove (old @frames).holders(id) > 1
+    }
+  }
 }
 
 // Puts a private frame of zeros behind an unused page.
