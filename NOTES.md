@@ -20,6 +20,7 @@ Should a worker copy a shared page to spare a kept one? The ticket that added ke
 14. While a worker has an unused page, no new or moved block goes on a page that was already kept. A page is kept, for a worker, while it's the last page of one of that worker's blocks that's larger than a page.
 15. No allocation or resize is refused just because the hole that it needs is on a kept page.
 16. This package never keeps a program that imports it from being released, whichever calls it makes. So no `pub` function has a `proved require`, which each importer would have to prove again, with all the claims that it rests on.
+17. No size, offset or address that a caller can pass stops the program, unless real memory runs out. The call succeeds, or is refused and changes nothing.
 
 ## Other rules
 - A block's address is a multiple of 16, and it takes its size rounded up to 16. An empty block takes 16.

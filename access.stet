@@ -86,6 +86,9 @@ fn Machine.read_into(self, space: SpaceId, block: Block, offset: Size, edit buff
 fn Machine.check_range(self, space: SpaceId, block: Block, offset: Size, size: Size) fails Problem {
   proved require @has_sound_pages()
 
+  // The numbers are the caller's. The two exceptions only have guards on the heap's own records.
+  claim never panics except [Memory.frame_at, Layout.block_length]
+
   @check_block(space, block)
   if offset + size > block.size { fail :out_of_bounds }
 }

@@ -147,6 +147,7 @@ fn Machine.move(edit self, space: SpaceId, block: Block, moved: Block) fails Pro
 fn Machine.has_room_to_grow(self, space: SpaceId, block: Block, size: Size) -> Bool {
   proved require @is_sound() and @has_block(space, block) and size > block.size
   claim result == @can_grow(space, block, Block { ..block, size })
+  claim never panics  // The size is the caller's, and nothing has checked it yet.
 
   proof block_has_shape(self, space, block)
   offset = block.address % page_size

@@ -164,6 +164,42 @@ fn Pair.misuse(edit self, who: Size, block: Block) {
   }
 }
 
+// Makes each call with numbers that are too large for it. Again, that has to change nothing.
+fn Pair.overreach(edit self, who: Size, block: Block, nudge: Change) {
+  worker = @workers[who]
+  limit = @plain.capacity * 4096
+  top = (@plain.workers[who].pages.keys().max() else 0) * 4096 + 4096
+  longest_run = max(top, limit - top)
+  var buffer = [u8(0)]
+  for edge in [limit, 1 << 31, 1 << 32, 1 << 44, 1 << 48, 1 << 55, 1 << 56] {
+    for near in [edge, edge + nudge, edge - block.address + nudge, edge - top + nudge] {
+      huge = Size.of(near) else continue
+      if huge <= top { continue }
+      if huge > longest_run {
+        expect @heap.allocate(worker, huge, :busy) fails :out_of_room
+      }
+
+      if huge > longest_run and block.address + huge > limit {
+        expect @heap.resize(worker, block, huge) fails :out_of_room
+      }
+
+      expect @heap.write(worker, block, huge, "x") fails :out_of_bounds
+      expect @heap.read_into(worker, block, huge, edit buffer) fails :out_of_bounds
+      for address in [huge, block.address] {
+        for size in [huge, block.size] {
+          stray = Block { address, size }
+          if stray == block { continue }
+          expect @heap.read(worker, stray) fails :no_such_block
+          expect @heap.read_into(worker, stray, huge, edit buffer) fails :no_such_block
+          expect @heap.write(worker, stray, huge, "x") fails :no_such_block
+          expect @heap.resize(worker, stray, huge) fails :no_such_block
+          expect @heap.free(worker, stray) fails :no_such_block
+        }
+      }
+    }
+  }
+}
+
 fn Pair.compare(self) {
   expect @heap.pages_in_use() == @plain.pages_in_use()
   for who, worker in @workers {
@@ -233,6 +269,22 @@ test "they agree on blocks and gaps of about 255 pages" (seed: u32) {
     pair.compare()
     pair.act_at_random(3, edit rng)
   }
+}
+
+test "any size, offset or address that's too large is refused" (
+  seed: u32,
+  capacity: Capacity,
+  nudge: Change,
+) {
+  set_time_limit(120s)
+  var pair = Pair.new(each(capacity, 1 << 44)), rng = random.new(seed)
+  pair.act_at_random(30, edit rng)
+  who = rng.below(pair.workers.size)
+  for block in pair.plain.workers[who].blocks.map(each => each.block) {
+    pair.overreach(who, block, nudge)
+  }
+
+  pair.compare()
 }
 
 fn Pair.act_at_random(edit self, steps: Size, edit rng: random.Rng) {
