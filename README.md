@@ -47,6 +47,8 @@ fn main() {
 
 A call fails with `:out_of_room`, `:no_such_worker`, `:no_such_block` or `:out_of_bounds`. NOTES.md has the finer rules.
 
+Sizes, offsets and addresses are `Size`s, from 0 to 2^56, and any of those is safe to pass. An `Int` outside that range stops your own code as it's converted, so check one from outside with `Size.of`. `PageCount.of` does that for `pages_per_worker`, which goes up to 2^44.
+
 When a report, a copy or a cause is printed, each control character of a label (codes 0 to 31, and 127) shows as one space, and every other character as it was given. The label in the report's data isn't changed.
 
 ## Where a new block goes
@@ -123,7 +125,7 @@ Here a *hole* is free room within one page that the worker uses, and a page is *
 Between calls, a worker only has notes for pages that it still shares, and only holds pages that it has a block on.
 
 ## What's checked as it runs
-The proofs are about calls that return or are refused. They don't rule out a call that panics or loops forever, which is only tested. One panic is known: `resize` to a size so large that the block would end past address 2^56 can stop the program, where it should fail with `:out_of_room` (REVIEWS.md). Indexes and sums that aren't proved safe are checked as they run, and so are a few of the helpers' assumptions, such as that a clone's address space starts empty.
+The proofs are about calls that return or are refused. They don't rule out a call that panics or loops forever, which is only tested. The exception is that no size, offset or address can overflow in the checks that a worker has a block, that bytes lie within it, and that it has room to grow. Indexes and sums that aren't proved safe are checked as they run, and so are a few of the helpers' assumptions, such as that a clone's address space starts empty.
 
 ## What's only tested
 Random runs are compared, after every step, with a slow and plain version of the heap (tests/plain.tests). Most have up to 12 pages. Others start from a full heap of 300, or have blocks and gaps of about 255 pages. Beside the rules above, that covers:
@@ -131,5 +133,6 @@ Random runs are compared, after every step, with a slow and plain version of the
 - That a block that moves goes where a new one would, and so keeps rule 5.
 - That a block that fills its last page grows without a copy.
 - Each report's `note_bytes`.
+- That each call refuses a size, an offset or an address that's far too large, with no panic, even in a heap of 2^44 pages.
 
 The memory that a new clone's books take is measured after random frees in its parent. That the heap lets go of a taken list's memory is measured too, over a million copies. The printed report's wording is tested by examples, and what each character of a label prints as by random labels. test/growing_index.sh times resizes of large blocks in a built program, and test/kept_pages.sh times allocations among kept pages. test/importer.sh uses the package from another one.

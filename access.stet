@@ -109,8 +109,9 @@ fn Machine.check_block(self, space: SpaceId, block: Block) fails Problem {
 // Returns the number of granules that a block takes. An empty one still needs its own address.
 fn length_of(size: Size) -> Size { max(size.ceil_div(granule_size), 1) }
 
-// Returns the address after the granules that a block takes.
-fn end_of(block: Block) -> Size { block.address + length_of(block.size) * granule_size }
+// Returns the address after the granules that a block takes. For one that a caller has only asked
+// for, that may be too large for a Size.
+fn end_of(block: Block) -> Int { block.address + length_of(block.size) * granule_size }
 
 // The part of a range of addresses that's on one page.
 data Piece { page: Page, offset: Size, size: Size }
