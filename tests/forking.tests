@@ -95,6 +95,20 @@ test "a clone that outlives its parent owns the pages, and reuses its noted hole
   expect heap.report(child).private_pages == [0] and heap.report(child).copies == []
 }
 
+test "a hole that's freed while a clone runs joins its neighbors once the clone exits" {
+  var heap = Heap.new(10)
+  parent = heap.first_worker()
+  blocks = List.filled_by(256, _ => heap.allocate(parent, 16, :read_mostly))
+  for index in [0, 2] { heap.free(parent, blocks[index]) }
+  child = heap.fork(parent)
+  heap.free(parent, blocks[1])
+  heap.exit(child)
+
+  expect heap.allocate(parent, 48, :read_mostly).address == 0
+  expect "{heap.report(parent)}" == "1 private page, 0 shared, 0 bytes of notes"
+  expect heap.pages_in_use() == 1
+}
+
 test "a worker that has exited isn't mistaken for the one that replaces it" {
   var Family { heap, parent, child, blocks } = family()
   heap.exit(child)
