@@ -154,21 +154,78 @@ inline fn Granules.with_successor_at(self, distance: Int) -> Granules {
   Granules { words }
 }
 
+// This takes a few steps for each word, however many holes there are.
 pub fn Granules.longest_hole(self) -> Length {
   claim @has_no_hole_over(result)
 
-  var longest: Length = 0, start = @next_absent(0)
-  while start + longest < granules_per_page {
+  // The last hole so far begins at `start`, and may go on into the next word.
+  full_words = @next_absent(0) / 64
+  var longest: Length = 0, start: Length = 64 * full_words
+  for i in full_words..word_count {
+    invariant start <= 64 * i and (start == 0 or @holds(start - 1)) and @is_hole(start, 64 * i)
     invariant every from: Granule, to: Length {
       if from < start and @is_hole(from, to) { to - from <= longest }
     }
 
-    end = @next_present(start)
-    longest = max(longest, end - start)
-    start = @next_absent(end)
+    word = @words[i]
+    if word == 0 { continue }
+    first = 64 * i + word.trailing_zeros()
+    longest = max(longest, first - start)
+    if has_inner_zeros(word) { longest = max(longest, longest_zeros(word)) }
+    start = 64 * i + word.bit_width()
+    prove @holds(first) and @holds(start - 1) and @is_hole(64 * i, first)
+    prove @is_hole(start, 64 * i + 64)
+    prove every from: Granule, to: Length {
+      if first < from < to < start and @is_hole(from, to) { to - from <= longest }
+    } by {
+      hole_is_zeros(self, i, from - 64 * i, to - from)
+      prove has_inner_zeros(word) and to - from <= longest_zeros(word)
+    }
   }
 
-  longest
+  max(longest, granules_per_page - start)
+}
+
+// Says whether a word has more than one run of ones.
+inline fn has_inner_zeros(word: u64) -> Bool {
+  claim every k in 0..64 {
+    if word.trailing_zeros() < k < word.bit_width() and not has_bit(word, k) { result }
+  } by bits
+
+  run_starts = word & ~(word <<% 1)
+  (run_starts & (run_starts -% 1)) != 0
+}
+
+// Returns the length of the longest run of zeros in a word, by a binary search.
+inline fn longest_zeros(word: u64) -> Length {
+  proved require word != 0
+  claim every at in 0..64 {
+    every length in 0..=64 {
+      if has_zeros(word, at, length) { length <= result }
+    }
+  }
+
+  // Item k marks where each run of 2^k zeros starts.
+  var runs = [~word; 6]
+  for k in 1..6 {
+    invariant every j in 0..k { marks_zeros(runs[j], word, 1 << j) }
+
+    runs[k] = runs[k - 1] & (runs[k - 1] >> (1 << (k - 1)))
+  }
+
+  var starts = u64.max_value(), length = 0
+  for k in reverse 0..6 {
+    invariant 0 <= length <= 64 - (1 << k) and marks_zeros(starts, word, length)
+    invariant every at in 0..64 { not has_zeros(word, at, length + (1 << k)) }
+
+    longer = starts & (runs[k] >> length)
+    if longer != 0 {
+      starts = longer
+      length += 1 << k
+    }
+  }
+
+  length
 }
 
 // Returns the length of the hole that this granule is in.
@@ -226,5 +283,26 @@ pub proof fn one_hole_grows(
     if after.is_hole(start, end) {
       end - start <= bound or (from < end and after.is_hole(min(start, from), end))
     }
+  }
+}
+
+spec fn has_zeros(word: u64, at: Int, length: Int) -> Bool {
+  at + length <= 64 and every k in at..at + length { not has_bit(word, k) }
+}
+
+// The marks have a bit wherever this many zeros start in the word.
+spec fn marks_zeros(marks: u64, word: u64, length: Int) -> Bool {
+  every at in 0..64 {
+    if has_zeros(word, at, length) { has_bit(marks, at) }
+  }
+}
+
+proof fn hole_is_zeros(set: Granules, i: Int, at: Int, length: Int) {
+  require 0 <= i < word_count, 0 <= at < at + length <= 64
+  require set.is_hole(64 * i + at, 64 * i + at + length)
+  claim has_zeros(set.words[i], at, length) and not has_bit(set.words[i], at)
+
+  prove every k in at..at + length { not has_bit(set.words[i], k) } by {
+    prove not set.holds(64 * i + k)
   }
 }

@@ -1,3 +1,5 @@
+import random
+
 // Returns the same set twice: as a bitmap, and as a Bool for each granule.
 fn both(runs: [(Granule, u8)]) -> (Granules, List<Bool>) {
   var set = Granules.empty(), plain = List.filled(256, false)
@@ -44,6 +46,26 @@ test "holes are found as a plain scan finds them" (runs: [(Granule, u8)]) {
 
   for (start, length) in holes {
     for at in start..start + length { expect set.hole_around(at) == length }
+  }
+}
+
+// Each round thins the set out, so its holes get longer.
+test "the longest hole is found among many short ones" (seed: u32) {
+  var rng = random.new(seed), set = Granules.span(0, 256)
+  for _ in 0..40 {
+    for at in 0..256 {
+      if rng.chance(0.1) { set = set.minus(Granules.span(at, at + 1)) }
+    }
+
+    holes = plain_holes(List.filled_by(256, at => set.has(at)))
+    expect set.longest_hole() == (holes.map(hole => hole.1).max() else 0)
+  }
+}
+
+test "a lone hole has its length, wherever it begins and ends" {
+  from = each(0..256)
+  for to in from..=256 {
+    expect Granules.span(0, 256).minus(Granules.span(from, to)).longest_hole() == to - from
   }
 }
 
