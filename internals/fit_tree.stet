@@ -59,8 +59,12 @@ pub fn FitTree.set(edit self, page: Page, number: u8) {
     edit row = level[at / row_size]
     before = row[at % row_size]
     if before == value { return }
+
+    // Reading a row just after a write to it is slow, and only needed if its largest may have gone.
+    largest = largest_in(row)
     row[at % row_size] = value
-    value = largest_in(row)
+    if before < largest and value <= largest { return }
+    if value < largest { value = largest_in(row) }
     at /= row_size
   }
 }
