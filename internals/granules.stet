@@ -158,10 +158,10 @@ inline fn Granules.with_successor_at(self, distance: Int) -> Granules {
 pub fn Granules.longest_hole(self) -> Length {
   claim @has_no_hole_over(result)
 
-  // The last hole so far begins at `start`, and may go on into the next word.
   full_words = @next_absent(0) / 64
   var longest: Length = 0, start: Length = 64 * full_words
   for i in full_words..word_count {
+    // The last hole so far begins at `start`, and may go on into this word.
     invariant start <= 64 * i and (start == 0 or @holds(start - 1)) and @is_hole(start, 64 * i)
     invariant every from: Granule, to: Length {
       if from < start and @is_hole(from, to) { to - from <= longest }
@@ -179,7 +179,6 @@ pub fn Granules.longest_hole(self) -> Length {
       if first < from < to < start and @is_hole(from, to) { to - from <= longest }
     } by {
       hole_is_zeros(self, i, from - 64 * i, to - from)
-      prove has_inner_zeros(word) and to - from <= longest_zeros(word)
     }
   }
 
@@ -301,8 +300,4 @@ proof fn hole_is_zeros(set: Granules, i: Int, at: Int, length: Int) {
   require 0 <= i < word_count, 0 <= at < at + length <= 64
   require set.is_hole(64 * i + at, 64 * i + at + length)
   claim has_zeros(set.words[i], at, length) and not has_bit(set.words[i], at)
-
-  prove every k in at..at + length { not has_bit(set.words[i], k) } by {
-    prove not set.holds(64 * i + k)
-  }
 }
