@@ -97,6 +97,10 @@ A large block can still be forced to move in two ways:
 
 `stet build bench/main.stet -o tmp/bench && tmp/bench` times 64 workers on 1 GiB of small blocks, and needs 1.6 GB. On a small cloud machine, a free and an allocation together take about 200 ns, and a fork takes 2 ms. Beside its pages and notes, a new worker costs about 10 bytes for each page up to the last one that it holds, for its page table and indexes. With their hash tables, a note takes up to 80 bytes, and a gap between its pages up to 112. A large block that's been resized takes one more entry in a hash table, while its first page is shared.
 
+A fork and an exit take time by the number of pages up to the last one that the worker holds, and not by the number of blocks or holes.
+- An idle clone helps. When an exit leaves one worker alone with a page, that page becomes private, and the next fork has to share it again. bench/lone_worker.stet forks one worker at a time from 16,384 pages with holes, and each fork and exit take about 1.1 ms together. That's 0.15 ms if you fork one more clone once the parent has loaded, and leave it idle. The price is that the parent's own writes then copy pages, and what it frees stays in use.
+- One block at a high address counts for all the pages below it, even unused ones. A parent that allocates 1 GiB of scratch and then 100 bytes, and frees the scratch, holds one page, but a fork and an exit take 2 ms. So allocate what you'll keep first.
+
 A resize that stays takes time by the bytes that it adds or gives up. bench/growing_index.stet grows a block to 10 MB in 100,000 steps, and then once in each of 48 workers, in about 15 ms.
 
 Kept pages have their own index, so a search never steps over them. bench/kept_pages.stet allocates and frees a block a million times among 10,000 of them, in about 0.4 s.
@@ -125,7 +129,7 @@ Here a *hole* is free room within one page that the worker uses, and a page is *
 Between calls, a worker only has notes for pages that it still shares, and only holds pages that it has a block on.
 
 ## What's checked as it runs
-The proofs are about calls that return or are refused. They don't rule out a call that panics or loops forever, which is only tested. The exception is that no size, offset or address can overflow in the checks that a worker has a block, that bytes lie within it, and that it has room to grow. Indexes and sums that aren't proved safe are checked as they run, and so are a few of the helpers' assumptions, such as that a clone's address space starts empty.
+The proofs are about calls that return or are refused. They don't rule out a call that panics or loops forever, which is only tested. Two steps that take a caller's unchecked numbers are proved not to panic: asking whether a block has room to grow, and checking a block and an offset, apart from that check's lookups in the heap's own tables. Indexes and sums that aren't proved safe are checked as they run, and so are a few of the helpers' assumptions, such as that a clone's address space starts empty.
 
 ## What's only tested
 Random runs are compared, after every step, with a slow and plain version of the heap (tests/plain.tests). Most have up to 12 pages. Others start from a full heap of 300, or have blocks and gaps of about 255 pages. Beside the rules above, that covers:
@@ -135,4 +139,6 @@ Random runs are compared, after every step, with a slow and plain version of the
 - Each report's `note_bytes`.
 - That each call refuses a size, an offset or an address that's far too large, with no panic, even in a heap of 2^44 pages.
 
-The memory that a new clone's books take is measured after random frees in its parent. That the heap lets go of a taken list's memory is measured too, over a million copies. The printed report's wording is tested by examples, and what each character of a label prints as by random labels. test/growing_index.sh times resizes of large blocks in a built program, and test/kept_pages.sh times allocations among kept pages. test/importer.sh uses the package from another one.
+The memory that a new clone's books take is measured after random frees in its parent. That the heap lets go of a taken list's memory is measured too, over a million copies. The printed report's wording is tested by examples, and what each character of a label prints as by random labels. test/growing_index.sh times resizes of large blocks in a built program, and test/kept_pages.sh times allocations among kept pages. test/lone_worker.sh compares forks and exits in heaps with many holes and with few.
+
+test/importer.sh uses the package from another one. test/release.sh releases the example above and a program that makes every call, and checks that neither has to prove any of this package's claims. A program whose own claims rest on them does prove them again, which takes a minute or two. slow/release_with_claims.sh releases one.
