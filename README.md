@@ -90,6 +90,8 @@ A large block can still be forced to move in two ways:
 - A Block and a Worker are only numbers. A second free can free a later block at the same address, and a Worker is only meant for its own heap.
 - A parent that allocates and keeps a small block after each fork takes a new page each time, so 1,000 blocks of 32 bytes take 1,000 pages. Allocating them before the forks avoids that.
 - A block can be refused though enough bytes are free across the boundary between two pages.
+- Freed pages keep their real memory, for any worker's later blocks. After you allocate 1 GiB and free it, `pages_in_use()` is 0, but the program still holds that 1 GiB. It's only given back when the whole `Heap` is dropped, and not when its workers exit.
+- Large blocks that grow in turns are slow, since each is in another's way and keeps moving. Growing 50 blocks to 10 MB each, by 1,000 bytes at a time, takes about 25 s and moves 59 GB. To avoid that, keep each block's length yourself, and give it room to spare. Doubling a block whenever it's full takes 0.5 s, with up to twice the memory, and allocating the final sizes at the start takes 0.2 s. bench/growing_in_turns.stet times all three.
 - The heap has no total limit. If the machine runs out of real memory, the program stops, and doesn't get `:out_of_room`.
 
 ## The demo and the benchmark
@@ -101,7 +103,7 @@ A fork and an exit take time by the number of pages up to the last one that the 
 - An idle clone helps. When an exit leaves one worker alone with a page, that page becomes private, and the next fork has to share it again. bench/lone_worker.stet forks one worker at a time from 16,384 pages with holes, and each fork and exit take about 1.1 ms together. That's 0.15 ms if you fork one more clone once the parent has loaded, and leave it idle. The price is that the parent's own writes then copy pages, and what it frees stays in use.
 - One block at a high address counts for all the pages below it, even unused ones. A parent that allocates 1 GiB of scratch and then 100 bytes, and frees the scratch, holds one page, but a fork and an exit take 2 ms. So allocate what you'll keep first.
 
-A resize that stays takes time by the bytes that it adds or gives up. bench/growing_index.stet grows a block to 10 MB in 100,000 steps, and then once in each of 48 workers, in about 15 ms.
+A resize that stays takes time by the bytes that it adds or gives up. bench/growing_index.stet grows a block to 10 MB in 100,000 steps, and then once in each of 48 workers, in about 15 ms. That block never has to move, unlike those that grow in turns.
 
 Kept pages have their own index, so a search never steps over them. bench/kept_pages.stet allocates and frees a block a million times among 10,000 of them, in about 0.4 s.
 
