@@ -1,8 +1,5 @@
 # Notes
 
-## Open question
-Should a worker copy a shared page to spare a kept one? The ticket that added kept pages makes them the last resort, but SPEC.md and rules 3 and 13 put any hole on a private page before a copy. Those rules stand. So a worker with no unused page uses a hole on a private kept page before it copies a page, even for a small block that could have grown where it is.
-
 ## Rules that must always hold
 1. Nothing that one worker does changes another's bytes.
 2. Freeing an inherited block never copies a page.
@@ -28,6 +25,7 @@ Should a worker copy a shared page to spare a kept one? The ticket that added ke
 - A larger block needs a run of unused pages, and starts at the first.
 - A hole on a private page with blocks of the other usage comes after an unused page, and before a kept or shared page.
 - A hole on a kept page comes after those on all other private pages if it's private, and after every other place if it's shared. Among kept pages, usage doesn't count.
+- A worker never copies a shared page to spare a kept one, even for a small block that could have grown where it is.
 - Every hole on a kept page counts as kept, even one with another block between it and the large one.
 - A hole on a shared page is used only when the worker has no unused page.
 - Among private holes or unused pages, the lowest address that fits is chosen. Among shared pages, it's the one with the longest hole, trying those for the same usage first, then mixed ones, then those for the other usage, and then kept ones.

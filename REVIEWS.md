@@ -1,4 +1,5 @@
 # Reviews
+Each review describes the code as it was then. Both bugs below have since been fixed, and README.md and NOTES.md say what holds today.
 
 ## 2027-01-08, after kept pages
 One bug, a minor one. Nothing broke SPEC.md's three guarantees.
