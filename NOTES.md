@@ -1,5 +1,8 @@
 # Notes
 
+## Open question
+Does rule 16 cover a program that says `must not panic` or `must terminate`? It's taken to be about which calls a program makes. Those two lines ask for proofs of the package that it has never had, so such a program doesn't release. One that says `must only panic explicitly` or `must be proved` does.
+
 ## Rules that must always hold
 1. Nothing that one worker does changes another's bytes.
 2. Freeing an inherited block never copies a page.
