@@ -71,7 +71,7 @@ A block that shrinks, or keeps its size, stays at its address. That writes nothi
 
 A block that grows has room where it is if it would overlap no other block, stay within the worker's addresses, lie on one page or start at the start of one, and reach no further page that's in use. The first of these that applies decides where it goes:
 1. It stays if it has room, and either no added byte lands on a shared page or the new size is larger than a page. A shared page that added bytes land on is copied.
-2. It moves to where a new block would go, if that copies no page.
+2. It moves to where a new block would go, if that copies no page, even if it's on a kept one.
 3. It stays if it has room, and its page is copied.
 4. It moves to where a new block would go, on a shared page, which is copied.
 
@@ -114,19 +114,15 @@ Here a *hole* is free room within one page that the worker uses, and a page is *
 
 1. Whatever one worker does, `read` and `read_into` give every other worker the same bytes as before, and refuse the same blocks. A new clone reads just what its parent does. No shared page is ever written. A worker that has exited is refused from then on.
 2. `free` never copies a page, writes to one or raises the number in use. `fork` never copies one, or changes that number. `pages_in_use` counts each real page that a worker holds, once.
-3. If a new block would fit in a hole on a private page, or on a run of unused pages, `allocate` succeeds and copies nothing. It takes no unused page if it would fit on a private one that isn't kept, and whose blocks all have its usage.
-4. A worker's blocks never overlap. A new one reads as zeros, and a write changes just the bytes that it's given. An allocation, a write or a free leaves the worker's other blocks as they were. A freed block is refused, until a later one matches it.
-5. If a new block would fit on unused pages, it isn't put on a page where the worker has a block that was allocated for the other usage.
-6. A report lists each of the worker's private pages, once and in order, and no other, and counts its shared ones. A write adds one copy to the worker's list for each shared page that it lands on, and each names that write. An allocation or a resize that copies a page adds one too. Apart from `take_copies`, nothing else changes the list, and a clone's starts empty.
+3. If a new block would fit in a hole on a private page, or on a run of unused pages, `allocate` succeeds and copies nothing. It takes no unused page if it would fit on a private one that isn't kept, and whose blocks all have its usage. A resize copies nothing if the new size would fit in a hole on a private page.
+4. A worker's blocks never overlap. A new one reads as zeros, and a write changes just the bytes that it's given. An allocation, a write or a free leaves the worker's other blocks as they were. A freed block is refused, until a later one matches it. A resized block keeps its usage and its bytes up to the smaller size, and the rest read as zeros. After a resize, the worker's other blocks are as they were, and it has none besides those and the resized one.
+5. If a new block would fit on unused pages, it isn't put on a page where the worker has a block that was allocated for the other usage. A new or moved block only goes on a page that was already kept if the worker has no unused page, and the block fits no hole on a page that isn't kept. The one exception is that a private kept page comes before any shared page.
+6. A report lists each of the worker's private pages, once and in order, and no other, and counts its shared ones. A write adds one copy to the worker's list for each shared page that it lands on, and each names that write. An allocation or a resize that copies a page adds one too. Apart from `take_copies`, nothing else changes the list, and a clone's starts empty. `take_copies` returns just the copies that `report` would list, in that order, and leaves none. No other call drops or reorders a running worker's copies. So what's been taken, followed by what's listed, is each copy that the worker has made, once and in order.
 7. A refused call changes no block, byte, page or report. A call is refused only for the first of these that applies: its worker isn't running, the worker has no such block, the bytes go past the block's end, or `allocate` or `resize` has no room. A resize has room if the block can grow where it is, or if a new block of that size would fit while the old one is still there.
-8. `take_copies` returns just the copies that `report` would list, in that order, and leaves none. No other call drops or reorders a running worker's copies. So what's been taken, followed by what's listed, is each copy that the worker has made, once and in order.
-9. Apart from that worker's list, the heap is exactly the same after `take_copies` as before.
-10. A printed report has one line for its totals and one for each copy, and no control character but the line feeds between them. A printed copy or cause has none at all. That only covers codes 0 to 31, and 127, so a label can still print Unicode's other line breaks, such as U+2028.
-11. A resized block keeps its usage and its bytes up to the smaller size, and the rest read as zeros. The worker's other blocks are as they were, and it has none besides those and the resized one.
-12. Shrinking is never refused for room. It doesn't move the block, copy or change a page, or raise the number in use.
-13. A resize copies at most one page, and the copy names that resize. It copies none if the new size would fit in a hole on a private page. A block with room to grow where it is stays there, if the new size is larger than a page or its page is private.
-14. A new or moved block only goes on a page that was already kept if the worker has no unused page, and the block fits no hole on a page that isn't kept. The one exception is that a private kept page comes before any shared page.
-15. An allocation or a resize isn't refused for room if a block of that size would fit in a hole on any of the worker's pages, kept or not.
+8. Apart from that worker's list, the heap is exactly the same after `take_copies` as before.
+9. A printed report has one line for its totals and one for each copy, and no control character but the line feeds between them. A printed copy or cause has none at all. That only covers codes 0 to 31, and 127, so a label can still print Unicode's other line breaks, such as U+2028.
+10. A resize copies at most one page, and the copy names that resize. A block with room to grow where it is stays there, if the new size is larger than a page or its page is private. Shrinking is never refused for room. It doesn't move the block, copy or change a page, or raise the number in use.
+11. An allocation or a resize isn't refused for room if a block of that size would fit in a hole on any of the worker's pages, kept or not.
 
 Between calls, a worker only has notes for pages that it still shares, and only holds pages that it has a block on.
 
@@ -135,8 +131,8 @@ The proofs are about calls that return or are refused. They don't rule out a cal
 
 ## What's only tested
 Random runs are compared, after every step, with a slow and plain version of the heap (tests/plain.tests). Most have up to 12 pages. Others start from a full heap of 300, or have blocks and gaps of about 255 pages. Beside the rules above, that covers:
-- Which of the places that fit is chosen, where rules 3, 5, 13 and 14 leave a choice.
-- That a block that moves goes where a new one would, and so keeps rule 5.
+- Which of the places that fit is chosen, where rules 3, 5 and 10 leave a choice.
+- That a block that moves goes where a new one would, and so stays off pages for the other usage, as rule 5 asks.
 - That a block that fills its last page grows without a copy.
 - Each report's `note_bytes`.
 - That each call refuses a size, an offset or an address that's far too large, with no panic, even in a heap of 2^44 pages.

@@ -11,7 +11,7 @@ part specs/terms, specs/soundness, specs/blocks, specs/room, specs/resizes
 part proofs/block_lemmas, proofs/room_lemmas, proofs/resize_lemmas
 
 // These three can't go in internals/. Each has functions with a `proved require`, which have to be
-// `internal` and not `pub`, or every importer's release would prove them again (NOTES.md, rule 16).
+// `internal` and not `pub`, or every importer's release would prove them again (NOTES.md, rule 12).
 import ./frames { FrameId, SpaceId }
 import ./layout { Layout, PageKind }
 import ./memory { Memory, Page, leaves_others_alone, owner_is_alone, same_bytes }

@@ -18,7 +18,7 @@ release() {
   # calls that it makes. So a program with no claims of its own mustn't have to prove any. If one
   # that makes every call needn't, nor need one that makes fewer.
   if ! grep -q "has no proved claims" out/main.report; then
-    echo "Releasing $1 had to prove some of the package's claims. See NOTES.md, rule 16." >&2
+    echo "Releasing $1 had to prove some of the package's claims. See NOTES.md, rule 12." >&2
     exit 1
   fi
 }

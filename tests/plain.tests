@@ -1,5 +1,5 @@
-// A slow and plain version of the heap, written from the rules in NOTES.md. It has no bitmaps,
-// indexes or reference counts, and uses nothing of the package's but its data types.
+// A slow and plain version of the heap, written from the rules in README.md and NOTES.md. It has no
+// bitmaps, indexes or reference counts, and uses nothing of the package's but its data types.
 
 import forkheap { Block, Cause, PageCopy, PageUsage, Resize, Usage, Write }
 
