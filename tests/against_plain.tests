@@ -3,6 +3,7 @@
 import forkheap { Block, Heap, Usage, Worker }
 import random
 import ./plain { PlainBlock, PlainHeap, PlainWorker, padded }
+import ./start { start }
 
 // A Pick chooses a worker, a block or a position, modulo the number that there are.
 type Pick = u32
@@ -33,12 +34,8 @@ type Pair {
 }
 
 fn Pair.new(capacity: Size) -> Pair {
-  heap = Heap.new(capacity)
-  Pair {
-    heap,
-    plain: PlainHeap { capacity, workers: [PlainWorker {}] },
-    workers: [heap.first_worker()],
-  }
+  (heap, parent, _) = start<0>([], pages: capacity)
+  Pair { heap, plain: PlainHeap { capacity, workers: [PlainWorker {}] }, workers: [parent] }
 }
 
 fn Pair.act(edit self, pick: Pick, action: Action) {

@@ -3,6 +3,7 @@
 import forkheap { Heap, Usage, Worker, page_size }
 import random
 import sim
+import ./start { start }
 
 fn cost_of_clone(edit heap: Heap, parent: Worker) -> Int {
   // This leaves a vacant address space, so that the list of them doesn't have to grow.
@@ -11,9 +12,7 @@ fn cost_of_clone(edit heap: Heap, parent: Worker) -> Int {
 }
 
 test "a clone doesn't pay for the old themes that its parent has freed" {
-  var heap = Heap.new(3000)
-  parent = heap.first_worker()
-  _ = heap.allocate(parent, 16, :busy)
+  var (heap, parent, _) = start([16], :busy, pages: 3000)
   before = cost_of_clone(edit heap, parent)
 
   themes = List.filled_by(4000, _ => heap.allocate(parent, page_size / 2, :read_mostly))
@@ -31,8 +30,8 @@ type FewPages = Int where 0 <= it <= 64
 
 // The frees come in any order, and before or after a fork, so each table and index grows large.
 test "a clone's cost depends only on the pages that are left" (seed: u32, kept: FewPages) {
-  var heap = Heap.new(3000), rng = random.new(seed)
-  parent = heap.first_worker()
+  var (heap, parent, _) = start<0>([], pages: 3000)
+  var rng = random.new(seed)
   var blocks = List.filled_by(3000, _ => {
     heap.allocate(parent, rng.below(page_size), Usage.all[rng.below(2)])
   })

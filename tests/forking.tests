@@ -1,13 +1,15 @@
-import forkheap { Heap, page_size }
-import ./family { Family, family }
+import forkheap { page_size }
+import ./start { sevens, start }
 
 test "a clone sees its parent's blocks, and costs no pages" {
-  Family { heap, child, blocks, .. } = family()
-  expect heap.read(child, blocks[3]).starts_with("theme") and heap.pages_in_use() == 1
+  var (heap, parent, blocks) = start([1024; 4])
+  child = heap.fork(parent)
+  expect heap.read(child, blocks[3]) == sevens(1024) and heap.pages_in_use() == 1
 }
 
 test "a write is seen only by the worker that makes it" {
-  var Family { heap, parent, child, blocks } = family()
+  var (heap, parent, blocks) = start([1024; 4])
+  child = heap.fork(parent)
   grandchild = heap.fork(child)
   workers = [parent, child, grandchild]
   writer = workers[each(0..3)]
@@ -15,32 +17,32 @@ test "a write is seen only by the worker that makes it" {
   heap.write(writer, blocks[1], 0, "THEME")
   expect heap.pages_in_use() == 2
   for worker in workers {
-    expect heap.read(worker, blocks[0])
-      .starts_with(if worker == writer { "THEME" } else { "theme" })
+    bytes = heap.read(worker, blocks[0])
+    expect if worker == writer { bytes.starts_with("THEME") } else { bytes == sevens(1024) }
   }
 }
 
 test "a write copies only the pages that it lands on" {
-  var heap = Heap.new(10)
-  parent = heap.first_worker()
-  block = heap.allocate(parent, 5 * page_size, :busy)
+  var (heap, parent, [block]) = start([5 * page_size], :busy)
   child = heap.fork(parent)
   heap.write(child, block, 10, "")
   expect heap.pages_in_use() == 5
   heap.write(child, block, 2 * page_size - 1, "ab")
-  expect heap.pages_in_use() == 7 and heap.read(parent, block).all(byte => byte == 0)
+  expect heap.pages_in_use() == 7 and heap.read(parent, block) == sevens(block.size)
 }
 
 test "freeing an inherited block copies nothing, and others keep it" {
-  var Family { heap, parent, child, blocks } = family()
+  var (heap, parent, blocks) = start([1024; 4])
+  child = heap.fork(parent)
   heap.free(child, blocks[1])
-  expect heap.pages_in_use() == 1 and heap.read(parent, blocks[1]).starts_with("theme")
+  expect heap.pages_in_use() == 1 and heap.read(parent, blocks[1]) == sevens(1024)
   expect heap.read(child, blocks[1]) fails :no_such_block
   expect heap.free(child, blocks[1]) fails :no_such_block
 }
 
 test "a clone inherits its parent's notes, and keeps its own from then on" {
-  var Family { heap, child, blocks, .. } = family()
+  var (heap, parent, blocks) = start([1024; 4])
+  child = heap.fork(parent)
   heap.free(child, blocks[0])
   grandchild = heap.fork(child)
   heap.free(grandchild, blocks[1])
@@ -49,29 +51,30 @@ test "a clone inherits its parent's notes, and keeps its own from then on" {
 }
 
 test "a hole on a shared page is left alone" {
-  var Family { heap, child, blocks, .. } = family()
+  var (heap, parent, blocks) = start([1024; 4])
+  child = heap.fork(parent)
   heap.free(child, blocks[1])
   expect heap.allocate(child, 16, :read_mostly).address == page_size
 }
 
 test "a parent stops using its holes once it has forked" {
-  var heap = Heap.new(10)
-  parent = heap.first_worker()
-  _ = heap.allocate(parent, 16, :busy)
+  var (heap, parent, _) = start([16], :busy)
   _ = heap.fork(parent)
   expect heap.allocate(parent, 16, :busy).address == page_size
 }
 
 test "a noted hole is reused once its page is private, whichever worker made the copy" {
-  var Family { heap, parent, child, blocks } = family()
+  var (heap, parent, blocks) = start([1024; 4])
+  child = heap.fork(parent)
   heap.free(child, blocks[1])
   heap.write(each(parent, child), blocks[0], 0, "x")
   expect heap.allocate(child, blocks[1].size, :read_mostly) == blocks[1]
-  expect heap.pages_in_use() == 2 and heap.read(parent, blocks[1]).starts_with("theme")
+  expect heap.pages_in_use() == 2 and heap.read(parent, blocks[1]) == sevens(1024)
 }
 
 test "a worker that frees all of a shared page lets go of it" {
-  var Family { heap, parent, child, blocks } = family()
+  var (heap, parent, blocks) = start([1024; 4])
+  child = heap.fork(parent)
   for block in blocks { heap.free(child, block) }
   heap.write(parent, blocks[0], 0, "x")
   expect heap.pages_in_use() == 1
@@ -79,16 +82,18 @@ test "a worker that frees all of a shared page lets go of it" {
 }
 
 test "an exit frees the worker's own pages, and leaves the others' alone" {
-  var Family { heap, parent, child, blocks } = family()
+  var (heap, parent, blocks) = start([1024; 4])
+  child = heap.fork(parent)
   _ = heap.allocate(child, 3 * page_size, :busy)
   heap.exit(child)
-  expect heap.pages_in_use() == 1 and heap.read(parent, blocks[0]).starts_with("theme")
+  expect heap.pages_in_use() == 1 and heap.read(parent, blocks[0]) == sevens(1024)
   heap.exit(parent)
   expect heap.pages_in_use() == 0
 }
 
 test "a clone that outlives its parent owns the pages, and reuses its noted holes" {
-  var Family { heap, parent, child, blocks } = family()
+  var (heap, parent, blocks) = start([1024; 4])
+  child = heap.fork(parent)
   heap.free(child, blocks[2])
   heap.exit(parent)
   expect heap.allocate(child, blocks[2].size, :read_mostly) == blocks[2]
@@ -96,9 +101,7 @@ test "a clone that outlives its parent owns the pages, and reuses its noted hole
 }
 
 test "a hole that's freed while a clone runs joins its neighbors once the clone exits" {
-  var heap = Heap.new(10)
-  parent = heap.first_worker()
-  blocks = List.filled_by(256, _ => heap.allocate(parent, 16, :read_mostly))
+  var (heap, parent, blocks) = start([16; 256])
   for index in [0, 2] { heap.free(parent, blocks[index]) }
   child = heap.fork(parent)
   heap.free(parent, blocks[1])
@@ -110,7 +113,8 @@ test "a hole that's freed while a clone runs joins its neighbors once the clone 
 }
 
 test "a worker that has exited isn't mistaken for the one that replaces it" {
-  var Family { heap, parent, child, blocks } = family()
+  var (heap, parent, blocks) = start([1024; 4])
+  child = heap.fork(parent)
   heap.exit(child)
   replacement = heap.fork(parent)
   expect heap.write(child, blocks[0], 0, "x") fails :no_such_worker
@@ -120,18 +124,20 @@ test "a worker that has exited isn't mistaken for the one that replaces it" {
   expect heap.fork(child) fails :no_such_worker
   expect heap.report(child) fails :no_such_worker
   expect heap.exit(child) fails :no_such_worker
-  expect heap.read(replacement, blocks[0]).starts_with("theme")
+  expect heap.read(replacement, blocks[0]) == sevens(1024)
 }
 
 test "another heap's worker can't bring an exited one back" {
-  var ours = family(), theirs = family()
-  ours.heap.exit(ours.child)
-  theirs.heap.exit(theirs.child)
-  stranger = theirs.heap.fork(theirs.parent)
-  expect ours.heap.exit(stranger) fails :no_such_worker
+  var (ours, our_parent, _) = start([100])
+  var (theirs, their_parent, _) = start([100])
+  ours.exit(ours.fork(our_parent))
+  theirs.exit(theirs.fork(their_parent))
+  stranger = theirs.fork(their_parent)
+  expect ours.exit(stranger) fails :no_such_worker
 }
 
 test "a worker that this heap never had is refused" {
-  heap = Heap.new(1)
-  expect heap.report(family().child) fails :no_such_worker
+  (ours, _, _) = start<0>([], pages: 1)
+  var (theirs, their_parent, _) = start([100])
+  expect ours.report(theirs.fork(their_parent)) fails :no_such_worker
 }

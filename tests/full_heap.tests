@@ -1,10 +1,11 @@
 // What a worker does when it has no unused page left.
 
-import forkheap { Block, Heap, PageCopy, Usage, page_size }
-import ./family { Family, family }
+import forkheap { Block, PageCopy, Usage, page_size }
+import ./start { sevens, start }
 
 test "a private hole comes before a shared page, even if it's for the other usage" {
-  var Family { heap, child, blocks, .. } = family(2)
+  var (heap, parent, blocks) = start([1024; 4], pages: 2)
+  child = heap.fork(parent)
   heap.free(child, blocks[1])
   _ = heap.allocate(child, page_size - 32, :busy)
   expect heap.allocate(child, 32, :read_mostly).address == 2 * page_size - 32
@@ -12,11 +13,12 @@ test "a private hole comes before a shared page, even if it's for the other usag
 }
 
 test "a shared page is copied as a last resort, and the allocation is blamed" {
-  var Family { heap, parent, child, blocks } = family(1)
+  var (heap, parent, blocks) = start([1024; 4], pages: 1)
+  child = heap.fork(parent)
   heap.free(child, blocks[1])
   block = heap.allocate(child, 32, each(Usage.all))
   expect block.address == blocks[1].address and heap.read(child, block).all(byte => byte == 0)
-  expect heap.read(parent, blocks[1]).starts_with("theme")
+  expect heap.read(parent, blocks[1]) == sevens(1024)
 
   copies = heap.report(child).copies
   expect copies == [PageCopy { page: 0, usage: :read_mostly, cause: :allocation(block) }]
@@ -24,24 +26,21 @@ test "a shared page is copied as a last resort, and the allocation is blamed" {
 }
 
 test "the shared page with the longest hole is the one that's copied" {
-  var heap = Heap.new(3)
-  parent = heap.first_worker()
-  for size in [4000, 3000, 3500] { _ = heap.allocate(parent, size, :busy) }
+  var (heap, parent, _) = start([4000, 3000, 3500], :busy, pages: 3)
   child = heap.fork(parent)
   expect heap.allocate(child, 16, :busy) == Block { address: page_size + 3008, size: 16 }
 }
 
 test "a page for the same usage is copied before a roomier one for the other" {
-  var heap = Heap.new(2)
-  parent = heap.first_worker()
-  _ = heap.allocate(parent, 16, :read_mostly)
+  var (heap, parent, _) = start([16], pages: 2)
   _ = heap.allocate(parent, 4000, :busy)
   child = heap.fork(parent)
   expect heap.allocate(child, 16, :busy).address == page_size + 4000
 }
 
 test "a block that fits nowhere copies nothing" {
-  var Family { heap, child, blocks, .. } = family(1)
+  var (heap, parent, blocks) = start([1024; 4], pages: 1)
+  child = heap.fork(parent)
   heap.free(child, blocks[1])
   before = heap.report(child)
   expect heap.allocate(child, blocks[1].size + 1, :read_mostly) fails :out_of_room
@@ -49,9 +48,7 @@ test "a block that fits nowhere copies nothing" {
 }
 
 test "counters stay off the themes' pages, though the themes were loaded into a full heap" {
-  var heap = Heap.new(11)
-  parent = heap.first_worker()
-  buffers = List.filled_by(11, _ => heap.allocate(parent, 2080, :busy))
+  var (heap, parent, buffers) = start([2080; 11], :busy, pages: 11)
   for _ in 0..10 { _ = heap.allocate(parent, page_size - 2080, :read_mostly) }
   for buffer in buffers[..10] {
     heap.free(parent, buffer)
@@ -67,9 +64,7 @@ test "counters stay off the themes' pages, though the themes were loaded into a 
 }
 
 test "a page is mixed only for the workers that still have both kinds of block on it" {
-  var heap = Heap.new(1)
-  parent = heap.first_worker()
-  theme = heap.allocate(parent, 16, :read_mostly)
+  var (heap, parent, [theme]) = start([16], pages: 1)
   views = heap.allocate(parent, 8, :busy)
   with_theme = heap.fork(parent)
   without_theme = heap.fork(parent)

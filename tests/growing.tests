@@ -1,8 +1,8 @@
 import forkheap { Block, Cause, PageCopy, Resize, page_size }
-import ./sevens { Loaded, allocate_sevens, loaded, sevens }
+import ./start { sevens, start }
 
 test "a block grows where it is, and what it gave up comes back as zeros" {
-  var Loaded { heap, parent, block } = loaded(100)
+  var (heap, parent, [block]) = start([100])
   larger = heap.resize(parent, heap.resize(parent, block, 50), 300)
   expect larger == Block { address: 0, size: 300 }
   expect heap.read(parent, larger) == sevens(50, zeros: 250)
@@ -11,7 +11,7 @@ test "a block grows where it is, and what it gave up comes back as zeros" {
 }
 
 test "the old size is the one in the Block that's passed, and nothing after it is kept" {
-  var Loaded { heap, parent, .. } = loaded(112)
+  var (heap, parent, _) = start([112])
   if each(false, true) { _ = heap.fork(parent) }
   size = each(97..=112)
   larger = heap.resize(parent, Block { address: 0, size }, 113)
@@ -19,14 +19,14 @@ test "the old size is the one in the Block that's passed, and nothing after it i
 }
 
 test "growing doesn't uncover a freed block's bytes, even past the new size" {
-  var Loaded { heap, parent, block } = loaded(100)
-  heap.free(parent, allocate_sevens(edit heap, parent, 1000))
+  var (heap, parent, [block, neighbor]) = start([100, 1000])
+  heap.free(parent, neighbor)
   larger = heap.resize(parent, block, 200)
   expect heap.read(parent, Block { ..larger, size: 208 }) == sevens(100, zeros: 108)
 }
 
 test "a large inherited block copies only the page that its added bytes land on" {
-  var Loaded { heap, parent, block } = loaded(10_000)
+  var (heap, parent, [block]) = start([10_000])
   child = heap.fork(parent)
   larger = heap.resize(child, block, 13_000, label: "add a theme")
   expect larger == Block { address: 0, size: 13_000 }
@@ -42,7 +42,7 @@ test "a large inherited block copies only the page that its added bytes land on"
 
 test "an inherited block that fills its pages grows without a copy" {
   pages = each(1, 2)
-  var Loaded { heap, parent, block } = loaded(pages * page_size)
+  var (heap, parent, [block]) = start([pages * page_size])
   child = heap.fork(parent)
   larger = heap.resize(child, block, block.size + 1)
   expect larger.address == 0 and heap.read(child, larger) == sevens(block.size, zeros: 1)
@@ -50,8 +50,7 @@ test "an inherited block that fills its pages grows without a copy" {
 }
 
 test "in a full heap a block stays if it has room, and else moves on a shared page" {
-  var Loaded { heap, parent, block: first } = loaded(100, pages: 1)
-  second = allocate_sevens(edit heap, parent, 100)
+  var (heap, parent, [first, second]) = start([100, 100], pages: 1)
   stays = heap.fork(parent)
   moves = heap.fork(parent)
   expect heap.resize(stays, second, 200) == Block { address: 0x70, size: 200 }
@@ -65,8 +64,7 @@ test "in a full heap a block stays if it has room, and else moves on a shared pa
 }
 
 test "a block that's hemmed in moves, and leaves a hole" {
-  var Loaded { heap, parent, block } = loaded(100)
-  _ = allocate_sevens(edit heap, parent, 100)
+  var (heap, parent, [block, _]) = start([100, 100])
   moved = heap.resize(parent, block, 200)
   expect moved == Block { address: 0xe0, size: 200 }
   expect heap.read(parent, moved) == sevens(100, zeros: 100)
@@ -74,7 +72,7 @@ test "a block that's hemmed in moves, and leaves a hole" {
 }
 
 test "a small inherited block moves to an unused page, and copies none" {
-  var Loaded { heap, parent, block } = loaded(100)
+  var (heap, parent, [block]) = start([100])
   child = heap.fork(parent)
 
   // Even one byte in the block's last granule would land on the shared page.
@@ -85,11 +83,8 @@ test "a small inherited block moves to an unused page, and copies none" {
 }
 
 test "a large inherited block that moves becomes private, and needs room for both" {
-  var Loaded { heap, parent, block } = loaded(10_000, pages: 7)
-
   // A block only lands right behind a large one while the heap is full.
-  filler = heap.allocate(parent, 4 * page_size, :busy)
-  _ = allocate_sevens(edit heap, parent, 100)
+  var (heap, parent, [block, filler, _]) = start([10_000, 4 * page_size, 100], pages: 7)
   heap.free(parent, filler)
   child = heap.fork(parent)
   expect heap.resize(child, block, 4 * page_size + 1) fails :out_of_room
@@ -99,8 +94,7 @@ test "a large inherited block that moves becomes private, and needs room for bot
 }
 
 test "a move onto a shared page is blamed for the copy, which is taken like any other" {
-  var Loaded { heap, parent, block } = loaded(100, pages: 1)
-  _ = allocate_sevens(edit heap, parent, 100)
+  var (heap, parent, [block, _]) = start([100, 100], pages: 1)
   child = heap.fork(parent)
   moved = heap.resize(child, block, 200, "two\nlines")
   copies = heap.take_copies(child)
@@ -111,7 +105,7 @@ test "a move onto a shared page is blamed for the copy, which is taken like any 
 }
 
 test "a resize that's refused gives the first problem that applies, and changes nothing" {
-  var Loaded { heap, parent, block } = loaded(100)
+  var (heap, parent, [block]) = start([100])
   exited = heap.fork(parent)
   heap.exit(exited)
   child = heap.fork(parent)

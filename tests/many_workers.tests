@@ -1,6 +1,6 @@
 import forkheap { Block, Heap, Worker, page_size }
 import random
-import ./sevens { Loaded, loaded, sevens }
+import ./start { sevens, start }
 
 // Each block begins with a number that nothing else has.
 data Stamped { block: Block, stamp: u64 }
@@ -18,8 +18,9 @@ fn any_size(edit rng: random.Rng) -> Size {
 // The plain version is too slow for a heap that's large enough to give the indexes several levels.
 test "dozens of workers take turns on hundreds of pages, and each keeps its own bytes" {
   set_time_limit(120s)
-  var heap = Heap.new(2000), rng = random.new(each(1, 2))
-  var workers: List<Worker> = [heap.first_worker()]
+  var (heap, parent, _) = start<0>([], pages: 2000)
+  var rng = random.new(each(1, 2))
+  var workers: List<Worker> = [parent]
   var owned: List<List<Stamped>> = [
     List.filled_by(1500, _ => {
       block = heap.allocate(workers[0], any_size(edit rng), :read_mostly)
@@ -56,7 +57,7 @@ test "dozens of workers take turns on hundreds of pages, and each keeps its own 
 
 test "48 workers that resize their parent's index add at most a page each" {
   (size, pages) = each((1_000_100, 245 + 48), (500_000, 245))
-  var Loaded { heap, parent, block } = loaded(1_000_000, pages: 1000)
+  var (heap, parent, [block]) = start([1_000_000], pages: 1000)
   workers = List.filled_by(48, _ => heap.fork(parent))
   resized = workers.map(worker => heap.resize(worker, block, size))
   expect heap.pages_in_use() == pages and heap.read(parent, block) == sevens(1_000_000)

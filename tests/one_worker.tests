@@ -1,12 +1,8 @@
-import forkheap { Block, Heap, Worker, page_size }
-
-fn start(pages: Size = 100) -> (Heap, Worker) {
-  heap = Heap.new(pages)
-  (heap, heap.first_worker())
-}
+import forkheap { Block, page_size }
+import ./start { start }
 
 test "a block begins as zeros, and keeps what's written to it" {
-  var (heap, worker) = start()
+  var (heap, worker, _) = start<0>([])
   block = heap.allocate(worker, 5, :busy)
   heap.write(worker, block, 1, "abc")
   expect heap.read(worker, block) == [0, 'a', 'b', 'c', 0]
@@ -17,7 +13,7 @@ test "a block begins as zeros, and keeps what's written to it" {
 }
 
 test "neighboring holes join, and are cleared when they're reused" {
-  var (heap, worker) = start()
+  var (heap, worker, _) = start<0>([])
   blocks = List.filled_by(4, _ => heap.allocate(worker, 32, :busy))
   heap.write(worker, blocks[2], 0, "secret")
   heap.free(worker, blocks[1])
@@ -28,7 +24,7 @@ test "neighboring holes join, and are cleared when they're reused" {
 }
 
 test "read-mostly and busy blocks get separate pages" {
-  var (heap, worker) = start()
+  var (heap, worker, _) = start<0>([])
   for index in 0..20 {
     expect heap.allocate(worker, 100, :read_mostly).address == index * 112
     expect heap.allocate(worker, 100, :busy).address == page_size + index * 112
@@ -36,7 +32,7 @@ test "read-mostly and busy blocks get separate pages" {
 }
 
 test "a large block crosses pages, and in a full heap others can use the rest of its last one" {
-  var (heap, worker) = start(3)
+  var (heap, worker, _) = start<0>([], pages: 3)
   large = heap.allocate(worker, 2 * page_size + 10, :busy)
   small = heap.allocate(worker, 16, :busy)
   expect small.address == 2 * page_size + 16 and heap.pages_in_use() == 3
@@ -52,21 +48,22 @@ test "a large block crosses pages, and in a full heap others can use the rest of
 }
 
 test "empty blocks have different addresses" {
-  var (heap, worker) = start()
+  var (heap, worker, _) = start<0>([])
   first = heap.allocate(worker, 0, :busy)
   expect heap.allocate(worker, 0, :busy) != first and heap.read(worker, first) == []
   expect heap.free(worker, first) succeeds
 }
 
 test "a block that doesn't fit is refused" {
-  var (heap, worker) = start(2)
+  var (heap, worker, _) = start<0>([], pages: 2)
   expect heap.allocate(worker, each(2 * page_size + 1, 1 << 56), :busy) fails :out_of_room
   expect heap.allocate(worker, 2 * page_size, :busy) succeeds
   expect heap.allocate(worker, 0, :busy) fails :out_of_room
 }
 
 test "a block that was freed or made up is refused" {
-  var (heap, worker) = start(2)  // This puts the freed block right behind the large one.
+  // This puts the freed block right behind the large one.
+  var (heap, worker, _) = start<0>([], pages: 2)
   _ = heap.allocate(worker, page_size + 32, :busy)
   freed = heap.allocate(worker, 16, :busy)
   heap.free(worker, freed)
@@ -86,7 +83,7 @@ test "a block that was freed or made up is refused" {
 }
 
 test "reads and writes stop at the end of the block" {
-  var (heap, worker) = start()
+  var (heap, worker, _) = start<0>([])
   block = heap.allocate(worker, 3, :busy)
   var buffer = [u8(0); 2]
   offset = each(2, 4, 1 << 56)

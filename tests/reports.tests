@@ -1,15 +1,16 @@
-import forkheap { Cause, Heap, PageCopy, Report, Write, page_size }
-import ./counter { Counter, counter }
-import ./family { Family, family }
+import forkheap { Cause, PageCopy, Report, Write, page_size }
+import ./start { start }
 
 test "a new clone has nothing of its own" {
-  Family { heap, child, .. } = family()
+  var (heap, parent, _) = start([1024; 4])
+  child = heap.fork(parent)
   expect heap.report(child)
     == Report { private_pages: [], shared_page_count: 1, note_bytes: 0, copies: [] }
 }
 
 test "a copy is blamed on the write that caused it, and not on later ones" {
-  var Family { heap, parent, child, blocks } = family()
+  var (heap, parent, blocks) = start([1024; 4])
+  child = heap.fork(parent)
   heap.write(child, blocks[1], 8, "ab", "count a view")
   heap.write(child, blocks[2], 0, "c", "too late")
   heap.write(parent, blocks[2], 0, "d", "already alone")
@@ -21,7 +22,8 @@ test "a copy is blamed on the write that caused it, and not on later ones" {
 }
 
 test "a clone isn't blamed for its parent's copies" {
-  var Family { heap, child, blocks, .. } = family()
+  var (heap, parent, blocks) = start([1024; 4])
+  child = heap.fork(parent)
   heap.write(child, blocks[0], 0, "x")
   grandchild = heap.fork(child)
   expect heap.report(grandchild).copies == []
@@ -29,9 +31,7 @@ test "a clone isn't blamed for its parent's copies" {
 }
 
 test "one small note holds all the frees on a page, and goes when the page is copied" {
-  var heap = Heap.new(10)
-  parent = heap.first_worker()
-  blocks = List.filled_by(256, _ => heap.allocate(parent, 16, :busy))
+  var (heap, parent, blocks) = start([16; 256], :busy)
   child = heap.fork(parent)
   for block in blocks[1..] { heap.free(child, block) }
   expect heap.report(child)
@@ -42,7 +42,8 @@ test "one small note holds all the frees on a page, and goes when the page is co
 }
 
 test "a report prints a line for each copy" {
-  var Family { heap, child, blocks, .. } = family()
+  var (heap, parent, blocks) = start([1024; 4])
+  child = heap.fork(parent)
   large = heap.allocate(child, 2 * page_size, :busy)
   _ = heap.fork(child)
   heap.write(child, blocks[1], 1, "x", "count a view")
@@ -56,7 +57,7 @@ test "a report prints a line for each copy" {
 }
 
 test "a label's line break prints as spaces, and stays in the report's data" {
-  var Counter { heap, parent, count } = counter()
+  var (heap, parent, [count]) = start([8], :busy)
   clone = heap.fork(parent)
   heap.write(clone, count, 0, [1], "GET /\r\nHost: blog")
   report = heap.report(clone)
@@ -68,14 +69,14 @@ test "a label's line break prints as spaces, and stays in the report's data" {
 }
 
 test "a label's tab prints as a space, and its accent and backslash as they were given" {
-  var Counter { heap, parent, count } = counter()
+  var (heap, parent, [count]) = start([8], :busy)
   clone = heap.fork(parent)
   heap.write(clone, count, 0, [1], "café\ta\\b")
   expect "{heap.report(clone)}".ends_with(`(café a\b)`)
 }
 
 fn expect_label_prints_as(label: Str, shown: Str) {
-  var Counter { heap, parent, count } = counter()
+  var (heap, parent, [count]) = start([8], :busy)
   clone = heap.fork(parent)
   heap.write(clone, count, 0, [1], label)
   report = heap.report(clone)

@@ -1,8 +1,8 @@
 import forkheap { Block, page_size }
-import ./sevens { Loaded, loaded, sevens }
+import ./start { sevens, start }
 
 test "the room that an inherited block gives up is noted, and reused once its page is private" {
-  var Loaded { heap, parent, block } = loaded(1000)
+  var (heap, parent, [block]) = start([1000])
   child = heap.fork(parent)
   smaller = heap.resize(child, block, 100)
   expect smaller == Block { address: 0, size: 100 }
@@ -14,7 +14,7 @@ test "the room that an inherited block gives up is noted, and reused once its pa
 }
 
 test "a large block lets go of the pages that it gives up, and keeps its size through a fork" {
-  var Loaded { heap, parent, block } = loaded(20_000)
+  var (heap, parent, [block]) = start([20_000])
   child = heap.fork(parent)
   smaller = heap.resize(child, block, 5000)
   expect smaller == Block { address: 0, size: 5000 }
@@ -33,7 +33,7 @@ test "a large block lets go of the pages that it gives up, and keeps its size th
 }
 
 test "a block shrinks where it is in a full heap, even to nothing" {
-  var Loaded { heap, parent, block } = loaded(2 * page_size, pages: 2)
+  var (heap, parent, [block]) = start([2 * page_size], pages: 2)
   child = heap.fork(parent)
   size = each(0, 1, page_size - 16, page_size, page_size + 1, 2 * page_size)
   smaller = heap.resize(child, block, size)
@@ -45,7 +45,7 @@ test "a block shrinks where it is in a full heap, even to nothing" {
 }
 
 test "a shrink that gives up no room notes nothing, and the old Block still matches" {
-  var Loaded { heap, parent, block } = loaded(100)
+  var (heap, parent, [block]) = start([100])
   child = heap.fork(parent)
   _ = heap.resize(child, block, each(97, 100))
   expect "{heap.report(child)}" == "0 private pages, 1 shared, 0 bytes of notes"

@@ -1,7 +1,7 @@
 import forkheap { Block, Heap, PageCopy, Worker, Write }
 import runtime
 import tasks
-import ./counter { Counter, counter }
+import ./start { start }
 
 // The parent writes while a clone shares its page, which makes one copy.
 fn write_beside_clone(edit heap: Heap, parent: Worker, count: Block, label: Str) {
@@ -16,7 +16,7 @@ fn copy_by(label: Str) -> PageCopy {
 }
 
 test "copies are taken oldest first, and later reports list only those made since" {
-  var Counter { heap, parent, count } = counter()
+  var (heap, parent, [count]) = start([8], :busy)
   for label in ["a", "b", "c"] { write_beside_clone(edit heap, parent, count, label) }
   expect heap.take_copies(parent) == [copy_by("a"), copy_by("b"), copy_by("c")]
   expect "{heap.report(parent)}" == "1 private page, 0 shared, 0 bytes of notes"
@@ -28,7 +28,7 @@ test "copies are taken oldest first, and later reports list only those made sinc
 }
 
 test "taking copies leaves the pages, the notes and another worker's list alone" {
-  var Counter { heap, parent, count } = counter()
+  var (heap, parent, [count]) = start([8], :busy)
   themes = List.filled_by(2, _ => heap.allocate(parent, 100, :read_mostly))
   first = heap.fork(parent)
   second = heap.fork(parent)
@@ -44,7 +44,7 @@ test "taking copies leaves the pages, the notes and another worker's list alone"
 }
 
 test "a worker that has exited can't take the copies of the one that replaced it" {
-  var Counter { heap, parent, count } = counter()
+  var (heap, parent, [count]) = start([8], :busy)
   exited = heap.fork(parent)
   heap.exit(exited)
   replacement = heap.fork(parent)
@@ -54,7 +54,7 @@ test "a worker that has exited can't take the copies of the one that replaced it
 }
 
 test "a copy that an allocation made is taken too" {
-  var Counter { heap, parent, .. } = counter(pages: 1)
+  var (heap, parent, _) = start([8], :busy, pages: 1)
   clone = heap.fork(parent)
   _ = heap.allocate(clone, 8, :busy)
   expect heap.take_copies(clone).map(taken => "{taken}")
@@ -71,7 +71,7 @@ fn memory_held() -> Int {
 test "a parent that takes its copies holds no more memory after a million than after a thousand" {
   set_time_limit(120s)
   tasks.isolated(limits: counted, () => {
-    var Counter { heap, parent, count } = counter()
+    var (heap, parent, [count]) = start([8], :busy)
     var held_at_first = 0
     for taking in 0..1000 {
       for _ in 0..1000 { write_beside_clone(edit heap, parent, count, "a") }
@@ -85,7 +85,7 @@ test "a parent that takes its copies holds no more memory after a million than a
 
 test "the heap keeps none of a taken list's memory, however long it was" (rounds: u8) {
   tasks.isolated(limits: counted, () => {
-    var Counter { heap, parent, count } = counter()
+    var (heap, parent, [count]) = start([8], :busy)
 
     // This leaves a vacant address space and a vacant frame, which later rounds reuse.
     write_beside_clone(edit heap, parent, count, "first")
