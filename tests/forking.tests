@@ -1,4 +1,4 @@
-import forkheap { page_size }
+import forkheap { Problem, page_size }
 import ./start { sevens, start }
 
 test "a clone sees its parent's blocks, and costs no pages" {
@@ -140,4 +140,19 @@ test "a worker that this heap never had is refused" {
   (ours, _, _) = start<0>([], pages: 1)
   var (theirs, their_parent, _) = start([100])
   expect ours.report(theirs.fork(their_parent)) fails :no_such_worker
+}
+
+test "an empty write copies nothing, and a write of the same bytes copies its page" {
+  var (heap, parent, _) = start<0>([])
+  block = heap.allocate(parent, 8, :busy)
+  child = heap.fork(parent)
+  expect heap.write(child, block, 8, "") succeeds
+  expect heap.write(child, block, 9, "") fails :out_of_bounds
+  expect "{Problem.out_of_bounds}" == "those bytes go past the end of the block"
+  expect heap.pages_in_use() == 1
+
+  heap.write(child, block, 0, [0])
+  expect heap.report(child).copies.map(made => "{made}")
+    == ["busy page 0 was copied by a write of 1 byte at 0x0"]
+  expect heap.pages_in_use() == 2
 }

@@ -1,6 +1,6 @@
 // What a worker does when it has no unused page left.
 
-import forkheap { Block, PageCopy, Usage, page_size }
+import forkheap { Block, PageCopy, Problem, Usage, page_size }
 import ./start { sevens, start }
 
 test "a private hole comes before a shared page, even if it's for the other usage" {
@@ -74,4 +74,48 @@ test "a page is mixed only for the workers that still have both kinds of block o
   expect "{heap.report(with_theme).copies[0]}"
     == "mixed page 0 was copied by a write of 1 byte at 0x10"
   expect heap.report(without_theme).copies[0].usage == :busy
+}
+
+test "a private page that's already mixed comes before one for the other usage" {
+  var (heap, parent, _) = start([3500, 3000], pages: 2)
+  expect heap.allocate(parent, 800, :busy).address == 0x1bc0
+  expect heap.allocate(parent, 100, :busy).address == 0x1ee0
+}
+
+test "a mixed page is copied after one for the same usage, and before one for the other" {
+  var (heap, parent, _) = start([3000, 3000], pages: 2)
+  expect heap.allocate(parent, 500, :busy).address == 0xbc0
+  first = heap.fork(parent)
+  second = heap.fork(parent)
+
+  // Page 1 has the longer hole.
+  _ = heap.allocate(first, 100, :busy)
+  expect heap.report(first).copies.map(made => "{made}")
+    == ["mixed page 0 was copied by an allocation of 100 bytes at 0xdc0"]
+  _ = heap.allocate(second, 100, :read_mostly)
+  expect heap.report(second).copies.map(made => "{made}")
+    == ["read-mostly page 1 was copied by an allocation of 100 bytes at 0x1bc0"]
+  expect heap.pages_in_use() == 4
+}
+
+test "holes on two neighboring pages don't count as one" {
+  var (heap, parent, blocks) = start([2048; 4], pages: 2)
+  for block in blocks[1..3] { heap.free(parent, block) }
+  expect heap.allocate(parent, 2049, :read_mostly) fails :out_of_room
+  expect "{Problem.out_of_room}"
+    == "the worker has no room for the block, within the heap's pages_per_worker"
+  for address in [0x800, 0x1000] {
+    expect heap.allocate(parent, 2048, :read_mostly).address == address
+  }
+}
+
+test "a heap of no pages refuses every block, and its workers still fork and exit" {
+  var (heap, parent, _) = start<0>([], pages: 0)
+  expect heap.allocate(parent, 0, :read_mostly) fails :out_of_room
+  child = heap.fork(parent)
+  heap.exit(parent)
+  grandchild = heap.fork(child)
+  expect heap.exit(heap.first_worker()) fails :no_such_worker
+  expect "{heap.report(grandchild)}" == "0 private pages, 0 shared, 0 bytes of notes"
+  expect heap.pages_in_use() == 0
 }

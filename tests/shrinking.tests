@@ -1,4 +1,4 @@
-import forkheap { Block, page_size }
+import forkheap { Block, Problem, page_size }
 import ./start { sevens, start }
 
 test "the room that an inherited block gives up is noted, and reused once its page is private" {
@@ -50,4 +50,21 @@ test "a shrink that gives up no room notes nothing, and the old Block still matc
   _ = heap.resize(child, block, each(97, 100))
   expect "{heap.report(child)}" == "0 private pages, 1 shared, 0 bytes of notes"
   expect heap.read(child, block) == sevens(100)
+}
+
+test "a large inherited block keeps its smaller size once its first page is copied" {
+  var (heap, parent, _) = start<0>([])
+  block = heap.allocate(parent, 10_000, :read_mostly)
+  child = heap.fork(parent)
+  smaller = heap.resize(child, block, 5000)
+  heap.write(child, smaller, 0, [1])
+  expect "{heap.report(child)}" == """
+    1 private page, 1 shared, 40 bytes of notes
+      read-mostly page 0 was copied by a write of 1 byte at 0x0
+    """
+  expect heap.pages_in_use() == 4
+  expect heap.read(child, smaller) == List.filled(1, u8(1)) + List.filled(4999, u8(0))
+  expect heap.read(parent, block) == List.filled(10_000, u8(0))
+  expect heap.free(child, block) fails :no_such_block
+  expect "{Problem.no_such_block}" == "the worker has no block with that address and size"
 }
