@@ -1,8 +1,8 @@
 // Runs the heap beside its plain version, and compares all that every worker can see.
 
-import forkheap { Block, Heap, Usage, Worker }
+import forkheap { Block, Heap, PageCopy, Usage, Worker }
 import random
-import ./plain { PlainBlock, PlainHeap, PlainWorker, padded }
+import ./plain { PlainBlock, PlainHeap, PlainHole, PlainWorker, padded }
 import ./start { start }
 
 // A Pick chooses a worker, a block or a position, modulo the number that there are.
@@ -62,13 +62,48 @@ fn Pair.act(edit self, pick: Pick, action: Action) {
   @compare()
 }
 
+// What a worker had before an allocation or a resize.
+data Before {
+  blocks: List<Block>,
+  copies: List<PageCopy>,
+  private_holes: List<PlainHole>,
+  kept_pages: List<Size>,
+  has_unused_page: Bool,
+}
+
+fn Pair.before_call(self, who: Size) -> Before {
+  report = @heap.report(@workers[who])
+  Before {
+    blocks: @plain.workers[who].blocks.map(each => each.block),
+    copies: report.copies,
+    private_holes: report.private_pages.flat_map(page => @plain.holes(who, page)),
+    kept_pages: @plain.kept_pages(who),
+    has_unused_page: report.private_pages.size + report.shared_page_count < @plain.capacity,
+  }
+}
+
+// This check and the next hold whatever order the plain version tries its places in.
+fn Pair.check_copies(self, who: Size, before: Before, size: Size) {
+  copies = @heap.report(@workers[who]).copies
+  expect copies.size <= before.copies.size + 1
+  if before.private_holes.any(hole => hole.size >= size) { expect copies == before.copies }
+}
+
+// Checks where a new or moved block went.
+fn Pair.check_place(self, who: Size, before: Before, block: Block, usage: Usage) {
+  expect before.blocks.all(other => {
+    other.address + other.size <= block.address or block.address + block.size <= other.address
+  })
+
+  if before.has_unused_page {
+    expect @plain.usages_on(who, block.address / 4096).all(each => each == usage)
+    expect not before.kept_pages.has(block.address / 4096)
+  }
+}
+
 fn Pair.allocate(edit self, who: Size, size: Size, usage: Usage) {
   worker = @workers[who]
-  before = @heap.report(worker)
-  private_holes = before.private_pages.flat_map(page => @plain.holes(who, page))
-  taken = @plain.workers[who].blocks.map(each => each.block)
-  had_unused_page = before.private_pages.size + before.shared_page_count < @plain.capacity
-  kept_pages = @plain.kept_pages(who)
+  before = @before_call(who)
   block = @plain.allocate(who, size, usage) else {
     expect @heap.allocate(worker, size, usage) fails :out_of_room
     return
@@ -76,19 +111,8 @@ fn Pair.allocate(edit self, who: Size, size: Size, usage: Usage) {
 
   expect @heap.allocate(worker, size, usage) == block
   @seen.push(block)
-
-  // These hold whatever order the plain version tries its places in.
-  expect taken.all(
-    other => other.address + other.size <= block.address or block.address + size <= other.address
-  )
-  if private_holes.any(hole => hole.size >= max(size, 1)) {
-    expect @heap.report(worker).copies == before.copies
-  }
-
-  if had_unused_page {
-    expect @plain.usages_on(who, block.address / 4096).all(each => each == usage)
-    expect not kept_pages.has(block.address / 4096)
-  }
+  @check_copies(who, before, size)
+  @check_place(who, before, block, usage)
 }
 
 fn Pair.free(edit self, who: Size, index: Size) {
@@ -118,12 +142,9 @@ fn Pair.resize(edit self, who: Size, index: Size, new_size: NewSize, cut: Pick) 
     :pages(count) => count * 4096
   }
 
-  before = @heap.report(worker)
+  before = @before_call(who)
   pages_before = @heap.pages_in_use()
-  private_holes = before.private_pages.flat_map(page => @plain.holes(who, page))
   usage = @plain.workers[who].blocks[index].usage
-  had_unused_page = before.private_pages.size + before.shared_page_count < @plain.capacity
-  kept_pages = @plain.kept_pages(who)
   resized = @plain.resize(who, index, block, size, "step {@steps}") else {
     expect @heap.resize(worker, block, size) fails :out_of_room
     return
@@ -131,17 +152,11 @@ fn Pair.resize(edit self, who: Size, index: Size, new_size: NewSize, cut: Pick) 
 
   expect @heap.resize(worker, block, size, "step {@steps}") == resized
   @seen.push(resized)
-
-  // These hold whatever order the plain version tries its places in.
-  copies = @heap.report(worker).copies.size - before.copies.size
-  expect copies <= if private_holes.any(hole => hole.size >= size) { 0 } else { 1 }
+  @check_copies(who, before, size)
+  if resized.address != block.address { @check_place(who, before, resized, usage) }
   if size <= block.size {
-    expect resized.address == block.address and copies == 0 and @heap.pages_in_use() <= pages_before
-  }
-
-  if resized.address != block.address and had_unused_page {
-    expect @plain.usages_on(who, resized.address / 4096).all(each => each == usage)
-    expect not kept_pages.has(resized.address / 4096)
+    expect resized.address == block.address and @heap.pages_in_use() <= pages_before
+    expect @heap.report(worker).copies == before.copies
   }
 }
 
@@ -166,35 +181,51 @@ fn Pair.overreach(edit self, who: Size, block: Block, nudge: Change) {
   worker = @workers[who]
   limit = @plain.capacity * 4096
   top = (@plain.workers[who].pages.keys().max() else 0) * 4096 + 4096
-  longest_run = max(top, limit - top)
   var buffer = [u8(0)]
-  for edge in [limit, 1 << 31, 1 << 32, 1 << 44, 1 << 48, 1 << 55, 1 << 56] {
-    for near in [edge, edge + nudge, edge - block.address + nudge, edge - top + nudge] {
-      huge = Size.of(near) else continue
-      if huge <= top { continue }
-      if huge > longest_run {
-        expect @heap.allocate(worker, huge, :busy) fails :out_of_room
-      }
 
-      if huge > longest_run and block.address + huge > limit {
+  // A number past the worker's last page can't be one of its addresses, offsets or sizes.
+  for huge in near_edges(limit, block.address, top, nudge).filter(near => near > top) {
+    expect @heap.write(worker, block, huge, "x") fails :out_of_bounds
+    expect @heap.read_into(worker, block, huge, edit buffer) fails :out_of_bounds
+    @expect_no_such_block(worker, Block { ..block, address: huge }, huge)
+    @expect_no_such_block(worker, Block { ..block, size: huge }, huge)
+    @expect_no_such_block(worker, Block { address: huge, size: huge }, huge)
+
+    // It may still be a size that fits after that page, or where the block is.
+    if top + huge > limit {
+      expect @heap.allocate(worker, huge, :busy) fails :out_of_room
+      if block.address + huge > limit {
         expect @heap.resize(worker, block, huge) fails :out_of_room
-      }
-
-      expect @heap.write(worker, block, huge, "x") fails :out_of_bounds
-      expect @heap.read_into(worker, block, huge, edit buffer) fails :out_of_bounds
-      for address in [huge, block.address] {
-        for size in [huge, block.size] {
-          stray = Block { address, size }
-          if stray == block { continue }
-          expect @heap.read(worker, stray) fails :no_such_block
-          expect @heap.read_into(worker, stray, huge, edit buffer) fails :no_such_block
-          expect @heap.write(worker, stray, huge, "x") fails :no_such_block
-          expect @heap.resize(worker, stray, huge) fails :no_such_block
-          expect @heap.free(worker, stray) fails :no_such_block
-        }
       }
     }
   }
+}
+
+// Lists numbers that are at or near an edge where the heap's arithmetic could go wrong. Others get
+// there when they're added to the block's address, or to the end of the worker's last page.
+fn near_edges(limit: Size, address: Size, top: Size, nudge: Change) -> List<Size> {
+  edges = [
+    limit,    // The worker's addresses end here.
+    1 << 31,  // An i32 ends here.
+    1 << 32,  // A u32 ends here.
+    1 << 44,  // From this address on, a page's number doesn't fit a u32.
+    1 << 48,  // No list can be longer than this.
+    1 << 55,  // Two of these add up to the largest Size.
+    1 << 56,  // This is the largest Size.
+  ]
+
+  edges
+    .flat_map(edge => [edge, edge + nudge, edge - address + nudge, edge - top + nudge])
+    .filter_map(near => Size.of(near))
+}
+
+fn Pair.expect_no_such_block(edit self, worker: Worker, stray: Block, huge: Size) {
+  var buffer = [u8(0)]
+  expect @heap.read(worker, stray) fails :no_such_block
+  expect @heap.read_into(worker, stray, huge, edit buffer) fails :no_such_block
+  expect @heap.write(worker, stray, huge, "x") fails :no_such_block
+  expect @heap.resize(worker, stray, huge) fails :no_such_block
+  expect @heap.free(worker, stray) fails :no_such_block
 }
 
 fn Pair.compare(self) {
