@@ -137,6 +137,6 @@ Random runs are compared, after every step, with a slow and plain version of the
 - Each report's `note_bytes`.
 - That each call refuses a size, an offset or an address that's far too large, with no panic, even in a heap of 2^44 pages.
 
-The memory that a new clone's books take is measured after random frees in its parent. That the heap lets go of a taken list's memory is measured too, over a million copies. The printed report's wording is tested by examples, and what each character of a label prints as by random labels. test/growing_index.sh times resizes of large blocks in a built program, and test/kept_pages.sh times allocations among kept pages. test/lone_worker.sh compares forks and exits in heaps with many holes and with few.
+The memory that a new clone's books take is measured after random frees in its parent. That the heap lets go of a taken list's memory is measured too, over a million copies. The printed report's wording is tested by examples, and what each character of a label prints as by random labels. test/benchmarks.sh times resizes of large blocks and allocations among kept pages in built programs, and compares forks and exits in heaps with many holes and with few.
 
 test/importer.sh uses the package from another one. test/release.sh releases the example above and a program that makes every call, and checks that neither has to prove any of this package's claims. A program whose own claims rest on them does prove them again, which takes a minute or two. slow/release_with_claims.sh releases one. A program that says `must not panic` or `must terminate` can't be released, since the package doesn't prove either.

@@ -3,12 +3,8 @@
 # no saved proofs. That takes minutes, so the gate doesn't run it. Run it from the package's folder.
 set -e
 
-package=$PWD
-scratch=$(mktemp -d)
-trap 'rm -rf "$scratch"' EXIT
-stet new "$scratch/importer" tool empty
-cd "$scratch/importer"
-stet add "$package" local/forkheap
+. test/support/new_importer.sh
+new_importer importer
 
 cat > src/main.stet <<'END'
 import local/forkheap { Block, Heap, Worker }

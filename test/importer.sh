@@ -2,12 +2,8 @@
 # Uses the heap from another package. The tests in tests/ are inside this one, so they may do more.
 set -e
 
-package=$PWD
-scratch=$(mktemp -d)
-trap 'rm -rf "$scratch"' EXIT
-stet new "$scratch/importer" tool empty
-cd "$scratch/importer"
-stet add "$package" local/forkheap
+. test/support/new_importer.sh
+new_importer importer
 
 # An importer can write all that those tests do.
 mkdir tests

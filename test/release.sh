@@ -2,16 +2,12 @@
 # Releases programs that import the package, each in a new project, with no help from the cache.
 set -e
 
-package=$PWD
-scratch=$(mktemp -d)
-trap 'rm -rf "$scratch"' EXIT
+. test/support/new_importer.sh
 
 # Makes a project with this name, whose program is on standard input, and releases it.
 release() {
-  stet new "$scratch/$1" tool empty < /dev/null
-  cd "$scratch/$1"
+  new_importer "$1"
   cat > src/main.stet
-  stet add "$package" local/forkheap
   stet release --fresh
 
   # An importer doesn't get this package's saved proofs, and its search for them varies with the
