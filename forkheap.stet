@@ -79,9 +79,9 @@ pub type Heap { machine: Machine }
 
   // A block keeps the usage that it was allocated with.
   claim every pub method {
-    every each: Worker, kept: Block, kind: Usage {
-      if (old self).has_block_for(each, kept, kind) and @has_block(each, kept) {
-        @has_block_for(each, kept, kind)
+    every each: Worker, block: Block, kind: Usage {
+      if (old self).has_block_for(each, block, kind) and @has_block(each, block) {
+        @has_block_for(each, block, kind)
       }
     }
   }
@@ -223,10 +223,10 @@ pub fn Heap.allocate(edit self, worker: Worker, size: Size, usage: Usage) -> Blo
     books_show_unused_pages(old @machine, worker.space, spot)
   }
 
-  // And then the two usages are kept apart, whatever a full heap has mixed before.
+  // And then it shares no page with the other usage, whatever a full heap has mixed before.
   claim every spot: Block {
     if succeeds and spot.size == size and (old self).is_unused(worker, spot) {
-      @is_kept_apart(worker, result, usage)
+      @has_alike_neighbors(worker, result, usage)
     }
   } by {
     books_show_unused_pages(old @machine, worker.space, spot)

@@ -47,7 +47,7 @@ pub fn Frames.acquire(edit self, space: SpaceId) -> FrameId {
   claim every id: FrameId { @holders(id) == (old self).holders(id) + Int(id == result) }
   claim sets_holder(old self, self, result, space, true)
   claim every other: SpaceId { not (old self).is_held_by(result, other) }
-  claim keeps_bytes(old self, self, result)
+  claim keeps_other_frames(old self, self, result)
 
   if @vacant.pop() is some(id) {
     @all[id].holders = 1
@@ -101,21 +101,21 @@ internal fn Frames.release(edit self, id: FrameId, space: SpaceId) -> SpaceId? {
 }
 
 pub fn Frames.store(edit self, id: FrameId, offset: Size, bytes: [u8]) {
-  claim keeps_holders(old self, self) and keeps_bytes(old self, self, id)
+  claim keeps_holders(old self, self) and keeps_other_frames(old self, self, id)
   claim is_overwritten((old self).bytes(id), @bytes(id), offset, bytes)
 
   @all[id].bytes[offset..offset + bytes.size].copy_from(bytes)
 }
 
 pub fn Frames.clear(edit self, id: FrameId) {
-  claim keeps_holders(old self, self) and keeps_bytes(old self, self, id)
+  claim keeps_holders(old self, self) and keeps_other_frames(old self, self, id)
   claim is_zeroed(@bytes(id))
 
   @all[id].bytes.fill(0)
 }
 
 pub fn Frames.copy_bytes(edit self, from: FrameId, to: FrameId) {
-  claim keeps_holders(old self, self) and keeps_bytes(old self, self, to)
+  claim keeps_holders(old self, self) and keeps_other_frames(old self, self, to)
   claim @bytes(to) == (old self).bytes(from)
 
   @all.edit_two(from, to, (source, target) => target.bytes.copy_from(source.bytes))
@@ -173,7 +173,8 @@ pub spec fn is_overwritten(before: [u8], after: [u8], offset: Int, bytes: [u8]) 
   }
 }
 
-pub spec fn keeps_bytes(before: Frames, after: Frames, changed: FrameId) -> Bool {
+// Every frame but this one has the bytes that it had.
+pub spec fn keeps_other_frames(before: Frames, after: Frames, changed: FrameId) -> Bool {
   every id: FrameId { id == changed or after.bytes(id) == before.bytes(id) }
 }
 

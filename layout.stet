@@ -1,4 +1,4 @@
-// Says where the blocks on one frame are. It's kept beside the frame, and not in it.
+// Says where the blocks on one frame are. It's stored beside the frame, and not in it.
 
 import ./internals/granules { Granule, Granules, Length, granules_per_page }
 
@@ -320,9 +320,9 @@ pub spec fn Layout.can_free(self, from: Int, to: Int) -> Bool {
 pub spec fn frees(before: Layout, after: Layout, from: Int, to: Int) -> Bool {
   opaque
   (after.overflow == before.overflow or identical(after, Layout.blank())) and every at: Granule {
-    is_kept = not from <= at < to
-    after.used.holds(at) == (before.used.holds(at) and is_kept)
-      and after.starts.holds(at) == (before.starts.holds(at) and is_kept)
+    is_freed = from <= at < to
+    after.used.holds(at) == (before.used.holds(at) and not is_freed)
+      and after.starts.holds(at) == (before.starts.holds(at) and not is_freed)
       and (after.usage_at(at) == before.usage_at(at) or not after.used.holds(at))
   }
 }

@@ -39,7 +39,7 @@ fn Machine.resize(edit self, space: SpaceId, block: Block, size: Size, label: St
 
   claim if (old self).has_block(space, block)
       and size > block.size
-      and (old self).can_grow(space, block, Block { ..block, size }) {
+      and (old self).books_list_room(space, block, Block { ..block, size }) {
     succeeds
       and (result.address == block.address
         or (size <= page_size and (old self).state(space, block.first_page()).is_shared))
@@ -54,7 +54,7 @@ fn Machine.resize(edit self, space: SpaceId, block: Block, size: Size, label: St
 
   // A small block would rather move than copy its page. A large one would lose more by moving.
   usage = @usage_of(space, block)
-  has_room = @has_room_to_grow(space, block, size)
+  has_room = @finds_room_after(space, block, size)
   if has_room and (size > page_size or not @is_shared(space, block.address / page_size)) {
     @grow(space, block, in_place, usage, label)
     return in_place
@@ -144,9 +144,10 @@ fn Machine.move(edit self, space: SpaceId, block: Block, moved: Block) fails Pro
   @free(space, block)
 }
 
-fn Machine.has_room_to_grow(self, space: SpaceId, block: Block, size: Size) -> Bool {
+// Looks in the books for the room that a block needs to grow to this size where it is.
+fn Machine.finds_room_after(self, space: SpaceId, block: Block, size: Size) -> Bool {
   proved require @is_sound() and @has_block(space, block) and size > block.size
-  claim result == @can_grow(space, block, Block { ..block, size })
+  claim result == @books_list_room(space, block, Block { ..block, size })
   claim never panics  // The size is the caller's, and nothing has checked it yet.
 
   proof block_has_shape(self, space, block)
@@ -169,7 +170,7 @@ fn Machine.grow(edit self, space: SpaceId, block: Block, larger: Block, usage: U
   proved require @is_sound() and @has_block(space, block) and usage == @first_usage(space, block)
   proved require larger.address == block.address
     and larger.size > block.size
-    and @can_grow(space, block, larger)
+    and @books_list_room(space, block, larger)
   claim replaces_block(old self, self, space, block, larger)
   claim copies_at_most_one(old self, self, space, :resize(Resize {
     from: block,
@@ -214,7 +215,7 @@ fn Machine.grow(edit self, space: SpaceId, block: Block, larger: Block, usage: U
     was = (old self).state(space, each).blocks()
     now = @state(space, each).blocks()
     if each == page {
-      overflow_is_no_change(was, extended.state(space, each).blocks(), now, block, larger, each)
+      overflow_can_change_last(was, extended.state(space, each).blocks(), now, block, larger, each)
     } else if each > page and larger.is_on(each) {
       new_page_resizes_piece(@state(space, each), block, larger, each, usage)
     } else {
@@ -391,7 +392,7 @@ fn Machine.shrink(edit self, space: SpaceId, block: Block, smaller: Block) {
       page,
     )
   } by {
-    overflow_was_no_change(
+    overflow_can_change_first(
       (old self).state(space, page).blocks(),
       whole.state(space, page).blocks(),
       @state(space, page).blocks(),

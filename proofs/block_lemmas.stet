@@ -40,7 +40,7 @@ proof fn freeing_removes_piece(before: Layout, after: Layout, from: Int, to: Int
   require before.is_sound(),
     before.has_piece(from, to, is_first),
     layout.frees(before, after, from, to)
-  claim lacks_piece(after, before, from, to, is_first)
+  claim lacks_piece_or_page(after, before, from, to, is_first)
 
   layout.freeing_moves_end(before, after, from, to, is_first, from)
 }

@@ -331,8 +331,8 @@ proof fn new_page_resizes_piece(
   prove block.from(page) == 0
 }
 
-// A change to the first page's overflow makes no difference, whether it comes after or before.
-proof fn overflow_is_no_change(
+// Growing changes the first page's overflow after it has changed the pieces.
+proof fn overflow_can_change_last(
   before: Layout,
   between: Layout,
   after: Layout,
@@ -346,7 +346,8 @@ proof fn overflow_is_no_change(
   claim resizes_piece(before, after, block, resized, page)
 }
 
-proof fn overflow_was_no_change(
+// Shrinking changes that overflow before it changes the pieces.
+proof fn overflow_can_change_first(
   before: Layout,
   between: Layout,
   after: Layout,
@@ -454,8 +455,8 @@ proof fn search_is_no_change(
 
 proof fn books_show_room_to_grow(machine: Machine, space: SpaceId, block: Block, size: Size) {
   require machine.is_sound(), machine.has_block(space, block), size > block.size
-  require machine.has_room_in_place(space, block, size)
-  claim machine.can_grow(space, block, Block { ..block, size })
+  require machine.blocks_leave_room(space, block, size)
+  claim machine.books_list_room(space, block, Block { ..block, size })
 
   larger = Block { ..block, size }
   last = block.last_page()

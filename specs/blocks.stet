@@ -182,7 +182,7 @@ spec fn lacks_block(fewer: Machine, more: Machine, space: SpaceId, block: Block)
 }
 
 spec fn lacks_piece_of(fewer: PageState, more: PageState, block: Block, page: Page) -> Bool {
-  lacks_piece(
+  lacks_piece_or_page(
     fewer.blocks(),
     more.blocks(),
     block.from(page),
@@ -191,8 +191,15 @@ spec fn lacks_piece_of(fewer: PageState, more: PageState, block: Block, page: Pa
   )
 }
 
-// A page that has lost its last piece is unused, and so has a blank layout.
-spec fn lacks_piece(fewer: Layout, more: Layout, from: Int, to: Int, is_first: Bool) -> Bool {
+// This is layout.lacks_piece, except that a page which has lost its last piece may be unused, and
+// so have a blank layout.
+spec fn lacks_piece_or_page(
+  fewer: Layout,
+  more: Layout,
+  from: Int,
+  to: Int,
+  is_first: Bool,
+) -> Bool {
   opaque
   layout.lacks_piece(fewer, more, from, to, is_first)
     or (identical(fewer, Layout.blank())

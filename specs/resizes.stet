@@ -137,7 +137,7 @@ spec fn changes_overflow(before: Machine, after: Machine, space: SpaceId, page: 
 
 // At this size, the block would be clear of the worker's other blocks, and within its capacity. It
 // would lie on one page or start one, and any further page that it reached would be unused.
-spec fn Machine.has_room_in_place(self, space: SpaceId, block: Block, size: Size) -> Bool {
+spec fn Machine.blocks_leave_room(self, space: SpaceId, block: Block, size: Size) -> Bool {
   larger = Block { ..block, size }
   larger.has_shape()
     and larger.end() <= @capacity(space) * page_size
@@ -149,8 +149,9 @@ spec fn Machine.has_room_in_place(self, space: SpaceId, block: Block, size: Size
     }
 }
 
-// The layout of the block's last page, and the list of unused pages, have room for the larger one.
-spec fn Machine.can_grow(self, space: SpaceId, block: Block, larger: Block) -> Bool {
+// This is the same room as the books record it, in the layout of the block's last page and the list
+// of unused pages.
+spec fn Machine.books_list_room(self, space: SpaceId, block: Block, larger: Block) -> Bool {
   last = block.last_page()
   larger.has_shape()
     and @state(space, last).blocks().used.is_hole(block.to(last), larger.to(last))

@@ -63,7 +63,8 @@ spec fn PageState.is_private(self) -> Bool { @is_in_use() and not @is_shared }
 
 spec fn PageState.is_kept(self) -> Bool { @is_in_use() and @blocks().kind() == :kept }
 
-// The blocks that the worker has on the page, which leaves out those in its note.
+// The blocks that the worker has on the page. That leaves out the room in its note, which it has
+// freed or shrunk a block out of, and has its own length for a large block that it has resized.
 spec fn PageState.blocks(self) -> Layout {
   all = @layout else return Layout.blank()
   left = if @note is some(freed) { all.without(freed) } else { all }

@@ -19,13 +19,18 @@ pub spec fn Heap.has_block_for(self, worker: Worker, block: Block, usage: Usage)
 }
 
 // The block shares no page with one of the worker's that has another usage.
-pub spec fn Heap.is_kept_apart(self, worker: Worker, block: Block, usage: Usage) -> Bool {
+pub spec fn Heap.has_alike_neighbors(self, worker: Worker, block: Block, usage: Usage) -> Bool {
   opaque
   every other: Block, page: Page, kind: Usage {
     if @has_block_for(worker, other, kind) and other.is_on(page) and block.is_on(page) {
       kind == usage
     }
   }
+}
+
+// This is the old name of has_alike_neighbors, which an importer's claims may still use.
+pub spec fn Heap.is_kept_apart(self, worker: Worker, block: Block, usage: Usage) -> Bool {
+  @has_alike_neighbors(worker, block, usage)
 }
 
 // This is why a call that names a block is refused, if it is.
@@ -105,7 +110,8 @@ pub spec fn Heap.is_on_kept_page(self, worker: Worker, spot: Block) -> Bool {
   }
 }
 
-// If the block would fit in a hole off the kept pages, that page is shared, and its own is private.
+// A block on a kept page had no better hole to go in. If it would have fit on a page that isn't
+// kept, that page is shared and the block's page is private, so going there would have cost a copy.
 pub spec fn Heap.is_last_resort(self, worker: Worker, block: Block) -> Bool {
   opaque
   every spot: Block {
@@ -115,10 +121,11 @@ pub spec fn Heap.is_last_resort(self, worker: Worker, block: Block) -> Bool {
   }
 }
 
+// The worker has this block, and could grow it to this size without moving it.
 pub spec fn Heap.has_room_to_grow(self, worker: Worker, block: Block, size: Size) -> Bool {
   @has_block(worker, block)
     and size > block.size
-    and @machine.has_room_in_place(worker.space, block, size)
+    and @machine.blocks_leave_room(worker.space, block, size)
 }
 
 spec fn is_control(byte: u8) -> Bool { byte <= 31 or byte == 127 }

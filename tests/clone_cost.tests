@@ -29,7 +29,7 @@ test "a clone doesn't pay for the old themes that its parent has freed" {
 type FewPages = Int where 0 <= it <= 64
 
 // The frees come in any order, and before or after a fork, so each table and index grows large.
-test "a clone's cost depends only on the pages that are left" (seed: u32, kept: FewPages) {
+test "a clone's cost depends only on the pages that are left" (seed: u32, left: FewPages) {
   var (heap, parent, _) = start<0>([], pages: 3000)
   var rng = random.new(seed)
   var blocks = List.filled_by(3000, _ => {
@@ -40,10 +40,10 @@ test "a clone's cost depends only on the pages that are left" (seed: u32, kept: 
   fork_at = rng.below(blocks.size)
   for index, block in blocks {
     if index == fork_at { _ = heap.fork(parent) }
-    if block.address >= kept * page_size or rng.chance(0.5) { heap.free(parent, block) }
+    if block.address >= left * page_size or rng.chance(0.5) { heap.free(parent, block) }
   }
 
   // A page takes 10 bytes, and may have a note or begin a gap. Either takes up to 112 in the
   // clone's hash tables, and 48 while the parent's are shrunk.
-  expect cost_of_clone(edit heap, parent) <= 128 + (10 + 112 + 48) * kept
+  expect cost_of_clone(edit heap, parent) <= 128 + (10 + 112 + 48) * left
 }

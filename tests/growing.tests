@@ -10,7 +10,7 @@ test "a block grows where it is, and what it gave up comes back as zeros" {
   expect heap.pages_in_use() == 1
 }
 
-test "the old size is the one in the Block that's passed, and nothing after it is kept" {
+test "the old size is the one in the Block that's passed, and nothing after it survives" {
   var (heap, parent, _) = start([112])
   if each(false, true) { _ = heap.fork(parent) }
   size = each(97..=112)

@@ -15,7 +15,8 @@ fn any_size(edit rng: random.Rng) -> Size {
   rng.between(8, if rng.chance(0.05) { 5 * page_size } else { 2000 })
 }
 
-// The plain version is too slow for a heap that's large enough to give the indexes several levels.
+// The plain version compares every byte of every worker after each step, which is too slow for this
+// many workers and turns. So this only checks a stamp in each block.
 test "dozens of workers take turns on hundreds of pages, and each keeps its own bytes" {
   set_time_limit(120s)
   var (heap, parent, _) = start<0>([], pages: 2000)

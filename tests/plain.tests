@@ -142,8 +142,8 @@ pub fn PlainHeap.resize(
   bytes.truncate(min(block.size, size))
   bytes.grow_to(size, 0)
   @add_block(who, PlainBlock { block: resized, usage, bytes })
-  kept = if address == block.address { min(padded(size), padded(block.size)) } else { 0 }
-  @give_up(who, block.address + kept, padded(block.size) - kept)
+  reused = if address == block.address { min(padded(size), padded(block.size)) } else { 0 }
+  @give_up(who, block.address + reused, padded(block.size) - reused)
   resized
 }
 
