@@ -98,35 +98,9 @@ fn Machine.check_block(self, space: SpaceId, block: Block) fails Problem {
   claim if @has_block(space, block) { succeeds } else { fails :no_such_block }
 
   if block.address % granule_size != 0 { fail :no_such_block }
-  page = block.address / page_size
-  start = block.address % page_size / granule_size
+  page = first_page_of(block)
   frame = @memory.frame_at(space, page) else fail :no_such_block
   blocks = @books[space].own_blocks(page, @layouts[frame])
   prove identical(blocks, @state(space, page).blocks()) and @state(space, page).is_consistent()
-  if blocks.block_length(start) != length_of(block.size) { fail :no_such_block }
-}
-
-// Returns the number of granules that a block takes. An empty one still needs its own address.
-fn length_of(size: Size) -> Size { max(size.ceil_div(granule_size), 1) }
-
-// Returns the address after the granules that a block takes. For one that a caller has only asked
-// for, that may be too large for a Size.
-fn end_of(block: Block) -> Int { block.address + length_of(block.size) * granule_size }
-
-// The part of a range of addresses that's on one page.
-data Piece { page: Page, offset: Size, size: Size }
-
-spec fn Piece.from(self) -> Int { @offset / granule_size }
-spec fn Piece.to(self) -> Int { @from() + @size / granule_size }
-
-// Each piece comes with a count of the range's bytes before it.
-fn each_piece(address: Size, size: Size, visit: fn(Int, Piece)) {
-  var done: Size = 0
-  while done < size {
-    at = address + done
-    offset = at % page_size
-    piece = Piece { page: at / page_size, offset, size: min(size - done, page_size - offset) }
-    visit(done, piece)
-    done += piece.size
-  }
+  if blocks.block_length(start_of(block)) != length_of(block.size) { fail :no_such_block }
 }

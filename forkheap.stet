@@ -6,7 +6,7 @@
 
 pub module
 
-part machine, access, placement, freeing, resizing, sharing, report
+part machine, extent, access, placement, freeing, resizing, sharing, report
 part specs/terms, specs/soundness, specs/blocks, specs/room, specs/resizes
 part proofs/block_lemmas, proofs/room_lemmas, proofs/resize_lemmas
 

@@ -290,7 +290,7 @@ fn Machine.place_on_unused_pages(edit self, space: SpaceId, size: Size, usage: U
       and spares_kept_pages(old self, space, block)
   }
 
-  count = length_of(size).ceil_div(granules_per_page)
+  count = page_count_of(size)
   first = try @books[space].unused.take_run(count)
   block = Block { address: first * page_size, size }
   prove every page in first..first + count { not (old self).state(space, page).is_in_use() }
@@ -333,22 +333,20 @@ inline fn Machine.add_pages(edit self, space: SpaceId, block: Block, from: Page,
 
   claim every at: Int { @byte_at(space, at) == (old self).byte_at(space, at) }
 
-  first = block.address / page_size
-  length = length_of(block.size)
-  for page in from..first + length.ceil_div(granules_per_page) {
+  for page in from..last_page_of(block) + 1 {
     invariant changes_pages(old self, self, space, from, page)
 
     // Each page so far is private, and has just the block's piece on it.
     invariant every each in from..page { @state(space, each).is_new_page_of(block, each, usage) }
 
-    here = min(length - (page - first) * granules_per_page, granules_per_page)
-    blocks = if page == first {
-      Layout.first_page(usage, here, length - here)
+    end = end_on(block, page)
+    blocks = if page == first_page_of(block) {
+      Layout.first_page(usage, end, overflow_of(block))
     } else {
-      Layout.later_page(usage, here)
+      Layout.later_page(usage, end)
     }
 
-    @add_page(space, page, blocks, granules_per_page - here)
+    @add_page(space, page, blocks, granules_per_page - end)
   }
 }
 

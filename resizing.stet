@@ -55,7 +55,7 @@ fn Machine.resize(edit self, space: SpaceId, block: Block, size: Size, label: St
   // A small block would rather move than copy its page. A large one would lose more by moving.
   usage = @usage_of(space, block)
   has_room = @finds_room_after(space, block, size)
-  if has_room and (size > page_size or not @is_shared(space, block.address / page_size)) {
+  if has_room and (size > page_size or not @is_shared(space, first_page_of(block))) {
     @grow(space, block, in_place, usage, label)
     return in_place
   }
@@ -96,8 +96,8 @@ fn Machine.usage_of(self, space: SpaceId, block: Block) -> Usage {
   proved require @is_sound() and @has_block(space, block)
   claim result == @first_usage(space, block)
 
-  frame = @memory.frame_in_use(space, block.address / page_size)
-  @layouts[frame].usage_of(block.address % page_size / granule_size)
+  frame = @memory.frame_in_use(space, first_page_of(block))
+  @layouts[frame].usage_of(start_of(block))
 }
 
 // Copies a block's bytes to a larger one that has just been placed, and frees it. Only a block that
@@ -492,7 +492,7 @@ fn Machine.update_overflow(edit self, space: SpaceId, block: Block, resized: Blo
 
   overflow = overflow_of(resized)
   if overflow == overflow_of(block) { return }
-  page = block.address / page_size
+  page = first_page_of(block)
   prove was.is_consistent()
   proof layout.overflow_leaves_pieces(was.blocks(), overflow)
   if @is_shared(space, page) {
@@ -508,14 +508,4 @@ fn Machine.update_overflow(edit self, space: SpaceId, block: Block, resized: Blo
   }
 
   prove identical(@state(space, page).blocks(), was.blocks().with_overflow(overflow))
-}
-
-// Counts a block's granules that lie past its first page.
-fn overflow_of(block: Block) -> Size { max(length_of(block.size) - granules_per_page, 0) }
-
-fn last_page_of(block: Block) -> Page { (end_of(block) - 1) / page_size }
-
-// Returns where a block's piece on this page ends, in granules.
-fn end_on(block: Block, page: Page) -> Length {
-  min(end_of(block) / granule_size - page * granules_per_page, granules_per_page)
 }
