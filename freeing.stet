@@ -86,7 +86,7 @@ fn Machine.free_piece(edit self, space: SpaceId, piece: Piece) {
   proof owner_is_alone(@memory, space, piece.page)
   prove was.is_private() and was.note is none and was.overflow is none and was.is_consistent()
 
-  edit blocks = @layouts[@memory.frame_in_use(space, piece.page)]
+  edit blocks = @layout_at(space, piece.page)
   old_kind = blocks.kind()
   blocks.remove(freed)
   prove layout.frees(was.blocks(), blocks, start, end)
@@ -116,7 +116,7 @@ fn Machine.note_free(edit self, space: SpaceId, page: Page, start: Granule, end:
   claim @state(space, page).is_sound() and only_lets_go(old self, self, space)
   claim layout.frees(was.blocks(), @state(space, page).blocks(), start, end)
 
-  blocks = @layouts[@memory.frame_in_use(space, page)]
+  blocks = @layout_at(space, page)
   prove identical(was.layout, blocks) and was.is_consistent()
 
   old_kind = @books[space].own_blocks(page, blocks).kind()

@@ -42,6 +42,12 @@ type Machine {
   vacant_spaces: List<SpaceId> = [],
 }
 
+// Returns the layout of the frame behind a page that's in use. If the page is shared, that has
+// every block that was there when it became so, and mustn't be changed.
+inline fn Machine.layout_at(self, space: SpaceId, page: Page) -> edit Layout {
+  @layouts[@memory.frame_in_use(space, page)]
+}
+
 fn Machine.new(pages_per_worker: PageCount) -> Machine {
   claim result.is_sound() and result.books.size == 1
   claim result.runs(Worker { space: 0, generation: 0 }) and result.capacity(0) == pages_per_worker

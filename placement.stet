@@ -196,7 +196,7 @@ inline fn Machine.private_hole(edit self, space: SpaceId, length: Size, kind: Pa
     proof index_lists_holes(self, space, length)
     page = try holes.first_candidate(kind, length)
     proof listed_page_is_in_use(@state(space, page), kind)
-    used = @layouts[@memory.frame_in_use(space, page)].used
+    used = @layout_at(space, page).used
     if used.first_hole(length) is some(start) { return Hole { page, start } }
     holes.set(kind, page, used.longest_hole())
     prove changes_only(before, self, space, page) and @state(space, page).is_sound()
@@ -220,7 +220,7 @@ inline fn Machine.shared_hole(edit self, space: SpaceId, length: Size, kind: Pag
     proof index_lists_holes(self, space, length)
     (page, bound) = try books.shared_holes.best_candidate(kind, length)
     proof listed_page_is_in_use(@state(space, page), kind)
-    used = books.own_blocks(page, @layouts[@memory.frame_in_use(space, page)]).used
+    used = books.own_blocks(page, @layout_at(space, page)).used
     longest = used.longest_hole()
     if longest == bound {
       return Hole { page, start: used.first_hole(length) else panic("the longest hole fits") }
@@ -250,7 +250,7 @@ fn Machine.fill_hole(edit self, space: SpaceId, hole: Hole, size: Size, usage: U
   prove was.is_sound() and not was.blocks().used.is_hole(0, granules_per_page)
   prove not was.blocks().used.holds(hole.start)
   prove was.blocks().overflow == 0
-  edit blocks = @layouts[@memory.frame_in_use(space, hole.page)]
+  edit blocks = @layout_at(space, hole.page)
   old_kind = blocks.kind()
   blocks.add_block(hole.start, length, usage)
   @books[space].private_holes.move(hole.page, old_kind, blocks.kind())

@@ -96,8 +96,7 @@ fn Machine.usage_of(self, space: SpaceId, block: Block) -> Usage {
   proved require @is_sound() and @has_block(space, block)
   claim result == @first_usage(space, block)
 
-  frame = @memory.frame_in_use(space, first_page_of(block))
-  @layouts[frame].usage_of(start_of(block))
+  @layout_at(space, first_page_of(block)).usage_of(start_of(block))
 }
 
 // Copies a block's bytes to a larger one that has just been placed, and frees it. Only a block that
@@ -157,7 +156,7 @@ fn Machine.finds_room_after(self, space: SpaceId, block: Block, size: Size) -> B
   larger = Block { ..block, size }
   page = last_page_of(block)
   prove @state(space, page).is_consistent()
-  used = @books[space].own_blocks(page, @layouts[@memory.frame_in_use(space, page)]).used
+  used = @books[space].own_blocks(page, @layout_at(space, page)).used
   prove every each: Page {
     @state(space, each).is_listed_unused == @books[space].unused.has(each)
   }
@@ -297,7 +296,7 @@ fn Machine.extend_piece(edit self, space: SpaceId, page: Page, block: Block, lar
   prove end == block.to(page) and new_end == larger.to(page)
   proof owner_is_alone(@memory, space, page)
   prove was.note is none and was.overflow is none and was.is_consistent()
-  edit blocks = @layouts[@memory.frame_in_use(space, page)]
+  edit blocks = @layout_at(space, page)
   prove identical(blocks, was.blocks()) and blocks.has_piece(block.from(page), end, is_first)
   proof layout.piece_is_in_use(blocks, block.from(page), end, is_first)
   blocks.extend(end, new_end)
@@ -500,7 +499,7 @@ fn Machine.update_overflow(edit self, space: SpaceId, block: Block, resized: Blo
     prove identical(@state(space, page), PageState { ..was, overflow })
   } else {
     proof owner_is_alone(@memory, space, page)
-    @layouts[@memory.frame_in_use(space, page)].set_overflow(overflow)
+    @layout_at(space, page).set_overflow(overflow)
     prove identical(@state(space, page), PageState {
       ..was,
       layout: was.blocks().with_overflow(overflow),

@@ -19,7 +19,7 @@ fn Machine.copy_page(edit self, space: SpaceId, page: Page, take cause: Cause) {
   claim @copies(space)
     == (old self).copies(space) + [PageCopy { page, usage: was.blocks().usage(), cause }]
 
-  blocks = @layouts[@memory.frame_in_use(space, page)]
+  blocks = @layout_at(space, page)
   usage = @books[space].own_blocks(page, blocks).usage()
   @books[space].copies.push(PageCopy { page, usage, cause })
   heir = @memory.copy_page(space, page)
@@ -63,7 +63,7 @@ fn Machine.adopt(edit self, space: SpaceId, page: Page) {
   claim @state(space, page).is_sound() and @state(space, page).is_private()
 
   proof owner_is_alone(@memory, space, page)
-  edit blocks = @layouts[@memory.frame_in_use(space, page)]
+  edit blocks = @layout_at(space, page)
   edit books = @books[space]
   if books.notes.swap_remove(page) is some(freed) { blocks.remove(freed) }
   if books.overflows.swap_remove(page) is some(overflow) { blocks.set_overflow(overflow) }
