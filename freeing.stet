@@ -78,74 +78,103 @@ fn Machine.free_piece(edit self, space: SpaceId, piece: Piece) {
   claim @memory.frames_in_use() <= (old @memory).frames_in_use()
   claim layout.frees(was.blocks(), @state(space, piece.page).blocks(), piece.from(), piece.to())
 
+  page = piece.page
   start = piece.offset / granule_size
   end = start + piece.size / granule_size
-  if @is_shared(space, piece.page) { return @note_free(space, piece.page, start, end) }
+  is_shared = @is_shared(space, page)
+  (old_kind, left) = if is_shared {
+    @note_free(space, page, start, end)
+  } else {
+    @free_in_layout(space, page, start, end)
+  }
 
-  freed = Granules.span(start, end)
-  proof owner_is_alone(@memory, space, piece.page)
-  prove was.is_private() and was.note is none and was.overflow is none and was.is_consistent()
+  proof freeing_keeps_page_consistent(was, @state(space, page), left, start, end)
+  if left.used.is_empty() { return @give_back(space, page) }
 
-  edit blocks = @layout_at(space, piece.page)
-  old_kind = blocks.kind()
-  blocks.remove(freed)
-  prove layout.frees(was.blocks(), blocks, start, end)
-  proof layout.freeing_leaves_hole(was.blocks(), blocks, start, end)
-  prove changes_only(old self, self, space, piece.page)
-  prove identical(@state(space, piece.page), PageState { ..was, layout: blocks })
-  if blocks.used.is_empty() { return @give_back(space, piece.page) }
-  kind = blocks.kind()
-  @books[space].private_holes.move(piece.page, old_kind, kind)
-  @books[space].private_holes.add_hole(kind, piece.page, blocks.used.hole_around(start))
-  proof granules.one_hole_grows(
-    was.blocks().used,
-    blocks.used,
-    start,
-    end,
-    was.private_bounds.of(old_kind),
-  )
-  prove changes_only(old self, self, space, piece.page)
+  spec freed = @state(space, page)
+  @list_hole(space, page, is_shared, old_kind, left, start)
+  proof listed_hole_restores_page(was, freed, @state(space, page), left, start, end)
 }
 
-fn Machine.note_free(edit self, space: SpaceId, page: Page, start: Granule, end: Length) {
+// Frees granules on a private page. It returns the kind that the page had, and the blocks that are
+// left on it.
+inline fn Machine.free_in_layout(
+  edit self,
+  space: SpaceId,
+  page: Page,
+  start: Granule,
+  end: Length,
+) -> (PageKind, Layout) {
+  spec was = (old self).state(space, page)
+
+  proved require @has_sound_pages() and was.is_private() and was.blocks().can_free(start, end)
+  claim records_free(old self, self, space, page, start, end)
+  claim result.0 == was.blocks().kind() and layout.frees(was.blocks(), result.1, start, end)
+
+  proof owner_is_alone(@memory, space, page)
+  prove was.note is none and was.overflow is none and was.is_consistent()
+  edit blocks = @layout_at(space, page)
+  old_kind = blocks.kind()
+  blocks.remove(Granules.span(start, end))
+  prove layout.frees(was.blocks(), blocks, start, end)
+  proof layout.freeing_leaves_hole(was.blocks(), blocks, start, end)
+  prove identical(@state(space, page), PageState { ..was, layout: blocks })
+  (old_kind, blocks)
+}
+
+// Does the same on a shared page, whose layout can't change, by adding to the worker's note.
+inline fn Machine.note_free(
+  edit self,
+  space: SpaceId,
+  page: Page,
+  start: Granule,
+  end: Length,
+) -> (PageKind, Layout) {
   spec was = (old self).state(space, page)
 
   proved require @has_sound_pages() and was.is_in_use() and was.blocks().can_free(start, end)
   proved require was.is_shared
-  claim changes_pages(old self, self, space, page, page + 1)
-  claim @state(space, page).is_sound() and only_lets_go(old self, self, space)
-  claim layout.frees(was.blocks(), @state(space, page).blocks(), start, end)
+  claim records_free(old self, self, space, page, start, end)
+  claim result.0 == was.blocks().kind() and layout.frees(was.blocks(), result.1, start, end)
 
-  blocks = @layout_at(space, page)
-  prove identical(was.layout, blocks) and was.is_consistent()
-
-  old_kind = @books[space].own_blocks(page, blocks).kind()
-  prove old_kind == was.blocks().kind()
-  prove every other: PageKind { other == old_kind or was.shared_bounds.of(other) == 0 }
+  var blocks = @books[space].own_blocks(page, @layout_at(space, page))
+  prove identical(blocks, was.blocks()) and was.is_consistent()
+  old_kind = blocks.kind()
+  freed = Granules.span(start, end)
+  blocks.remove(freed)
   edit note = @books[space].notes.get_or_insert(page, Granules.empty())
-  note = note.plus(Granules.span(start, end))
+  note = note.plus(freed)
   proof note_frees_span(was, note, start, end)
   prove changes_only(old self, self, space, page)
   prove identical(@state(space, page), PageState { ..was, note })
-  spec noted = @state(space, page).blocks()
-  proof layout.freeing_leaves_hole(was.blocks(), noted, start, end)
+  (old_kind, blocks)
+}
 
-  var left = copy blocks
-  left.remove(note)
-  proof if was.overflow is some(overflow) { layout.overflow_leaves_pieces(left, overflow) }
-  prove identical(left.used, noted.used) and left.kind() == noted.kind()
-  if left.used.is_empty() { return @give_back(space, page) }
+// Tells the page's index about the hole around a granule that has just been freed, and about the
+// page's new kind.
+inline fn Machine.list_hole(
+  edit self,
+  space: SpaceId,
+  page: Page,
+  is_shared: Bool,
+  old_kind: PageKind,
+  left: Layout,
+  at: Granule,
+) {
+  spec was = (old self).state(space, page)
+
+  proved require @is_well_formed()
+    and was.is_in_use()
+    and was.is_shared == is_shared
+    and was.bounds().are_only_for(old_kind)
+  claim changes_only(old self, self, space, page) and identical(@memory, old @memory)
+  claim @state(space, page).lists_hole(was, old_kind, left, at)
+
+  edit books = @books[space]
+  edit holes = if is_shared { books.shared_holes } else { books.private_holes }
   kind = left.kind()
-  @books[space].shared_holes.move(page, old_kind, kind)
-  @books[space].shared_holes.add_hole(kind, page, left.used.hole_around(start))
-  proof granules.one_hole_grows(
-    was.blocks().used,
-    left.used,
-    start,
-    end,
-    was.shared_bounds.of(old_kind),
-  )
-  prove changes_only(old self, self, space, page)
+  holes.move(page, old_kind, kind)
+  holes.add_hole(kind, page, left.used.hole_around(at))
 }
 
 // Gives up a page on which the worker has no blocks left.
@@ -158,8 +187,7 @@ fn Machine.give_back(edit self, space: SpaceId, page: Page) {
   edit books = @books[space]
   books.private_holes.remove(page)
   books.shared_holes.remove(page)
-  books.notes.swap_remove(page)
-  books.overflows.swap_remove(page)
+  books.drop_note(page)
   books.unused.give_back(page)
   prove changes_only(old self, self, space, page)
   @unmap(space, page)

@@ -18,12 +18,19 @@ type Books {
   copies: List<PageCopy> = [],
 }
 
-// Returns a frame's layout, as this worker's frees and resizes have left it.
+// Returns a frame's layout, as this worker's frees and resizes have left it. All code that applies
+// a note does it here.
 inline fn Books.own_blocks(self, page: Page, all: Layout) -> Layout {
   var blocks = all
   if @notes.get(page) is some(freed) { blocks.remove(freed) }
   if @overflows.get(page) is some(overflow) { blocks.set_overflow(overflow) }
   blocks
+}
+
+// Forgets this worker's frees and resizes on a page that it no longer shares.
+inline fn Books.drop_note(edit self, page: Page) {
+  @notes.swap_remove(page)
+  @overflows.swap_remove(page)
 }
 
 // A table keeps the largest size that it ever had, and so would each clone's copy of it.

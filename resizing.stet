@@ -499,6 +499,8 @@ fn Machine.update_overflow(edit self, space: SpaceId, block: Block, resized: Blo
     prove identical(@state(space, page), PageState { ..was, overflow })
   } else {
     proof owner_is_alone(@memory, space, page)
+    prove was.is_private() and was.note is none and was.overflow is none
+    prove identical(@layout_at(space, page), was.blocks())
     @layout_at(space, page).set_overflow(overflow)
     prove identical(@state(space, page), PageState {
       ..was,

@@ -58,6 +58,7 @@ fn Machine.adopt(edit self, space: SpaceId, page: Page) {
     and @memory.owns(space, page)
     and @state(space, page).is_consistent()
     and @state(space, page).private_bounds.are_zero()
+    and @state(space, page).shared_bounds.are_only_for(@state(space, page).blocks().kind())
   claim changes_only(old self, self, space, page) and identical(@memory, old @memory)
   claim keeps_blocks((old self).state(space, page), @state(space, page))
   claim @state(space, page).is_sound() and @state(space, page).is_private()
@@ -65,8 +66,9 @@ fn Machine.adopt(edit self, space: SpaceId, page: Page) {
   proof owner_is_alone(@memory, space, page)
   edit blocks = @layout_at(space, page)
   edit books = @books[space]
-  if books.notes.swap_remove(page) is some(freed) { blocks.remove(freed) }
-  if books.overflows.swap_remove(page) is some(overflow) { blocks.set_overflow(overflow) }
-  books.shared_holes.remove(page)
-  books.private_holes.set(blocks.kind(), page, blocks.used.longest_hole())
+  blocks = books.own_blocks(page, blocks)
+  books.drop_note(page)
+  kind = blocks.kind()
+  books.shared_holes.set(kind, page, 0)
+  books.private_holes.set(kind, page, blocks.used.longest_hole())
 }

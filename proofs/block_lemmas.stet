@@ -36,6 +36,59 @@ proof fn note_frees_span(state: PageState, note: Granules, from: Granule, to: Le
   claim layout.frees(state.blocks(), PageState { ..state, note }.blocks(), from, to)
 }
 
+// `left` is the code's own copy of the blocks that the page now has.
+proof fn freeing_keeps_page_consistent(
+  was: PageState,
+  now: PageState,
+  left: Layout,
+  from: Granule,
+  to: Length,
+) {
+  require was.is_sound(), was.is_in_use(), was.blocks().can_free(from, to)
+  require now.has_freed(was, from, to), layout.frees(was.blocks(), left, from, to)
+  claim now.is_consistent() and now.blocks().kind() == left.kind()
+  claim every at: Granule { now.blocks().used.holds(at) == left.used.holds(at) }
+  claim every at: Granule {
+    left.used.holds(at) == (was.blocks().used.holds(at) and not from <= at < to)
+  }
+
+  claim if left.used.is_hole(0, granules_per_page) {
+    layout.frees(was.blocks(), Layout.blank(), from, to)
+  }
+
+  layout.freeing_leaves_hole(was.blocks(), now.blocks(), from, to)
+  layout.freeing_leaves_hole(was.blocks(), left, from, to)
+}
+
+proof fn listed_hole_restores_page(
+  was: PageState,
+  freed: PageState,
+  now: PageState,
+  left: Layout,
+  from: Granule,
+  to: Length,
+) {
+  require was.is_sound(), was.is_in_use(), was.blocks().can_free(from, to)
+  require freed.has_freed(was, from, to), layout.frees(was.blocks(), left, from, to)
+  require not left.used.is_hole(0, granules_per_page),
+    now.lists_hole(freed, was.blocks().kind(), left, from)
+  claim now.is_sound() and identical(now.blocks(), freed.blocks())
+
+  freeing_keeps_page_consistent(was, freed, left, from, to)
+  granules.one_hole_grows(
+    was.blocks().used,
+    left.used,
+    from,
+    to,
+    was.bounds().of(was.blocks().kind()),
+  )
+  prove every start: Granule, end: Length {
+    now.blocks().used.is_hole(start, end) == left.used.is_hole(start, end)
+  }
+
+  prove left.used.has_no_hole_over(now.bounds().of(left.kind()))
+}
+
 proof fn freeing_removes_piece(before: Layout, after: Layout, from: Int, to: Int, is_first: Bool) {
   require before.is_sound(),
     before.has_piece(from, to, is_first),

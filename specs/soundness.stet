@@ -76,11 +76,11 @@ spec fn PageState.blocks(self) -> Layout {
 spec fn PageState.is_sound(self) -> Bool {
   opaque
   if @is_in_use() {
-    bounds = if @is_shared { @shared_bounds } else { @private_bounds }
+    bounds = @bounds()
     @is_consistent()
       and not @blocks().used.is_hole(0, granules_per_page)
       and @blocks().used.has_no_hole_over(bounds.of(@blocks().kind()))
-      and (every kind: PageKind { kind == @blocks().kind() or bounds.of(kind) == 0 })
+      and bounds.are_only_for(@blocks().kind())
       and if @is_shared {
         @private_bounds.are_zero()
       } else {
@@ -93,6 +93,11 @@ spec fn PageState.is_sound(self) -> Bool {
       and @shared_bounds.are_zero()
       and @is_listed_unused == @is_within_capacity
   }
+}
+
+// What the index that should list the page has for it.
+spec fn PageState.bounds(self) -> Bounds {
+  if @is_shared { @shared_bounds } else { @private_bounds }
 }
 
 // What's still true of a page in use that has just become private, or empty.
@@ -148,6 +153,13 @@ spec fn Bounds.of(self, kind: PageKind) -> Int {
   }
 }
 
+spec fn Bounds.are_only_for(self, kind: PageKind) -> Bool {
+  (kind == :read_mostly or @read_mostly == 0)
+    and (kind == :busy or @busy == 0)
+    and (kind == :mixed or @mixed == 0)
+    and (kind == :kept or @kept == 0)
+}
+
 spec fn Bounds.are_zero(self) -> Bool {
   @read_mostly == 0 and @busy == 0 and @mixed == 0 and @kept == 0
 }
@@ -191,6 +203,62 @@ spec fn changes_only(before: Machine, after: Machine, space: SpaceId, page: Page
     and every other: SpaceId, each: Page {
       (other == space and each == page)
         or identical(after.state(other, each), before.state(other, each))
+    }
+}
+
+// One worker has freed these granules, in a private page's layout or a shared page's note. The hole
+// indexes have yet to hear of it.
+spec fn records_free(
+  before: Machine,
+  after: Machine,
+  space: SpaceId,
+  page: Page,
+  from: Int,
+  to: Int,
+) -> Bool {
+  was = before.state(space, page)
+  now = after.state(space, page)
+  changes_only(before, after, space, page)
+    and identical(after.memory, before.memory)
+    and now.has_freed(was, from, to)
+}
+
+spec fn PageState.has_freed(self, was: PageState, from: Int, to: Int) -> Bool {
+  layout.frees(was.blocks(), @blocks(), from, to)
+    and @layout is some(all)
+    and all.is_sound()
+    and identical(
+      self,
+      if was.is_shared {
+        PageState { ..was, note: @note }
+      } else {
+        PageState { ..was, layout: @layout }
+      },
+    )
+}
+
+// Only the page's index has changed. It has the page under its new kind, with a bound that covers
+// the old one and the hole around this granule.
+spec fn PageState.lists_hole(
+  self,
+  was: PageState,
+  old_kind: PageKind,
+  left: Layout,
+  at: Granule,
+) -> Bool {
+  bound = @bounds().of(left.kind())
+  identical(
+    self,
+    if was.is_shared {
+      PageState { ..was, shared_bounds: @shared_bounds }
+    } else {
+      PageState { ..was, private_bounds: @private_bounds }
+    },
+  )
+    and @bounds().are_only_for(left.kind())
+    and bound >= was.bounds().of(old_kind)
+    and every from: Granule, to: Length {
+      if from <= at < to and left.used.is_hole(from, to) { to - from <= bound }
     }
 }
 
