@@ -2,6 +2,9 @@
 
 part of forkheap
 
+// What a page is to one worker.
+type PageStatus = unused | private | shared
+
 data Hole { page: Page, start: Granule }
 
 const zeros = [u8(0); page_size]
@@ -63,7 +66,7 @@ fn Machine.place(edit self, space: SpaceId, size: Size, usage: Usage) -> Block? 
   if @place_without_copy(space, size, usage) is some(block) { return block }
   spec searched = self
   found = @any_shared_hole(space, size, usage)
-  proof search_leaves_holes(old self, searched, space, size, true, found)
+  proof search_leaves_holes(old self, searched, space, size, :shared, found)
   hole = try found
   proof hole_spares_kept_pages(old self, space, hole, size)
   @fill_shared_hole(space, hole, size, usage, :allocation(block_in(hole, size)))
@@ -77,7 +80,7 @@ inline fn Machine.place_without_copy(
 ) -> Block? {
   proved require @has_sound_pages() and space < @books.size
   claim (result is not none)
-    == ((old self).has_unused_pages(space, size) or (old self).has_hole(space, size, false))
+    == ((old self).has_unused_pages(space, size) or (old self).has_hole(space, size, :private))
   claim if result is none {
     only_corrects_bounds(old self, self, space) and has_same_pages(old self, self)
   }
@@ -103,7 +106,7 @@ inline fn Machine.place_without_copy(
   if @place_on_unused_pages(space, size, usage) is some(block) { return block }
   spec searched = self
   found = @other_private_hole(space, size, usage)
-  proof search_leaves_holes(old self, searched, space, size, false, found)
+  proof search_leaves_holes(old self, searched, space, size, :private, found)
   hole = try found
   proof hole_spares_kept_pages(old self, space, hole, size)
   @fill_hole(space, hole, size, usage)
@@ -112,9 +115,9 @@ inline fn Machine.place_without_copy(
 // Tries the rest of the private pages, once those for the block's own usage have had no room.
 inline fn Machine.other_private_hole(edit self, space: SpaceId, size: Size, usage: Usage) -> Hole? {
   proved require @has_sound_pages()
-    and @is_search_result(space, length_of(size), same(usage), false, none)
+    and @is_search_result(space, length_of(size), same(usage), :private, none)
   claim only_corrects_bounds(old self, self, space) and has_same_pages(old self, self)
-  claim (old self).is_best_hole(space, size, false, result)
+  claim (old self).is_best_hole(space, size, :private, result)
 
   length = length_of(size)
   @private_hole(space, length, :mixed)
@@ -124,14 +127,14 @@ inline fn Machine.other_private_hole(edit self, space: SpaceId, size: Size, usag
 
 fn Machine.any_shared_hole(edit self, space: SpaceId, size: Size, usage: Usage) -> Hole? {
   proved require @has_sound_pages()
-  claim (result is not none) == (old self).has_hole(space, size, true)
+  claim (result is not none) == (old self).has_hole(space, size, :shared)
   claim only_corrects_bounds(old self, self, space) and has_same_pages(old self, self)
   claim if result is some(hole) {
     @state(space, hole.page).is_shared
       and @state(space, hole.page).has_hole(hole.start, length_of(size))
   }
 
-  claim (old self).is_best_hole(space, size, true, result)
+  claim (old self).is_best_hole(space, size, :shared, result)
 
   length = length_of(size)
   found = @shared_hole(space, length, same(usage))
@@ -184,7 +187,7 @@ table opposite(usage: Usage) -> PageKind {
 inline fn Machine.private_hole(edit self, space: SpaceId, length: Size, kind: PageKind) -> Hole? {
   proved require @has_sound_pages() and length > 0
   claim only_corrects_bounds(old self, self, space) and has_same_pages(old self, self)
-  claim (old self).is_search_result(space, length, kind, false, result)
+  claim (old self).is_search_result(space, length, kind, :private, result)
 
   proof index_lists_holes(self, space, length)
   if length >= granules_per_page { return none }
@@ -208,7 +211,7 @@ inline fn Machine.private_hole(edit self, space: SpaceId, length: Size, kind: Pa
 inline fn Machine.shared_hole(edit self, space: SpaceId, length: Size, kind: PageKind) -> Hole? {
   proved require @has_sound_pages() and length > 0
   claim only_corrects_bounds(old self, self, space) and has_same_pages(old self, self)
-  claim (old self).is_search_result(space, length, kind, true, result)
+  claim (old self).is_search_result(space, length, kind, :shared, result)
 
   proof index_lists_holes(self, space, length)
   if length >= granules_per_page { return none }

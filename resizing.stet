@@ -29,7 +29,7 @@ fn Machine.resize(edit self, space: SpaceId, block: Block, size: Size, label: St
     spares_kept_pages(old self, space, result)
   }
 
-  claim if (old self).has_hole(space, size, false) { @copies(space) == (old self).copies(space) }
+  claim if (old self).has_hole(space, size, :private) { @copies(space) == (old self).copies(space) }
   claim if (old self).has_block(space, block) and size <= block.size {
     succeeds
       and result.address == block.address
@@ -79,7 +79,7 @@ fn Machine.resize(edit self, space: SpaceId, block: Block, size: Size, label: St
   found = @any_shared_hole(space, size, usage)
   spec ready = self
   proof search_leaves_blocks(old self, self, space)
-  proof search_leaves_holes(old self, searched, space, size, true, found)
+  proof search_leaves_holes(old self, searched, space, size, :shared, found)
   hole = found else fail :out_of_room
   proof hole_spares_kept_pages(old self, space, hole, size)
   cause = Cause.resize(Resize { from: block, to: block_in(hole, size), label })

@@ -64,7 +64,7 @@ proof fn granule_is_in_block(machine: Machine, space: SpaceId, page: Page, at: G
 
 proof fn layout_shows_hole(machine: Machine, space: SpaceId, spot: Block) {
   require machine.is_sound(), machine.is_hole(space, spot)
-  claim machine.has_hole(space, spot.size, machine.state(space, spot.first_page()).is_shared)
+  claim machine.has_hole(space, spot.size, machine.state(space, spot.first_page()).status())
   claim machine.state(space, spot.first_page())
     .has_hole(spot.from(spot.first_page()), length_of(spot.size))
 
@@ -149,19 +149,19 @@ proof fn search_leaves_holes(
   after: Machine,
   space: SpaceId,
   size: Size,
-  is_shared: Bool,
+  status: PageStatus,
   found: Hole?,
 ) {
-  require has_same_pages(before, after), after.is_best_hole(space, size, is_shared, found)
-  claim before.is_best_hole(space, size, is_shared, found)
+  require has_same_pages(before, after), after.is_best_hole(space, size, status, found)
+  claim before.is_best_hole(space, size, status, found)
 }
 
 proof fn hole_spares_kept_pages(machine: Machine, space: SpaceId, hole: Hole, size: Size) {
   spec state = machine.state(space, hole.page)
 
-  require machine.is_best_hole(space, size, state.is_shared, hole)
+  require machine.is_best_hole(space, size, state.status(), hole)
   require not state.is_kept() or not machine.has_unused_pages(space, size)
-  require not state.is_shared or not machine.has_hole(space, size, false)
+  require not state.is_shared or not machine.has_hole(space, size, :private)
 
   claim every block: Block {
     if block.size == size and block.address == hole.page * page_size + hole.start * granule_size {
@@ -243,5 +243,5 @@ proof fn search_finds_own_hole(
   }
 
   prove heap.machine.state(worker.space, page)
-    .offers(spot.from(page), length_of(spot.size), same(usage), false)
+    .offers(spot.from(page), length_of(spot.size), same(usage), :private)
 }

@@ -3,13 +3,14 @@
 part of forkheap
 
 spec fn Machine.has_room(self, space: SpaceId, size: Size) -> Bool {
-  @has_unused_pages(space, size) or @has_hole(space, size, false) or @has_hole(space, size, true)
+  @has_unused_pages(space, size)
+    or @has_hole(space, size, :private)
+    or @has_hole(space, size, :shared)
 }
 
-spec fn Machine.has_hole(self, space: SpaceId, size: Size, is_shared: Bool) -> Bool {
+spec fn Machine.has_hole(self, space: SpaceId, size: Size, status: PageStatus) -> Bool {
   any page: Page, start: Granule {
-    @state(space, page).is_shared == is_shared
-      and @state(space, page).has_hole(start, length_of(size))
+    @state(space, page).status() == status and @state(space, page).has_hole(start, length_of(size))
   }
 }
 
@@ -28,7 +29,7 @@ spec fn is_well_placed(
 ) -> Bool {
   if before.has_unused_pages(space, block.size) {
     copies_nothing(before, after, space) and is_among_its_kind(after, space, block, usage)
-  } else if before.has_hole(space, block.size, false) {
+  } else if before.has_hole(space, block.size, :private) {
     copies_nothing(before, after, space)
   } else {
     reports_copy(before, after, space, block.first_page(), :allocation(block))
@@ -39,7 +40,7 @@ spec fn is_well_placed(
 spec fn reuses_hole(before: Machine, space: SpaceId, block: Block, usage: Usage) -> Bool {
   opaque
   before.state(space, block.first_page()).is_private()
-    or before.is_search_result(space, length_of(block.size), same(usage), false, none)
+    or before.is_search_result(space, length_of(block.size), same(usage), :private, none)
 }
 
 // If the block is on a page that was kept, every better place had been tried.
@@ -50,17 +51,17 @@ spec fn spares_kept_pages(before: Machine, space: SpaceId, block: Block) -> Bool
       page == block.first_page()
         and length_of(block.size) <= granules_per_page
         and not before.has_unused_pages(space, block.size)
-        and before.has_only_kept_holes(space, block.size, false)
+        and before.has_only_kept_holes(space, block.size, :private)
         and (before.state(space, page).is_private()
-          or before.has_only_kept_holes(space, block.size, true))
+          or before.has_only_kept_holes(space, block.size, :shared))
     }
   }
 }
 
-spec fn Machine.has_only_kept_holes(self, space: SpaceId, size: Size, is_shared: Bool) -> Bool {
+spec fn Machine.has_only_kept_holes(self, space: SpaceId, size: Size, status: PageStatus) -> Bool {
   every page: Page, start: Granule {
     state = @state(space, page)
-    if state.is_shared == is_shared and state.has_hole(start, length_of(size)) { state.is_kept() }
+    if state.status() == status and state.has_hole(start, length_of(size)) { state.is_kept() }
   }
 }
 
@@ -101,15 +102,13 @@ spec fn Machine.is_search_result(
   space: SpaceId,
   length: Size,
   kind: PageKind,
-  is_shared: Bool,
+  status: PageStatus,
   found: Hole?,
 ) -> Bool {
   if found is some(hole) {
-    @state(space, hole.page).offers(hole.start, length, kind, is_shared)
+    @state(space, hole.page).offers(hole.start, length, kind, status)
   } else {
-    every page: Page, start: Granule {
-      not @state(space, page).offers(start, length, kind, is_shared)
-    }
+    every page: Page, start: Granule { not @state(space, page).offers(start, length, kind, status) }
   }
 }
 
@@ -119,14 +118,14 @@ spec fn Machine.is_best_hole(
   self,
   space: SpaceId,
   size: Size,
-  is_shared: Bool,
+  status: PageStatus,
   found: Hole?,
 ) -> Bool {
-  hole = found else return not @has_hole(space, size, is_shared)
+  hole = found else return not @has_hole(space, size, status)
   state = @state(space, hole.page)
-  state.is_shared == is_shared
+  state.status() == status
     and state.has_hole(hole.start, length_of(size))
-    and (not state.is_kept() or @has_only_kept_holes(space, size, is_shared))
+    and (not state.is_kept() or @has_only_kept_holes(space, size, status))
 }
 
 spec fn PageState.offers(
@@ -134,9 +133,9 @@ spec fn PageState.offers(
   start: Granule,
   length: Size,
   kind: PageKind,
-  is_shared: Bool,
+  status: PageStatus,
 ) -> Bool {
-  @is_shared == is_shared and @blocks().kind() == kind and @has_hole(start, length)
+  @status() == status and @blocks().kind() == kind and @has_hole(start, length)
 }
 
 spec fn PageState.is_new_page_of(self, block: Block, page: Page, usage: Usage) -> Bool {

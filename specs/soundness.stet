@@ -61,6 +61,10 @@ spec fn PageState.is_in_use(self) -> Bool { @layout is not none }
 
 spec fn PageState.is_private(self) -> Bool { @is_in_use() and not @is_shared }
 
+spec fn PageState.status(self) -> PageStatus {
+  if @is_shared { :shared } else if @is_in_use() { :private } else { :unused }
+}
+
 spec fn PageState.is_kept(self) -> Bool { @is_in_use() and @blocks().kind() == :kept }
 
 // The blocks that the worker has on the page. That leaves out the room in its note, which it has
