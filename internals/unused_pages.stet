@@ -1,4 +1,4 @@
-// Tracks which pages of an address space are unused, and hands out the lowest run that fits.
+// Tracks which pages of an address space are unused, and finds the lowest run that fits.
 
 import ./fit_tree { FitTree }
 import ../memory { Page }
@@ -22,32 +22,18 @@ pub fn UnusedPages.new(capacity: Size) -> UnusedPages {
   UnusedPages { capacity }
 }
 
-// Marks a run of pages as used, and returns the first of them.
-pub fn UnusedPages.take_run(edit self, count: Size) -> Page? {
+// Returns the first page of the lowest run of this many, which take_from can then take.
+pub fn UnusedPages.find_run(self, count: Size) -> Page? {
   require count > 0
-  claim @capacity == old @capacity
-  claim if result is none { identical(self, old self) }
-  claim if (old self).is_sound() and result is some(first) {
-    @is_sound() and (old self).has_run(first, count) and every page: Page {
-      @has(page) == ((old self).has(page) and not first <= page < first + count)
-    }
-  }
-
+  claim if @is_sound() and result is some(first) { @has_run(first, count) and not @has(first - 1) }
   claim every page: Page {
-    if (old self).is_sound() and (old self).has_run(page, count) {
-      result is some(first) and first <= page
-    }
+    if @is_sound() and @has_run(page, count) { result is some(first) and first <= page }
   } by {
-    run_is_in_one_gap(old self, page, count)
+    run_is_in_one_gap(self, page, count)
   }
 
-  start = @first_gap(count) else {
-    if count > @capacity - @top { return none }
-    @top
-  }
-
-  @take_from(start, count)
-  start
+  if @first_gap(count) is some(start) { return start }
+  if count > @capacity - @top { none } else { @top }
 }
 
 // Counts the unused pages that come straight after one that's in use.

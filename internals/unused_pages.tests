@@ -1,6 +1,12 @@
 type Count = Int where 1 <= it <= 400
 type Step = take_run(Count) | give_back(u16, Count)
 
+fn UnusedPages.take_run(edit self, count: Size) -> Page? {
+  first = try @find_run(count)
+  @take_from(first, count)
+  first
+}
+
 fn first_plain_run(is_used: [Bool], count: Count) -> Int? {
   var length = 0
   for page, used in is_used {
