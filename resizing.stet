@@ -2,6 +2,9 @@
 
 part of forkheap
 
+// What a block does to grow.
+type Growth = stay | move(Place)
+
 fn Machine.resize(edit self, space: SpaceId, block: Block, size: Size, label: Str) -> Block
     fails Problem {
   proved require @is_sound()
@@ -52,44 +55,62 @@ fn Machine.resize(edit self, space: SpaceId, block: Block, size: Size, label: St
     return in_place
   }
 
-  // A small block would rather move than copy its page. A large one would lose more by moving.
   usage = @usage_of(space, block)
-  has_room = @finds_room_after(space, block, size)
-  if has_room and (size > page_size or not @is_shared(space, first_page_of(block))) {
-    @grow(space, block, in_place, usage, label)
-    return in_place
-  }
-
-  if @place_without_copy(space, size, usage) is some(moved) {
-    proof pieces_make_block(old self, self, space, moved)
-    spec placed = self
-    @move(space, block, moved)
-    proof move_replaces_block(old self, placed, self, space, block, moved)
-    return moved
-  }
-
+  chosen = @choose_growth(space, block, size, usage)
   spec searched = self
   proof search_leaves_blocks(old self, self, space)
-  if has_room {
-    @grow(space, block, in_place, usage, label)
-    proof search_is_no_change(old self, searched, self, space, block, in_place)
-    return in_place
+  growth = chosen else fail :out_of_room
+  resized = match growth {
+    :stay => {
+      @grow(space, block, in_place, usage, label)
+      in_place
+    }
+    :move(place) => @move(space, block, place, size, usage, label)
   }
 
-  found = @any_shared_hole(space, size, usage)
-  spec ready = self
-  proof search_leaves_blocks(old self, self, space)
-  proof search_leaves_holes(old self, searched, space, size, :shared, found)
-  hole = found else fail :out_of_room
-  proof hole_spares_kept_pages(old self, space, hole, size)
-  cause = Cause.resize(Resize { from: block, to: block_in(hole, size), label })
-  moved = @fill_shared_hole(space, hole, size, usage, cause)
-  proof pieces_make_block(ready, self, space, moved)
-  spec placed = self
-  @move(space, block, moved)
-  proof move_replaces_block(ready, placed, self, space, block, moved)
-  proof search_is_no_change(old self, ready, self, space, block, moved)
-  moved
+  proof if growth is :move(place) {
+    best_place_is_well_chosen(old self, space, place, resized, usage)
+  }
+
+  proof search_is_no_change(old self, searched, self, space, block, resized)
+  resized
+}
+
+// Makes README.md's four choices for a block that grows, and returns none if it has no room.
+inline fn Machine.choose_growth(
+  edit self,
+  space: SpaceId,
+  block: Block,
+  size: Size,
+  usage: Usage,
+) -> Growth? {
+  spec can_stay = (old self).books_list_room(space, block, Block { ..block, size })
+  spec is_costly = size <= page_size and (old self).state(space, block.first_page()).is_shared
+
+  proved require @is_sound() and @has_block(space, block) and size > block.size
+  claim only_searches(old self, self, space)
+  claim (result is not none) == (can_stay or (old self).has_room(space, size))
+  claim if result is some(:stay) {
+    can_stay and not (is_costly and (old self).has_room_without_copy(space, size))
+  }
+
+  claim if result is some(:move(place)) {
+    (old self).is_best_place(space, place, size, usage) and (not can_stay or is_costly)
+  }
+
+  // 1. It stays if that copies nothing, or if it's large, since it would lose more by moving.
+  has_room = @finds_room_after(space, block, size)
+  if has_room and (size > page_size or not @is_shared(space, first_page_of(block))) { return :stay }
+
+  // 2. It moves if that copies nothing.
+  found = @find_place(space, size, usage, may_copy: not has_room)
+  if found is some(place) and place.status != :shared { return :move(place) }
+
+  // 3. It stays, and its page is copied.
+  if has_room { return :stay }
+
+  // 4. It moves to a shared page, which is copied.
+  :move(try found)
 }
 
 fn Machine.usage_of(self, space: SpaceId, block: Block) -> Usage {
@@ -99,9 +120,40 @@ fn Machine.usage_of(self, space: SpaceId, block: Block) -> Usage {
   @layout_at(space, first_page_of(block)).usage_of(start_of(block))
 }
 
+// Puts a block of the new size in this place, and has it take over from the old one.
+fn Machine.move(
+  edit self,
+  space: SpaceId,
+  block: Block,
+  place: Place,
+  size: Size,
+  usage: Usage,
+  label: Str,
+) -> Block fails Problem {
+  spec cause = Cause.resize(Resize { from: block, to: block_at(place, size), label })
+
+  proved require @is_sound() and @has_block(space, block) and usage == @first_usage(space, block)
+  proved require size > block.size and @fits(space, place, size)
+  claim succeeds and result == block_at(place, size) and result.address != block.address
+  claim if succeeds { replaces_block(old self, self, space, block, result) }
+  claim if place.status == :shared {
+    reports_copy(old self, self, space, place.page, cause)
+  } else {
+    @copies(space) == (old self).copies(space)
+  }
+
+  moved = block_at(place, size)
+  @fill(space, place, moved, usage, () => :resize(Resize { from: block, to: moved, label }))
+  proof pieces_make_block(old self, self, space, moved)
+  spec placed = self
+  @move_bytes(space, block, moved)
+  proof move_replaces_block(old self, placed, self, space, block, moved)
+  moved
+}
+
 // Copies a block's bytes to a larger one that has just been placed, and frees it. Only a block that
 // starts a page can cross pages, so each piece lands on one page.
-fn Machine.move(edit self, space: SpaceId, block: Block, moved: Block) fails Problem {
+fn Machine.move_bytes(edit self, space: SpaceId, block: Block, moved: Block) fails Problem {
   proved require @is_sound() and @has_block(space, block) and @has_block(space, moved)
   proved require block.is_apart_from(moved)
     and block.size <= moved.size

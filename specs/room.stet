@@ -3,9 +3,11 @@
 part of forkheap
 
 spec fn Machine.has_room(self, space: SpaceId, size: Size) -> Bool {
-  @has_unused_pages(space, size)
-    or @has_hole(space, size, :private)
-    or @has_hole(space, size, :shared)
+  @has_room_without_copy(space, size) or @has_hole(space, size, :shared)
+}
+
+spec fn Machine.has_room_without_copy(self, space: SpaceId, size: Size) -> Bool {
+  @has_unused_pages(space, size) or @has_hole(space, size, :private)
 }
 
 spec fn Machine.has_hole(self, space: SpaceId, size: Size, status: PageStatus) -> Bool {
@@ -103,29 +105,69 @@ spec fn Machine.is_search_result(
   length: Size,
   kind: PageKind,
   status: PageStatus,
-  found: Hole?,
+  found: Place?,
 ) -> Bool {
+  opaque
   if found is some(hole) {
-    @state(space, hole.page).offers(hole.start, length, kind, status)
+    hole.status == status and @state(space, hole.page).offers(hole.start, length, kind, status)
   } else {
     every page: Page, start: Granule { not @state(space, page).offers(start, length, kind, status) }
   }
 }
 
-// A search of all the private or all the shared pages returns a hole if there's one, and only
-// returns one on a kept page if there's no other.
-spec fn Machine.is_best_hole(
+spec fn Block.is_at(self, place: Place) -> Bool {
+  @address == place.page * page_size + place.start * granule_size
+}
+
+// The place has the status that it says, and room for a block of this size.
+spec fn Machine.fits(self, space: SpaceId, place: Place, size: Size) -> Bool {
+  if place.status == :unused {
+    space < @books.size
+      and place.start == 0
+      and @books[space].unused.has_run(place.page, length_of(size).ceil_div(granules_per_page))
+      and not @books[space].unused.has(place.page - 1)
+  } else {
+    state = @state(space, place.page)
+    state.status() == place.status and state.has_hole(place.start, length_of(size))
+  }
+}
+
+// The block fits this place, and no better one. This doesn't rank the usages of pages that aren't
+// kept, apart from putting the block's own first among private ones.
+spec fn Machine.is_best_place(
   self,
   space: SpaceId,
+  place: Place,
   size: Size,
-  status: PageStatus,
-  found: Hole?,
+  usage: Usage,
 ) -> Bool {
-  hole = found else return not @has_hole(space, size, status)
-  state = @state(space, hole.page)
-  state.status() == status
-    and state.has_hole(hole.start, length_of(size))
-    and (not state.is_kept() or @has_only_kept_holes(space, size, status))
+  state = @state(space, place.page)
+  has_own_hole = not @is_search_result(space, length_of(size), same(usage), :private, none)
+  is_kept_last = not state.is_kept() or @has_only_kept_holes(space, size, place.status)
+  @fits(space, place, size) and match place.status {
+    :unused => not has_own_hole
+    :private =>
+      state.blocks().kind() == same(usage) or (not @has_unused_pages(space, size) and is_kept_last)
+    :shared => not @has_room_without_copy(space, size) and is_kept_last
+  }
+}
+
+// The worker has gained a block in this place, on private pages. That copied nothing unless the
+// place was shared, and only mixed the usages if its page had the other one.
+spec fn fills_place(
+  before: Machine,
+  after: Machine,
+  space: SpaceId,
+  place: Place,
+  block: Block,
+  usage: Usage,
+) -> Bool {
+  was_alike = place.status == :unused or before.state(space, place.page).blocks().is_only_for(usage)
+  adds_pieces(before, after, space, block)
+    and after.is_for(space, block, usage)
+    and after.owns_pages(space, block)
+    and (place.status == :shared or copies_nothing(before, after, space))
+    and (not was_alike or is_among_its_kind(after, space, block, usage))
 }
 
 spec fn PageState.offers(

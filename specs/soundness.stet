@@ -350,6 +350,16 @@ spec fn only_corrects_bounds(before: Machine, after: Machine, space: SpaceId) ->
     }
 }
 
+spec fn only_searches(before: Machine, after: Machine, space: SpaceId) -> Bool {
+  opaque
+
+  claim if result {
+    after.has_sound_pages() and after.books.size == before.books.size
+  }
+
+  only_corrects_bounds(before, after, space) and has_same_pages(before, after)
+}
+
 spec fn has_same_pages(before: Machine, after: Machine) -> Bool {
   every space: SpaceId, page: Page {
     keeps_blocks(before.state(space, page), after.state(space, page))
