@@ -232,60 +232,14 @@ fn Machine.grow(edit self, space: SpaceId, block: Block, larger: Block, usage: U
   claim (old self).state(space, block.last_page()).is_shared
     or @copies(space) == (old self).copies(space)
 
-  proof block_has_shape(self, space, block)
-  page = last_page_of(block)
-  prove every each in page + 1..larger.last_page() + 1 { not @state(space, each).is_in_use() } by {
-    prove @state(space, each).is_sound() and @state(space, each).is_listed_unused
-  }
-
+  proof growth_can_begin(self, space, block, larger)
   @grow_on_last_page(space, block, larger, label)
   spec extended = self
-  @grow_onto_unused_pages(space, larger, page, usage)
+  @grow_onto_unused_pages(space, larger, last_page_of(block), usage)
   spec added = self
-  prove added.has_piece(space, larger, block.first_page()) by {
-    page_has_resized_piece(
-      (old self).state(space, page).blocks(),
-      extended.state(space, page).blocks(),
-      block,
-      larger,
-      page,
-    )
-    prove (old self).has_piece(space, block, block.first_page())
-  }
-
+  proof first_piece_has_grown(old self, extended, added, space, block, larger, usage)
   @update_overflow(space, block, larger)
-  prove every each: Page {
-    resizes_piece(
-      (old self).state(space, each).blocks(),
-      @state(space, each).blocks(),
-      block,
-      larger,
-      each,
-    )
-  } by {
-    was = (old self).state(space, each).blocks()
-    now = @state(space, each).blocks()
-    if each == page {
-      overflow_can_change_last(was, extended.state(space, each).blocks(), now, block, larger, each)
-    } else if each > page and larger.is_on(each) {
-      new_page_resizes_piece(@state(space, each), block, larger, each, usage)
-    } else {
-      same_end_is_no_change(was, now, block, larger, each)
-    }
-  }
-
-  prove every each: Page {
-    if each > page and larger.is_on(each) { @state(space, each).blocks().usage_at(0) == usage }
-  }
-
-  prove changes_pages(old self, self, space, block.first_page(), larger.last_page() + 1)
-  proof others_keep_blocks(old self, self, space)
-  proof pieces_resize_block(old self, self, space, block, larger)
-  prove every at in (page + 1) * page_size..larger.end() { (old self).byte_at(space, at) == 0 } by {
-    unused_page_has_no_bytes(old self, space, at)
-  }
-
-  proof resize_keeps_bytes(old self, self, space, block, larger)
+  proof growth_replaces_block(old self, extended, added, self, space, block, larger, usage)
 }
 
 // Copies the block's last page if it's shared, unless no added byte lands there.
@@ -298,18 +252,7 @@ fn Machine.grow_on_last_page(edit self, space: SpaceId, block: Block, larger: Bl
     and larger.address == block.address
     and larger.size > block.size
   proved require was.blocks().used.is_hole(block.to(last), larger.to(last))
-  claim changes_pages(old self, self, space, last, last + 1)
-    and leaves_others_alone(old @memory, @memory, space)
-  claim @state(space, last).is_sound() and @state(space, last).is_in_use()
-  claim @state(space, last).blocks().overflow == was.blocks().overflow
-  claim resizes_piece(was.blocks(), @state(space, last).blocks(), block, larger, last)
-  claim has_zeroed(
-    old self,
-    self,
-    space,
-    block.address + block.size,
-    min(larger.end(), (last + 1) * page_size),
-  )
+  claim grows_last_piece(old self, self, space, block, larger)
   claim @copies(space) == (old self).copies(space)
     or (was.is_shared and reports_copy(old self, self, space, last, :resize(Resize {
       from: block,
@@ -384,14 +327,7 @@ fn Machine.grow_onto_unused_pages(
     @state(space, page).is_listed_unused
   }
 
-  claim changes_pages(old self, self, space, last + 1, larger.last_page() + 1)
-  claim leaves_others_alone(old @memory, @memory, space)
-    and @copies(space) == (old self).copies(space)
-  claim every page in last + 1..larger.last_page() + 1 {
-    @state(space, page).is_new_page_of(larger, page, usage)
-  }
-
-  claim every at: Int { @byte_at(space, at) == (old self).byte_at(space, at) }
+  claim adds_later_pages(old self, self, space, larger, last, usage)
 
   count = last_page_of(larger) - last
   if count == 0 { return }
@@ -430,102 +366,32 @@ fn Machine.shrink(edit self, space: SpaceId, block: Block, smaller: Block) {
   claim Memory.copy_page never called and Memory.store never called
 
   proof block_has_shape(self, space, block)
-  prove @has_piece(space, block, block.first_page())
   @update_overflow(space, block, smaller)
   spec whole = self
+  proof end_can_now_be_freed(old self, whole, space, block, smaller)
   @free_end(space, block, smaller)
-  prove every page: Page {
-    resizes_piece(
-      (old self).state(space, page).blocks(),
-      @state(space, page).blocks(),
-      block,
-      smaller,
-      page,
-    )
-  } by {
-    overflow_can_change_first(
-      (old self).state(space, page).blocks(),
-      whole.state(space, page).blocks(),
-      @state(space, page).blocks(),
-      block,
-      smaller,
-      page,
-    )
-  }
-
-  proof others_keep_blocks(old self, self, space)
-  proof pieces_resize_block(old self, self, space, block, smaller)
-  proof bytes_stay_in_use(old self, self, space)
+  proof shrinking_replaces_block(old self, whole, self, space, block, smaller)
 }
 
 // Frees the granules that a block has and the smaller one doesn't.
 fn Machine.free_end(edit self, space: SpaceId, block: Block, smaller: Block) {
-  spec first = block.first_page()
-  spec cut = smaller.end()
-
-  proved require @has_sound_pages() and block.address % granule_size == 0
-  proved require smaller.address == block.address and smaller.size <= block.size
-  proved require every page: Page {
-    if block.is_on(page) { @has_piece(space, block, page) }
-  }
-
-  proved require @state(space, first).blocks().overflow == smaller.overflow() and block.has_shape()
-  claim @has_sound_pages() and changes_pages(old self, self, space, first, block.last_page() + 1)
+  proved require @can_free_end(space, block, smaller)
+  claim @has_sound_pages()
+    and changes_pages(old self, self, space, block.first_page(), block.last_page() + 1)
   claim only_lets_go(old self, self, space)
     and @memory.frames_in_use() <= (old @memory).frames_in_use()
   claim resizes_pieces(old self, self, space, block, smaller)
 
   each_piece(end_of(smaller), end_of(block) - end_of(smaller), (done, piece) => {
-    invariant 0 <= done <= block.end() - cut
-    invariant done == 0 or cut + done == block.end() or (cut + done) % page_size == 0
-    invariant @has_sound_pages() and only_lets_go(old self, self, space)
-    invariant changes_pages(old self, self, space, cut / page_size, page_after(cut, done))
-    invariant @state(space, first).blocks().overflow == smaller.overflow()
-    invariant every page: Page {
-      if cut / page_size <= page < page_after(cut, done) {
-        resizes_piece(
-          (old self).state(space, page).blocks(),
-          @state(space, page).blocks(),
-          block,
-          smaller,
-          page,
-        )
-      }
-    }
+    invariant has_freed_end(old self, self, space, block, smaller, done)
 
-    spec was = @state(space, piece.page)
-    prove identical(was, (old self).state(space, piece.page)) and block.is_on(piece.page)
-    prove (old self).has_piece(space, block, piece.page) and was.is_in_use() and was.is_consistent()
-    proof end_piece_can_be_freed(was.blocks(), block, smaller, piece.page)
+    spec was = @state(space, piece.page).blocks()
+    proof next_piece_can_be_freed(old self, self, space, block, smaller, done, piece)
     @free_piece(space, piece)
-    proof freeing_resizes_piece(
-      was.blocks(),
-      @state(space, piece.page).blocks(),
-      block,
-      smaller,
-      piece.page,
-    )
+    proof freeing_resizes_piece(was, @state(space, piece.page).blocks(), block, smaller, piece.page)
   })
 
-  prove every page: Page {
-    if page < cut / page_size or page >= page_after(cut, block.end() - cut) {
-      resizes_piece(
-        (old self).state(space, page).blocks(),
-        @state(space, page).blocks(),
-        block,
-        smaller,
-        page,
-      )
-    }
-  } by {
-    same_end_is_no_change(
-      (old self).state(space, page).blocks(),
-      @state(space, page).blocks(),
-      block,
-      smaller,
-      page,
-    )
-  }
+  proof freed_end_resizes_pieces(old self, self, space, block, smaller)
 }
 
 // Records a large block's new length at its first page, which stays shared if it is.

@@ -123,6 +123,100 @@ spec fn moves_bytes(
     }
 }
 
+// The block's piece on its last page has the larger one's end, and zeros in the added bytes.
+spec fn grows_last_piece(
+  before: Machine,
+  after: Machine,
+  space: SpaceId,
+  block: Block,
+  larger: Block,
+) -> Bool {
+  last = block.last_page()
+  was = before.state(space, last)
+  now = after.state(space, last)
+  changes_pages(before, after, space, last, last + 1)
+    and leaves_others_alone(before.memory, after.memory, space)
+    and now.is_sound()
+    and now.is_in_use()
+    and now.blocks().overflow == was.blocks().overflow
+    and resizes_piece(was.blocks(), now.blocks(), block, larger, last)
+    and has_zeroed(
+      before,
+      after,
+      space,
+      block.address + block.size,
+      min(larger.end(), (last + 1) * page_size),
+    )
+}
+
+// The block has a new page for each one that it reaches after the one that was its last.
+spec fn adds_later_pages(
+  before: Machine,
+  after: Machine,
+  space: SpaceId,
+  larger: Block,
+  last: Page,
+  usage: Usage,
+) -> Bool {
+  changes_pages(before, after, space, last + 1, larger.last_page() + 1)
+    and leaves_others_alone(before.memory, after.memory, space)
+    and after.copies(space) == before.copies(space)
+    and (every page in last + 1..larger.last_page() + 1 {
+      after.state(space, page).is_new_page_of(larger, page, usage)
+    })
+    and every at: Int { after.byte_at(space, at) == before.byte_at(space, at) }
+}
+
+// The block still has all of its pieces, but already has the smaller one's overflow.
+spec fn Machine.can_free_end(self, space: SpaceId, block: Block, smaller: Block) -> Bool {
+  @has_sound_pages()
+    and block.address % granule_size == 0
+    and block.has_shape()
+    and smaller.address == block.address
+    and smaller.size <= block.size
+    and @state(space, block.first_page()).blocks().overflow == smaller.overflow()
+    and every page: Page {
+      if block.is_on(page) { @has_piece(space, block, page) }
+    }
+}
+
+// This many of the block's bytes have been freed from the smaller one's end on, a page at a time.
+spec fn has_freed_end(
+  before: Machine,
+  after: Machine,
+  space: SpaceId,
+  block: Block,
+  smaller: Block,
+  done: Int,
+) -> Bool {
+  cut = smaller.end()
+  0 <= done <= block.end() - cut
+    and (done == 0 or cut + done == block.end() or (cut + done) % page_size == 0)
+    and after.has_sound_pages()
+    and only_lets_go(before, after, space)
+    and changes_pages(before, after, space, cut / page_size, page_after(cut, done))
+    and after.state(space, block.first_page()).blocks().overflow == smaller.overflow()
+    and every page: Page {
+      if cut / page_size <= page < page_after(cut, done) {
+        resizes_piece(
+          before.state(space, page).blocks(),
+          after.state(space, page).blocks(),
+          block,
+          smaller,
+          page,
+        )
+      }
+    }
+}
+
+// This is the piece that each_piece visits at an address, in a range that has this end.
+spec fn Piece.is_at(self, address: Int, end: Int) -> Bool {
+  address < end
+    and @page == address / page_size
+    and @offset == address % page_size
+    and @size == min(end - address, page_size - @offset)
+}
+
 // Nothing but a page's overflow has changed.
 spec fn changes_overflow(before: Machine, after: Machine, space: SpaceId, page: Page) -> Bool {
   changes_only(before, after, space, page)
