@@ -263,14 +263,7 @@ inline fn Machine.fill_unused_pages(
   first = place.page
   count = page_count_of(block.size)
   @books[space].unused.take_from(first, count)
-  prove every page in first..first + count { not (old self).state(space, page).is_in_use() }
-  prove every page in first..first + count {
-    identical(@state(space, page), PageState { is_within_capacity: true })
-  } by {
-    prove (old self).state(space, page).is_sound()
-  }
-
-  prove changes_pages(old self, self, space, first, first + count)
+  proof taken_pages_are_blank(old self, self, space, first, count)
   @add_pages(space, block, first, usage)
   prove @state(space, first).is_new_page_of(block, first, usage) and @has_block(space, block)
   prove every page in first..first + count {

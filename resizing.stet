@@ -331,29 +331,9 @@ fn Machine.grow_onto_unused_pages(
 
   count = last_page_of(larger) - last
   if count == 0 { return }
-  prove @state(space, last).is_consistent() and not @books[space].unused.has(last)
-  prove every page in last + 1..last + 1 + count {
-    @books[space].unused.has(page) and identical(@state(space, page), PageState {
-      is_within_capacity: true,
-      is_listed_unused: true,
-    })
-  } by {
-    prove @state(space, page).is_sound() and @state(space, page).is_listed_unused
-  }
-
-  prove @state(space, last + count).is_within_capacity
-  prove @books[space].unused.has_run(last + 1, count)
+  proof later_pages_are_a_run(self, space, last, count)
   @books[space].unused.take_from(last + 1, count)
-  prove every page in last + 1..last + 1 + count {
-    identical(@state(space, page), PageState { is_within_capacity: true })
-  } by {
-    prove identical((old self).state(space, page), PageState {
-      is_within_capacity: true,
-      is_listed_unused: true,
-    })
-  }
-
-  prove changes_pages(old self, self, space, last + 1, last + 1 + count)
+  proof taken_pages_are_blank(old self, self, space, last + 1, count)
   @add_pages(space, larger, last + 1, usage)
 }
 
