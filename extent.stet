@@ -34,6 +34,14 @@ data Piece { page: Page, offset: Size, size: Size }
 spec fn Piece.from(self) -> Int { @offset / granule_size }
 spec fn Piece.to(self) -> Int { @from() + @size / granule_size }
 
+// This is the piece that each_piece visits at an address, in a range that has this end.
+spec fn Piece.is_at(self, address: Int, end: Int) -> Bool {
+  address < end
+    and @page == address / page_size
+    and @offset == address % page_size
+    and @size == min(end - address, page_size - @offset)
+}
+
 // Each piece comes with a count of the range's bytes before it.
 fn each_piece(address: Size, size: Size, visit: fn(Int, Piece)) {
   var done: Size = 0

@@ -23,7 +23,11 @@ fn Machine.free(edit self, space: SpaceId, block: Block) fails Problem {
   }
 
   @check_block(space, block)
+
+  // An importer with claims proves this again with no saved proofs, and needs the steps here.
+  proof block_has_shape(self, space, block)
   each_piece(block.address, length_of(block.size) * granule_size, (done, piece) => {
+    invariant 0 <= done <= block.end() - block.address
     invariant done == 0
       or block.address + done == block.end()
       or (block.address + done) % page_size == 0
@@ -43,6 +47,7 @@ fn Machine.free(edit self, space: SpaceId, block: Block) fails Problem {
       }
     }
 
+    prove piece.is_at(block.address + done, block.end()) and block.is_on(piece.page)
     prove (old self).has_piece(space, block, piece.page)
     prove piece.from() == block.from(piece.page) and piece.to() == block.to(piece.page)
     spec was = @state(space, piece.page)

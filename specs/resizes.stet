@@ -209,14 +209,6 @@ spec fn has_freed_end(
     }
 }
 
-// This is the piece that each_piece visits at an address, in a range that has this end.
-spec fn Piece.is_at(self, address: Int, end: Int) -> Bool {
-  address < end
-    and @page == address / page_size
-    and @offset == address % page_size
-    and @size == min(end - address, page_size - @offset)
-}
-
 // Nothing but a page's overflow has changed.
 spec fn changes_overflow(before: Machine, after: Machine, space: SpaceId, page: Page) -> Bool {
   changes_only(before, after, space, page)
