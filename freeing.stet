@@ -94,7 +94,7 @@ fn Machine.free_piece(edit self, space: SpaceId, piece: Piece) {
   }
 
   proof freeing_keeps_page_consistent(was, @state(space, page), left, start, end)
-  if left.used.is_empty() { return @give_back(space, page) }
+  if left.used.is_empty() { return @give_back(space, page, is_shared) }
 
   spec freed = @state(space, page)
   @list_hole(space, page, is_shared, old_kind, left, start)
@@ -183,16 +183,21 @@ inline fn Machine.list_hole(
 }
 
 // Gives up a page on which the worker has no blocks left.
-fn Machine.give_back(edit self, space: SpaceId, page: Page) {
+fn Machine.give_back(edit self, space: SpaceId, page: Page, is_shared: Bool) {
   proved require @is_well_formed() and @state(space, page).is_consistent()
+  proved require @state(space, page).is_shared == is_shared and @state(space, page).has_one_status()
   proved require every other: SpaceId { other == space or @state(other, page).is_sound() }
   claim changes_pages(old self, self, space, page, page + 1) and only_lets_go(old self, self, space)
   claim @state(space, page).is_sound() and not @state(space, page).is_in_use()
 
   edit books = @books[space]
-  books.private_holes.remove(page)
-  books.shared_holes.remove(page)
-  books.drop_note(page)
+  if is_shared {
+    books.shared_holes.remove(page)
+    books.drop_note(page)
+  } else {
+    books.private_holes.remove(page)
+  }
+
   books.unused.give_back(page)
   prove changes_only(old self, self, space, page)
   @unmap(space, page)

@@ -121,7 +121,7 @@ fn Machine.usage_of(self, space: SpaceId, block: Block) -> Usage {
 }
 
 // Puts a block of the new size in this place, and has it take over from the old one.
-fn Machine.move(
+inline fn Machine.move(
   edit self,
   space: SpaceId,
   block: Block,

@@ -85,17 +85,22 @@ spec fn PageState.is_sound(self) -> Bool {
       and not @blocks().used.is_hole(0, granules_per_page)
       and @blocks().used.has_no_hole_over(bounds.of(@blocks().kind()))
       and bounds.are_only_for(@blocks().kind())
-      and if @is_shared {
-        @private_bounds.are_zero()
-      } else {
-        @shared_bounds.are_zero() and @note is none and @overflow is none
-      }
+      and @has_one_status()
   } else {
     @note is none
       and @overflow is none
       and @private_bounds.are_zero()
       and @shared_bounds.are_zero()
       and @is_listed_unused == @is_within_capacity
+  }
+}
+
+// The books have no record of a shared page as private, or of a private one as shared.
+spec fn PageState.has_one_status(self) -> Bool {
+  if @is_shared {
+    @private_bounds.are_zero()
+  } else {
+    @shared_bounds.are_zero() and @note is none and @overflow is none
   }
 }
 
