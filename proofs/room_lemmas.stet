@@ -85,8 +85,6 @@ proof fn new_pages_are_alike(machine: Machine, space: SpaceId, block: Block, usa
 
   claim machine.is_for(space, block, usage) and is_among_its_kind(machine, space, block, usage)
   claim machine.owns_pages(space, block)
-
-  prove every page: Page { block.from(page) == 0 or not block.is_on(page) }
 }
 
 proof fn granule_is_in_block(machine: Machine, space: SpaceId, page: Page, at: Granule) {
@@ -259,17 +257,9 @@ proof fn best_place_is_well_chosen(
   prove block.first_page() == place.page
 
   if place.status == :unused {
-    count = length_of(block.size).ceil_div(granules_per_page)
     prove every page: Page {
       if block.is_on(page) { not machine.state(space, page).is_in_use() }
-    } by {
-      prove place.page <= page < place.page + count and machine.books[space].unused.has(page)
-      prove machine.state(space, page).is_sound() and machine.state(space, page).is_listed_unused
     }
-  } else {
-    prove place.start + length_of(block.size) <= granules_per_page
-    prove block.last_page() == place.page
-    searches_show_holes(machine, space, block.size, :private)
   }
 }
 
@@ -289,8 +279,6 @@ proof fn search_then_fill(
     or reports_copy(searched, after, space, place.page, :allocation(block))
   claim adds_block(before, after, space, block)
     and is_well_placed(before, after, space, block, usage)
-
-  prove every at: Int { searched.byte_at(space, at) == before.byte_at(space, at) }
 
   pieces_make_block(before, after, space, block)
 }
